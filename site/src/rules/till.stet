@@ -1,0 +1,79 @@
+// The agent's working capital, as banknotes and as electronic balance.
+import ./customer { Amount, Customer, Shillings }
+
+// The slider has about this many stops at most.
+const most_steps = 100
+
+// Other files can't write these fields, so only the functions here can move money.
+pub type Till {
+  pub readonly capital: Amount,
+  pub readonly cash: Shillings,
+  pub readonly phone: Shillings,
+}
+  claim @cash + @phone == @capital
+
+pub fn Till.new(capital: Amount, cash: Shillings) -> Till {
+  proved require cash <= capital
+  claim result.capital == capital and result.cash == cash
+
+  Till { capital, cash, phone: capital - cash }
+}
+
+// What the customer draws on: banknotes for a withdrawal, and the phone's balance for a deposit.
+pub fn Till.available_to(self, customer: Customer) -> Shillings {
+  match customer.errand {
+    :withdrawal => @cash
+    :deposit => @phone
+  }
+}
+
+// Serves the customer in full, or else returns false and changes nothing.
+pub fn Till.serve(edit self, customer: Customer) -> Bool {
+  claim @capital == old @capital
+  claim if not result { identical(self, old self) }
+  claim if customer.errand is :withdrawal {
+    result == (customer.amount <= old @cash)
+      and (not result or @cash == old @cash - customer.amount)
+  }
+
+  claim if customer.errand is :deposit {
+    result == (customer.amount <= old @phone)
+      and (not result or @cash == old @cash + customer.amount)
+  }
+
+  if customer.amount > @available_to(customer) { return false }
+  match customer.errand {
+    :withdrawal => (@cash, @phone) = (@cash - customer.amount, @phone + customer.amount)
+    :deposit => (@cash, @phone) = (@cash + customer.amount, @phone - customer.amount)
+  }
+
+  true
+}
+
+// The gap between the slider's stops, which is a sum that's easy to count out in notes.
+pub fn step_for(capital: Amount) -> Amount {
+  steps: List<Amount> = [1, 5, 10, 50, 100, 200, 500, 1000, 2000, 5000, 10_000, 20_000, 50_000]
+  steps.first_where(step => step * most_steps >= capital) else 100_000
+}
+
+// The slider's stops, from no cash to all cash.
+pub fn splits(capital: Amount) -> List<Till> {
+  claim every till in result { till.capital == capital }
+  claim result.size >= 2 and result[0].cash == 0 and result[result.size - 1].phone == 0
+
+  step = step_for(capital)
+  var tills = [Till(capital, 0)].list()
+  for cash in step..capital by step { tills.push(Till(capital, cash)) }
+  tills.push(Till(capital, capital))
+  tills
+}
+
+// The position of the stop whose cash is nearest to this.
+pub fn nearest(stops: [Till], cash: Int) -> Size {
+  var found: Size = 0
+  for at, stop in stops {
+    if (stop.cash - cash).abs() < (stops[found].cash - cash).abs() { found = at }
+  }
+
+  found
+}

@@ -1,0 +1,36 @@
+fn withdrawal(amount: Amount) -> Customer { Customer { minute: 600, errand: :withdrawal, amount } }
+fn deposit(amount: Amount) -> Customer { Customer { minute: 600, errand: :deposit, amount } }
+
+test "a withdrawal turns cash into balance, and a deposit turns it back" {
+  var till = Till(1000, 700)
+  expect till.serve(withdrawal(500))
+  expect (till.cash, till.phone) == (200, 800)
+  expect till.serve(deposit(50))
+  expect (till.cash, till.phone) == (250, 750)
+}
+
+test "the last shilling can be paid out, but one more turns the customer away" {
+  var till = Till(1000, 700)
+  expect not till.serve(withdrawal(701)) and not till.serve(deposit(301))
+  expect till == Till(1000, 700)
+  expect till.serve(withdrawal(700)) and till.serve(deposit(1000))
+}
+
+test "the stops are round sums, and the last is all of an odd capital" {
+  stops = splits(123_456).map(till => till.cash)
+  expect stops[..3] == [0, 2000, 4000]
+  expect stops[stops.size - 3..] == [120_000, 122_000, 123_456]
+  expect splits(100_000).size == 101
+  expect splits(1).map(till => till.cash) == [0, 1]
+}
+
+test "the stops rise, and there are never too many" (capital: Amount) {
+  stops = splits(capital)
+  expect stops.size <= 101
+  for at in 1..stops.size { expect stops[at - 1].cash < stops[at].cash }
+}
+
+test "the nearest stop is found, even for a sum that's off the scale" {
+  stops = splits(100_000)
+  expect [0, 1400, 1600, 250_000].map(cash => nearest(stops, cash)) == [0, 1, 2, 100]
+}
