@@ -1,0 +1,116 @@
+// Replays one day from opening to closing, with at most one trip to rebalance.
+import ./counter { Step, Visit, is_fair, serve_all, takings }
+import ./customer { Minute, Shillings }
+import ./till { Till }
+
+// A day's customers, in the order that they arrive.
+pub type Queue { pub readonly visits: List<Visit> }
+  claim every later in 0..@visits.size {
+    every earlier in 0..later {
+      @visits[earlier].customer.minute <= @visits[later].customer.minute
+    }
+  }
+
+// Customers who arrive in the same minute stay in the order that they were given in.
+pub fn Queue.new(visits: [Visit]) -> Queue {
+  claim is_permutation(result.visits, visits)
+
+  Queue { visits: visits.sorted_by(visit => visit.customer.minute) }
+}
+
+// How many customers arrive before this minute.
+pub fn Queue.count_before(self, minute: Int) -> Size {
+  claim result <= @visits.size
+  claim every at, visit in @visits { (at < result) == (visit.customer.minute < minute) }
+
+  @visits.partition_point(visit => visit.customer.minute < minute)
+}
+
+pub type TripMinutes = Int where 5 <= it <= 480, "Enter from 5 to 480 minutes."
+
+// The shop is closed from the minute that she leaves, and is open again in the minute that she's
+// back. The fare comes out of her commission, and never out of the capital.
+pub data Absence { leaves: Minute, minutes: TripMinutes, fare: Shillings }
+
+pub fn Absence.returns(self) -> Int { @leaves + @minutes }
+
+pub data Trip { absence: Absence, refill: Till }
+
+// A trip only divides the same capital afresh.
+pub data Plan { opening: Till, trip: Trip? = none } where keeps_capital(opening, trip)
+
+fn keeps_capital(opening: Till, planned: Trip?) -> Bool {
+  trip = planned else return true
+  trip.refill.capital == opening.capital
+}
+
+pub fn Plan.fare(self) -> Shillings { @trip?.absence.fare else 0 }
+
+pub fn Queue.takings_before(self, absence: Absence, opening: Till) -> Int {
+  takings(@visits[..@count_before(absence.leaves)], opening)
+}
+
+pub fn Queue.takings_after(self, absence: Absence, refill: Till) -> Int {
+  takings(@visits[@count_before(absence.returns())..], refill)
+}
+
+// The day's commission, before the fare is taken off.
+pub fn Queue.takings(self, plan: Plan) -> Int {
+  trip = plan.trip else return takings(@visits, plan.opening)
+  @takings_before(trip.absence, plan.opening) + @takings_after(trip.absence, trip.refill)
+}
+
+spec fn is_away(plan: Plan, minute: Int) -> Bool {
+  plan.trip is some(trip)
+    and trip.absence.leaves <= minute < trip.absence.leaves + trip.absence.minutes
+}
+
+// The till that a customer should find: the refill if they're the first since the trip, and
+// otherwise whatever the last customer left.
+spec fn till_found(plan: Plan, steps: [Step], at: Int) -> Till {
+  if plan.trip is some(trip) {
+    back = trip.absence.leaves + trip.absence.minutes
+    is_first_back = steps[at].visit.customer.minute >= back
+      and (at == 0 or steps[at - 1].visit.customer.minute < back)
+    if is_first_back { return trip.refill }
+  }
+
+  if at == 0 { plan.opening } else { steps[at - 1].after }
+}
+
+pub fn Queue.replay(self, plan: Plan) -> List<Step> {
+  // Every customer has one turn, in order.
+  claim result.size == @visits.size
+  claim every at, step in result { step.visit == @visits[at] }
+
+  // No shilling of the capital is ever gained or lost.
+  claim every step in result {
+    step.before.cash + step.before.phone == plan.opening.capital
+      and step.after.cash + step.after.phone == plan.opening.capital
+  }
+
+  // Exactly those who come during the trip are lost, and the rest are served in full or not at all.
+  claim every step in result {
+    if is_away(plan, step.visit.customer.minute) {
+      step.outcome is :lost and step.after == step.before
+    } else {
+      is_fair(step)
+    }
+  }
+
+  // Between customers, money moves only on the trip.
+  claim every at, step in result { step.before == till_found(plan, result, at) }
+
+  // The searches' quick sum is the commission of those who were served.
+  claim result.sum(step => step.earned()) == @takings(plan)
+
+  trip = plan.trip else return serve_all(@visits, plan.opening)
+  (left, back) = (@count_before(trip.absence.leaves), @count_before(trip.absence.returns()))
+  morning = serve_all(@visits[..left], plan.opening)
+  carried = morning.last()?.after else plan.opening
+  morning + lose_all(@visits[left..back], carried) + serve_all(@visits[back..], trip.refill)
+}
+
+fn lose_all(visits: [Visit], till: Till) -> List<Step> {
+  visits.map(visit => Step { visit, outcome: :lost, before: till, after: till })
+}
