@@ -1,5 +1,5 @@
 // Replays one day from opening to closing, with at most one trip to rebalance.
-import ./counter { Step, Visit, is_fair, serve_all, takings }
+import ./counter { Step, Visit, is_fair, serve_all, takings, totals_after }
 import ./customer { Minute, Shillings }
 import ./till { Till }
 
@@ -46,16 +46,36 @@ fn keeps_capital(opening: Till, planned: Trip?) -> Bool {
 
 pub fn Plan.fare(self) -> Shillings { @trip?.absence.fare else 0 }
 
+pub spec fn Queue.earned_before(self, absence: Absence, opening: Till) -> Int {
+  totals_after(@visits[..@count_before(absence.leaves)], opening).1
+}
+
+pub spec fn Queue.earned_after(self, absence: Absence, refill: Till) -> Int {
+  totals_after(@visits[@count_before(absence.returns())..], refill).1
+}
+
+// The day's commission, before the fare is taken off. `replay` proves that this is the commission
+// of just those customers who are served.
+pub spec fn Queue.earned(self, plan: Plan) -> Int {
+  trip = plan.trip else return totals_after(@visits, plan.opening).1
+  @earned_before(trip.absence, plan.opening) + @earned_after(trip.absence, trip.refill)
+}
+
 pub fn Queue.takings_before(self, absence: Absence, opening: Till) -> Int {
+  claim result == @earned_before(absence, opening)
+
   takings(@visits[..@count_before(absence.leaves)], opening)
 }
 
 pub fn Queue.takings_after(self, absence: Absence, refill: Till) -> Int {
+  claim result == @earned_after(absence, refill)
+
   takings(@visits[@count_before(absence.returns())..], refill)
 }
 
-// The day's commission, before the fare is taken off.
 pub fn Queue.takings(self, plan: Plan) -> Int {
+  claim result == @earned(plan)
+
   trip = plan.trip else return takings(@visits, plan.opening)
   @takings_before(trip.absence, plan.opening) + @takings_after(trip.absence, trip.refill)
 }
@@ -101,8 +121,8 @@ pub fn Queue.replay(self, plan: Plan) -> List<Step> {
   // Between customers, money moves only on the trip.
   claim every at, step in result { step.before == till_found(plan, result, at) }
 
-  // The searches' quick sum is the commission of those who were served.
-  claim result.sum(step => step.earned()) == @takings(plan)
+  // The sum that the searches compare is the commission of those who were served.
+  claim result.sum(step => step.earned()) == @earned(plan)
 
   trip = plan.trip else return serve_all(@visits, plan.opening)
   (left, back) = (@count_before(trip.absence.leaves), @count_before(trip.absence.returns()))

@@ -1,0 +1,142 @@
+// Compares plans over all the days of one kind. A plan is the same on each of those days, since in
+// the morning she knows only what kind of day it will be.
+import ./customer { Amount }
+import ./peak { peak }
+import ./replay { Absence, Plan, Queue, Trip }
+import ./till { Till, splits }
+
+pub type Outlook {
+  pub readonly capital: Amount,
+  pub readonly stops: List<Till>,
+  pub readonly days: List<Queue>,
+}
+  claim @stops.size > 0 and every stop in @stops { stop.capital == @capital }
+
+pub fn Outlook.new(capital: Amount, take days: List<Queue>) -> Outlook {
+  claim result.capital == capital and result.days == days
+
+  Outlook { capital, stops: splits(capital), days }
+}
+
+// The commission from all the days together, less a fare for each trip.
+spec fn net(days: [Queue], plan: Plan) -> Int { days.sum(day => day.earned(plan) - plan.fare()) }
+
+spec fn net_before(days: [Queue], absence: Absence, opening: Till) -> Int {
+  days.sum(day => day.earned_before(absence, opening))
+}
+
+spec fn net_after(days: [Queue], absence: Absence, refill: Till) -> Int {
+  days.sum(day => day.earned_after(absence, refill) - absence.fare)
+}
+
+// A trip wipes out whatever the morning did to the till, so the two halves of a day add up.
+proof fn halves_add_up(days: [Queue], absence: Absence, opening: Till, refill: Till) {
+  require refill.capital == opening.capital
+  claim net(days, Plan { opening, trip: Trip { absence, refill } })
+    == net_before(days, absence, opening) + net_after(days, absence, refill)
+
+  if days.size > 0 {
+    halves_add_up(days[..days.size - 1], absence, opening, refill)
+  }
+}
+
+pub fn Outlook.total(self, plan: Plan) -> Int {
+  claim result == net(@days, plan)
+
+  @days.sum(day => day.takings(plan) - plan.fare())
+}
+
+fn Outlook.total_before(self, absence: Absence, opening: Till) -> Int {
+  claim result == net_before(@days, absence, opening)
+
+  @days.sum(day => day.takings_before(absence, opening))
+}
+
+fn Outlook.total_after(self, absence: Absence, refill: Till) -> Int {
+  claim result == net_after(@days, absence, refill)
+
+  @days.sum(day => day.takings_after(absence, refill) - absence.fare)
+}
+
+// A day's share of a total, to the nearest shilling.
+pub fn Outlook.per_day(self, total: Int) -> Int {
+  if @days.is_empty() { 0 } else { (2 * total + @days.size).floor_div(2 * @days.size) }
+}
+
+// No way of staying open earns more than this.
+spec fn Outlook.tops_staying_open(self, earned: Int) -> Bool {
+  every opening in @stops { net(@days, Plan { opening }) <= earned }
+}
+
+// No opening and refill earn more than this with that trip.
+spec fn Outlook.tops_trip(self, absence: Absence, earned: Int) -> Bool {
+  every opening in @stops {
+    every refill in @stops {
+      net(@days, Plan { opening, trip: Trip { absence, refill } }) <= earned
+    }
+  }
+}
+
+// The best plan that keeps the shop open all day.
+pub fn Outlook.best_open(self) -> Plan {
+  claim result.trip is none and @stops.has(result.opening)
+  claim @tops_staying_open(net(@days, result))
+
+  Plan { opening: @stops[peak(@stops.map(opening => @total(Plan { opening })))] }
+}
+
+pub fn Outlook.best_opening(self, absence: Absence) -> Till {
+  claim @stops.has(result)
+  claim every other in @stops {
+    net_before(@days, absence, other) <= net_before(@days, absence, result)
+  }
+
+  @stops[peak(@stops.map(opening => @total_before(absence, opening)))]
+}
+
+pub fn Outlook.best_refill(self, absence: Absence) -> Till {
+  claim @stops.has(result)
+  claim every other in @stops {
+    net_after(@days, absence, other) <= net_after(@days, absence, result)
+  }
+
+  @stops[peak(@stops.map(refill => @total_after(absence, refill)))]
+}
+
+// The best plan that makes this trip, which is found without trying every pair of splits.
+fn Outlook.best_with(self, absence: Absence) -> Plan {
+  claim result.trip?.absence == absence and @stops.has(result.opening)
+  claim @tops_trip(absence, net(@days, result))
+
+  prove every opening in @stops {
+    every refill in @stops {
+      net(@days, Plan { opening, trip: Trip { absence, refill } })
+        == net_before(@days, absence, opening) + net_after(@days, absence, refill)
+    }
+  } by {
+    halves_add_up(@days, absence, opening, refill)
+  }
+
+  Plan { opening: @best_opening(absence), trip: Trip { absence, refill: @best_refill(absence) } }
+}
+
+// The morning target: the best plan of all, with one of these trips or with none.
+pub fn Outlook.best(self, absences: [Absence]) -> Plan {
+  claim @stops.has(result.opening) and @tops_staying_open(net(@days, result))
+  claim every absence in absences { @tops_trip(absence, net(@days, result)) }
+
+  // She's never sent on a trip unless it beats every way of staying open.
+  claim if result.trip is some(trip) {
+    absences.has(trip.absence) and @tops_staying_open(net(@days, result) - 1)
+  }
+
+  var best = @best_open()
+  for at, absence in absences {
+    invariant every tried in absences[..at] { @tops_trip(tried, net(@days, best)) }
+
+    plan = @best_with(absence)
+    if @total(plan) > @total(best) { best = plan }
+  }
+
+  best
+}

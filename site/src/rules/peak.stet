@@ -1,0 +1,37 @@
+// Picks the best of a row of totals.
+
+// Where several tie, this picks the middle of their longest run, so that a target has the most
+// room for error on either side.
+pub fn peak(totals: [Int]) -> Size {
+  proved require totals.size > 0
+  claim result < totals.size and every total in totals { total <= totals[result] }
+
+  highest = totals.max() else panic("there's at least one total")
+  var found: Size = 0, longest = 0, run = 0
+  for at, total in totals {
+    invariant 0 <= run <= at and every tied in at - run..at { totals[tied] == highest }
+    invariant if longest == 0 { not totals[..at].has(highest) } else { totals[found] == highest }
+
+    run = if total == highest { run + 1 } else { 0 }
+    if run > longest { (found, longest) = (at - run / 2, run) }
+  }
+
+  found
+}
+
+// The first and last positions of the unbroken run round the peak that's within `percent` of it.
+pub fn near_peak(totals: [Int], percent: Int) -> (Size, Size) {
+  proved require totals.size > 0
+
+  top = peak(totals)
+  least = totals[top] - totals[top].abs() * percent / 100
+  first = totals[..top].find_last_where(total => total < least).map(at => at + 1) else 0
+  length = totals[top..].find_where(total => total < least) else (totals.size - top)
+  (first, top + length - 1)
+}
+
+expect peak([1, 5, 2]) == 1
+expect peak([-3, -3, -3]) == 1
+expect peak([9, 1, 9, 9, 9, 2]) == 3
+expect near_peak([99, 10, 97, 98, 100, 98, 50], 2) == (3, 5)
+expect near_peak([7, 7], 2) == (0, 1)
