@@ -1,0 +1,54 @@
+// Everything that the supervisor has entered about one agent.
+import json { Json }
+import ./counter { Visit }
+import ./customer { Amount, Customer, Minute, Shillings }
+import ./outlook { Outlook }
+import ./replay { Absence, Queue, TripMinutes }
+import ./tariff { Tariff }
+
+pub const minutes_between_departures = 15
+
+pub data Entry { key id: Int, customer: Customer }
+pub data Day { key id: Int, name: Text, entries: List<Entry> = [] }
+pub data Kind { key id: Int, name: Text, days: List<Day> } where days.size > 0
+
+// What a trip to rebalance takes, and the first and last times that she could set off.
+pub data Terms { minutes: TripMinutes, fare: Shillings, earliest: Minute, latest: Minute }
+  where earliest <= latest
+
+pub data Book { shop: Text, capital: Amount, tariff: Tariff, terms: Terms, kinds: List<Kind> }
+  where kinds.size > 0
+
+pub Book is Json
+
+pub fn Terms.leaving_at(self, leaves: Minute) -> Absence {
+  Absence { leaves, minutes: @minutes, fare: @fare }
+}
+
+// The trips that are worth trying.
+pub fn Terms.absences(self) -> List<Absence> {
+  var absences = List<Absence>()
+  for leaves in @earliest..=@latest by minutes_between_departures {
+    absences.push(@leaving_at(leaves))
+  }
+
+  absences
+}
+
+pub fn Day.customers(self) -> List<Customer> { @entries.map(entry => entry.customer) }
+
+pub fn Day.add(edit self, customers: [Customer]) {
+  first_id = (@entries.map(entry => entry.id).max() else 0) + 1
+  for at, customer in customers { @entries.push(Entry { id: first_id + at, customer }) }
+}
+
+pub fn Day.queue(self, tariff: Tariff) -> Queue {
+  Queue(@customers().map(customer => Visit { customer, commission: tariff.commission(customer) }))
+}
+
+// A day that has no customers hasn't been entered yet, so it's left out of every average.
+pub fn Kind.entered_days(self) -> List<Day> { @days.filter(day => not day.entries.is_empty()) }
+
+pub fn Book.outlook(self, kind: Kind) -> Outlook {
+  Outlook(@capital, kind.entered_days().map(day => day.queue(@tariff)))
+}
