@@ -1,0 +1,48 @@
+// A shop that's small enough to work out by hand, for the page's tests.
+import json
+import test_tabs { BrowserTab, open_tab }
+import ./rules/book { Book, Day, Kind, Terms }
+import ./rules/customer { Amount, Customer, Errand, Minute }
+import ./rules/tariff { Band, Tariff }
+
+fn day(id: Int, name: Str, rows: [(Minute, Errand, Amount)]) -> Day {
+  var made = Day { id, name }
+  made.add(rows.map(((minute, errand, amount)) => Customer { minute, errand, amount }))
+  made
+}
+
+// The capital is 10,000, so the slider moves in hundreds. Below 5,000 a withdrawal earns 20 and a
+// deposit 10, and from there up they earn 100 and 60. A trip takes 30 minutes and costs 30.
+pub fn small_shop() -> Book {
+  bands = [
+    Band { from: 1, withdrawal: 20, deposit: 10 },
+    Band { from: 5000, withdrawal: 100, deposit: 60 },
+  ]
+  market = [
+    day(1, "Tuesday", [(540, :withdrawal, 6000), (600, :deposit, 2000), (660, :withdrawal, 3000)]),
+    day(2, "Friday", [(555, :deposit, 1000), (630, :withdrawal, 4000), (700, :deposit, 7000)]),
+  ]
+  payday = [
+    day(1, "May", [(540, :withdrawal, 9000), (610, :deposit, 500), (690, :withdrawal, 8000)]),
+    day(2, "June", [(550, :withdrawal, 7000), (650, :withdrawal, 2000)]),
+  ]
+  Book {
+    shop: "Test shop",
+    capital: 10_000,
+    tariff: Tariff.of(bands) else panic("the bands differ"),
+    terms: Terms { minutes: 30, fare: 30, earliest: 600, latest: 660 },
+    kinds: [
+      Kind { id: 1, name: "Market", days: market },
+      Kind { id: 2, name: "Payday", days: payday },
+    ],
+  }
+}
+
+pub fn open_book(book: Book) -> BrowserTab {
+  tab = open_tab("/")
+  tab.store(:local, "book", json.encode(book))
+  tab.reload()
+  tab
+}
+
+pub fn open_shop() -> BrowserTab { open_book(small_shop()) }

@@ -1,0 +1,18 @@
+import widgets/tabs
+import ./state/saved
+
+// Its panel is `<tabs.Panel id="kinds">`.
+pub view KindTabs() {
+  <tabs.Tabs
+    id="kinds"
+    class="pills"
+    aria-label="Kinds of day"
+    items={saved.book.kinds.map(kind => kind.id)}
+    selected={saved.kind.id}
+    on.select={saved.choose_kind(value)}
+  >
+    view label(id) {
+      {saved.book.kinds.first_where(kind => kind.id == id)?.name else ""}
+    }
+  </tabs.Tabs>
+}

@@ -1,0 +1,20 @@
+// The main screen, where a plan is tried against one kind of day.
+import widgets/tabs
+import ../kind_tabs { KindTabs }
+import ../state/saved
+import ../words { shillings }
+import ./opening { Opening }
+
+pub view PlanScreen() {
+  <div class="screen">
+    <div class="bar">
+      <KindTabs/>
+      <p class="hint">
+        "{saved.book.shop} has {shillings(saved.book.capital)}. Slide to divide it between notes and the phone."
+      </p>
+    </div>
+    <tabs.Panel id="kinds" style.padding="0">
+      <Opening/>
+    </tabs.Panel>
+  </div>
+}
