@@ -1,3 +1,4 @@
+import widgets/tooltips
 import ./plan/plan { PlanScreen }
 
 view Page() {
@@ -5,4 +6,5 @@ view Page() {
     <h1><img src="/icon.svg" alt="" width="26" height="26"/>"Cash or Phone Balance"</h1>
   </header>
   <main><PlanScreen/></main>
+  <tooltips.Tooltips delay={80ms}/>
 }

@@ -1,4 +1,5 @@
-// How sums and times are written.
+// How sums, times and customers are written.
+import ./rules/counter { Step }
 
 pub fn shillings(sum: Int) -> Text {
   if sum < 0 { "−KSh {(-sum).with_commas()}" } else { "KSh {sum.with_commas()}" }
@@ -7,6 +8,26 @@ pub fn shillings(sum: Int) -> Text {
 // A trip that starts late in the evening can end after midnight.
 pub fn clock(minute: Int) -> Text {
   "{(minute / 60 % 24).zero_pad(2)}:{(minute % 60).zero_pad(2)}"
+}
+
+// One sentence about a customer's turn.
+pub fn story(step: Step) -> Text {
+  customer = step.visit.customer
+  ending = match step.outcome {
+    :served => "was served, and earned {shillings(step.visit.commission)}"
+    :turned_away => "was turned away, with only {shortage(step)}"
+    :lost => "was lost, as the shop was closed"
+  }
+
+  "At {clock(customer.minute)} a {customer.errand.name} of {shillings(customer.amount)} {ending}."
+}
+
+// What the till had of the thing that a customer needed.
+pub fn shortage(step: Step) -> Text {
+  match step.visit.customer.errand {
+    :withdrawal => "{shillings(step.before.cash)} in cash"
+    :deposit => "{shillings(step.before.phone)} on the phone"
+  }
 }
 
 expect shillings(1_234_567) == "KSh 1,234,567" and shillings(-50) == "−KSh 50"

@@ -4,6 +4,7 @@ import ../kind_tabs { KindTabs }
 import ../state/saved
 import ../words { shillings }
 import ./opening { Opening }
+import ./replay { Replay }
 
 pub view PlanScreen() {
   <div class="screen">
@@ -14,7 +15,7 @@ pub view PlanScreen() {
       </p>
     </div>
     <tabs.Panel id="kinds" style.padding="0">
-      <Opening/>
+      <div class="pile"><Opening/><Replay/></div>
     </tabs.Panel>
   </div>
 }

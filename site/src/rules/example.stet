@@ -13,10 +13,10 @@ fn rush(errand: Errand, count: Headcount, hours: (Hour, Hour), sums: (Amount, Am
 
 // Traders draw cash for stock in the morning, and bank their takings at dusk.
 const market_day = [
-  rush(:withdrawal, 22, (7, 11), (800, 7000)),
+  rush(:withdrawal, 22, (7, 11), (1200, 8000)),
   rush(:withdrawal, 16, (10, 19), (200, 2500)),
   rush(:deposit, 14, (7, 15), (200, 2000)),
-  rush(:deposit, 24, (14, 19), (1000, 8000)),
+  rush(:deposit, 24, (14, 19), (1000, 9000)),
 ]
 
 // Wages arrive on people's phones, and they want them in notes.

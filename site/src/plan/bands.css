@@ -1,0 +1,5 @@
+svg { display: block; width: 100%; height: 100%; overflow: visible; }
+
+.phone-band { fill: var(--phone-soft); }
+.cash-band { fill: var(--cash-soft); }
+.border { fill: none; stroke: var(--foreground); stroke-width: var(--border-line, 1.75px); stroke-linejoin: round; vector-effect: non-scaling-stroke; }

@@ -1,0 +1,36 @@
+.plot { position: relative; height: 13rem; margin: 1.5rem 0; }
+
+.name { position: absolute; left: 0.5rem; font-size: 0.75rem; font-weight: 700; }
+.name.phone { top: 0.3rem; }
+.name.cash { bottom: 0.3rem; }
+
+.mark {
+  --size: clamp(8px, var(--share) * 56px, 20px);
+  position: absolute;
+  top: var(--y);
+  box-sizing: border-box;
+  width: var(--size);
+  height: var(--size);
+  translate: -50% -50%;
+  border-radius: 50%;
+}
+
+.mark:hover { z-index: 1; outline: 2px solid var(--ring); }
+
+.served { --size: 5px; background: var(--foreground); }
+
+/* A small dot is hard to point at, so each has a wider target that can't be seen. */
+.served::before { content: ""; position: absolute; inset: -5px; }
+
+.turned_away { background: var(--refused); border: 1px solid var(--card); animation: arrive 0.3s; }
+.turned_away.deposit { top: -0.75rem; }
+.turned_away.withdrawal { top: calc(100% + 0.75rem); }
+
+.ticks { position: relative; height: 1rem; color: var(--muted-foreground); font-size: 0.75rem; }
+.ticks span { position: absolute; translate: -50%; }
+.ticks span:first-child { translate: 0; }
+.ticks span[style*="100%"] { translate: -100%; }
+
+@keyframes arrive { from { scale: 0; } 60% { scale: 1.4; } }
+
+@media (prefers-reduced-motion) { .mark { animation: none; } }

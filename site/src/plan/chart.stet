@@ -1,0 +1,36 @@
+// One day at full size, with a mark for each customer.
+import ../rules/counter { Step }
+import ../rules/replay { Plan }
+import ../words { clock, story }
+import ./bands { Bands }
+import ./geometry { Hours, y }
+
+pub view Chart(steps: [Step], plan: Plan, hours: Hours) {
+  <figure class="chart">
+    <div class="plot" role="img" aria-label="Cash and phone balance through the day">
+      <Bands steps={steps} plan={plan} hours={hours}/>
+      <span class="name phone">"Phone balance"</span>
+      <span class="name cash">"Cash"</span>
+      for at, step in steps key at { <Mark step={step} hours={hours}/> }
+    </div>
+    <div class="ticks" aria-hidden="true">
+      for minute in hours.ticks() {
+        <span style.left="{hours.x(minute)}%">{clock(minute)}</span>
+      }
+    </div>
+  </figure>
+}
+
+// A customer who is turned away is drawn beyond the edge of the band that ran out, and a larger
+// sum gets a larger mark.
+view Mark(step: Step, hours: Hours) {
+  live customer = step.visit.customer
+
+  <span
+    class="mark {step.outcome.name} {@customer.errand.name}"
+    style.left="{hours.x(@customer.minute)}%"
+    style.--y="{y(step.after)}%"
+    style.--share={(F64(@customer.amount) / F64(step.after.capital)).sqrt()}
+    data-tip={story(step)}
+  ></span>
+}
