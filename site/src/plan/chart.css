@@ -1,4 +1,12 @@
-.plot { position: relative; height: 13rem; margin: 1.5rem 0; }
+.plot { position: relative; height: 11rem; margin: 1.4rem 0; }
+
+.veil {
+  position: absolute;
+  inset-block: -1px;
+  right: -1px;
+  background: color-mix(in srgb, var(--card) 82%, transparent);
+  border-left: 2px solid var(--foreground);
+}
 
 .name { position: absolute; left: 0.5rem; font-size: 0.75rem; font-weight: 700; }
 .name.phone { top: 0.3rem; }

@@ -5,13 +5,17 @@ import ../words { clock, story }
 import ./bands { Bands }
 import ./geometry { Hours, y }
 
-pub view Chart(steps: [Step], plan: Plan, hours: Hours) {
+// Whatever comes after `now` is veiled.
+pub view Chart(steps: [Step], plan: Plan, hours: Hours, now: Int) {
   <figure class="chart">
     <div class="plot" role="img" aria-label="Cash and phone balance through the day">
       <Bands steps={steps} plan={plan} hours={hours}/>
+      if now < hours.end { <div class="veil" style.left="{hours.x(now)}%"></div> }
       <span class="name phone">"Phone balance"</span>
       <span class="name cash">"Cash"</span>
-      for at, step in steps key at { <Mark step={step} hours={hours}/> }
+      for at, step in steps key at {
+        if step.visit.customer.minute <= now { <Mark step={step} hours={hours}/> }
+      }
     </div>
     <div class="ticks" aria-hidden="true">
       for minute in hours.ticks() {

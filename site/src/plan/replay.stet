@@ -1,8 +1,9 @@
 import widgets/tabs
+import ../state/saved
 import ../state/trial
-import ./chart { Chart }
 import ./day_tabs { DayTabs }
 import ./geometry
+import ./player { Player }
 
 pub view Replay() {
   live hours = geometry.hours_for(trial.outlook, trial.plan)
@@ -11,7 +12,12 @@ pub view Replay() {
     <DayTabs hours={@hours}/>
     <tabs.Panel id="replays" style.padding="0">
       if trial.shown is some(replay) {
-        <Chart steps={replay.steps} plan={trial.plan} hours={@hours}/>
+        <Player
+          key={(saved.kind.id, replay.day_id)}
+          steps={replay.steps}
+          plan={trial.plan}
+          hours={@hours}
+        />
       }
     </tabs.Panel>
   </section>

@@ -1,0 +1,43 @@
+import test_tabs { BrowserTab, css, wait }
+import ../helpers { open_shop }
+
+with test_tabs
+
+fn reading(tab: BrowserTab) -> List<Text> { tab.texts(css(".reading > *")) }
+
+test "the clock reads out the till, and shows only those who have come" {
+  tab = open_shop()
+  expect reading(tab) == ["12:00", "4,000 cash + 6,000 phone = 10,000", "30 earned"]
+
+  tab.type("Time of day", "599")
+  expect reading(tab) == ["09:59", "5,000 cash + 5,000 phone = 10,000", "0 earned"]
+  expect tab.count(css(".mark")) == 1
+
+  tab.type("Time of day", "600")
+  expect reading(tab) == ["10:00", "7,000 cash + 3,000 phone = 10,000", "10 earned"]
+  expect tab.is_visible("At 10:00 a deposit of KSh 2,000 was served, and earned KSh 10.")
+}
+
+test "a replay can be paused, and stops by itself at closing time" {
+  tab = open_shop()
+  tab.click("Replay")
+  wait(2s)
+  tab.click("Pause")
+  paused = reading(tab)
+  expect "10:15" <= paused[0] <= "10:20"
+  wait(2s)
+  expect reading(tab) == paused
+
+  tab.click("Replay")
+  wait(3s)
+  expect reading(tab)[0] == "12:00" and tab.is_visible("Replay")
+}
+
+test "choosing another day stops the replay, and shows that day whole" {
+  tab = open_shop()
+  tab.click("Replay")
+  wait(1s)
+  tab.click(css("[role=tab] b", text: "Friday"))
+  wait(1s)
+  expect reading(tab) == ["12:00", "9,000 cash + 1,000 phone = 10,000", "90 earned"]
+}
