@@ -2,9 +2,11 @@
 import widgets/tabs
 import ../kind_tabs { KindTabs }
 import ../state/saved
+import ../state/trial
 import ../words { shillings }
 import ./opening { Opening }
 import ./replay { Replay }
+import ./unserved { Unserved }
 
 pub view PlanScreen() {
   <div class="screen">
@@ -15,7 +17,11 @@ pub view PlanScreen() {
       </p>
     </div>
     <tabs.Panel id="kinds" style.padding="0">
-      <div class="pile"><Opening/><Replay/></div>
+      <div class="pile">
+        <Opening/>
+        <Replay/>
+        if trial.shown is some(replay) { <Unserved day_name={replay.name} steps={replay.steps}/> }
+      </div>
     </tabs.Panel>
   </div>
 }
