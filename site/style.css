@@ -88,3 +88,6 @@ main { padding: 1rem max(1rem, 50vw - 40rem) 3rem; }
 @media (width < 40rem) {
   .panel { padding: 0.9rem; }
 }
+
+/* A table sits on its panel, and not on the page's own color. */
+.panel { --background: var(--card); }

@@ -1,5 +1,6 @@
 import widgets/tabs
 import ./state/saved
+import ./state/trial
 
 // Its panel is `<tabs.Panel id="kinds">`.
 pub view KindTabs() {
@@ -9,7 +10,7 @@ pub view KindTabs() {
     aria-label="Kinds of day"
     items={saved.book.kinds.map(kind => kind.id)}
     selected={saved.kind.id}
-    on.select={saved.choose_kind(value)}
+    on.select={trial.choose_kind(value)}
   >
     view label(id) {
       {saved.book.kinds.first_where(kind => kind.id == id)?.name else ""}

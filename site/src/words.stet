@@ -5,6 +5,15 @@ pub fn shillings(sum: Int) -> Text {
   if sum < 0 { "−KSh {(-sum).with_commas()}" } else { "KSh {sum.with_commas()}" }
 }
 
+pub fn signed(sum: Int) -> Text {
+  if sum > 0 { "+{shillings(sum)}" } else { shillings(sum) }
+}
+
+// A gain that's known to be real, though an average may have rounded it away.
+pub fn margin(gain: Int) -> Text {
+  if gain == 0 { "less than KSh 1" } else { shillings(gain) }
+}
+
 // A trip that starts late in the evening can end after midnight.
 pub fn clock(minute: Int) -> Text {
   "{(minute / 60 % 24).zero_pad(2)}:{(minute % 60).zero_pad(2)}"

@@ -1,5 +1,14 @@
 .plot { position: relative; height: 11rem; margin: 1.4rem 0; }
 
+.closed {
+  position: absolute;
+  inset-block: 0;
+  background: repeating-linear-gradient(135deg, color-mix(in srgb, var(--foreground) 22%, transparent) 0 2px, transparent 0 7px);
+  border-inline: 1px solid var(--muted-foreground);
+}
+
+.closed span { position: absolute; bottom: 100%; left: 50%; translate: -50%; font-size: 0.75rem; font-weight: 700; }
+
 .veil {
   position: absolute;
   inset-block: -1px;
@@ -33,6 +42,8 @@
 .turned_away { background: var(--refused); border: 1px solid var(--card); animation: arrive 0.3s; }
 .turned_away.deposit { top: -0.75rem; }
 .turned_away.withdrawal { top: calc(100% + 0.75rem); }
+
+.lost { top: 50%; background: var(--card); border: 2px solid var(--refused); }
 
 .ticks { position: relative; height: 1rem; color: var(--muted-foreground); font-size: 0.75rem; }
 .ticks span { position: absolute; translate: -50%; }

@@ -10,6 +10,12 @@ pub view Chart(steps: [Step], plan: Plan, hours: Hours, now: Int) {
   <figure class="chart">
     <div class="plot" role="img" aria-label="Cash and phone balance through the day">
       <Bands steps={steps} plan={plan} hours={hours}/>
+      if plan.trip is some(trip) {
+        (left, back) = (hours.x(trip.absence.leaves), hours.x(trip.absence.returns()))
+        <div class="closed" style.left="{left}%" style.right="{100.0 - back}%">
+          <span>"Closed"</span>
+        </div>
+      }
       if now < hours.end { <div class="veil" style.left="{hours.x(now)}%"></div> }
       <span class="name phone">"Phone balance"</span>
       <span class="name cash">"Cash"</span>

@@ -17,7 +17,9 @@ pub view Opening() {
         <dd>{shillings(trial.opening.phone)}</dd>
       </div>
       <div class="earned">
-        <dt>"Commission a day"</dt>
+        <dt>
+          if trial.trip is none { "Commission a day" } else { "Commission a day, less the fare" }
+        </dt>
         <dd>{shillings(@earned)}</dd>
       </div>
     </dl>

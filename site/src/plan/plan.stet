@@ -6,6 +6,7 @@ import ../state/trial
 import ../words { shillings }
 import ./opening { Opening }
 import ./replay { Replay }
+import ./trip { TripPanel }
 import ./unserved { Unserved }
 
 pub view PlanScreen() {
@@ -16,12 +17,13 @@ pub view PlanScreen() {
         "{saved.book.shop} has {shillings(saved.book.capital)}. Slide to divide it between notes and the phone."
       </p>
     </div>
-    <tabs.Panel id="kinds" style.padding="0">
+    <tabs.Panel id="kinds" class="board">
       <div class="pile">
         <Opening/>
         <Replay/>
-        if trial.shown is some(replay) { <Unserved day_name={replay.name} steps={replay.steps}/> }
       </div>
+      <div class="pile side"><TripPanel/></div>
+      if trial.shown is some(replay) { <Unserved day_name={replay.name} steps={replay.steps}/> }
     </tabs.Panel>
   </div>
 }

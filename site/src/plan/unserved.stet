@@ -26,6 +26,8 @@ fn rows(steps: [Step]) -> List<Row> {
 }
 
 pub view Unserved(day_name: Str, steps: [Step]) {
+  var query = data_table.Query { page_size: 10 }
+
   live summary = tally(steps)
   live columns = [
     data_table.column("time", "Time"),
@@ -34,7 +36,13 @@ pub view Unserved(day_name: Str, steps: [Step]) {
     data_table.column("reason", "Why not", sortable: false),
     data_table.column("missed", "Commission missed"),
   ]
-  live table = data_table.table(rows(steps), row => "{row.position}", @columns, is_paged: false)
+  live table = data_table.table(
+    rows(steps),
+    row => "{row.position}",
+    @columns,
+    @query,
+    on.query: @query = value,
+  )
 
   <section class="panel" id="unserved">
     <header>
@@ -46,12 +54,7 @@ pub view Unserved(day_name: Str, steps: [Step]) {
     if @summary.unserved() == 0 {
       <p>"Everyone was served in full."</p>
     } else {
-      <data_table.Table
-        table={@table}
-        label="Customers who weren't served"
-        cards={false}
-        style.max-height="22rem"
-      >
+      <data_table.Table table={@table} label="Customers who weren't served" cards={false}>
         view cell(row, field) {
           match field {
             "amount" => "{shillings(row.amount)}"
@@ -60,6 +63,7 @@ pub view Unserved(day_name: Str, steps: [Step]) {
           }
         }
       </data_table.Table>
+      if @summary.unserved() > 10 { <data_table.Footer table={@table}/> }
     }
   </section>
 }

@@ -1,21 +1,54 @@
 // The plan that the supervisor is trying out, and what it would earn.
 import ../rules/counter { Step }
-import ../rules/replay { Plan }
+import ../rules/peak { peak }
+import ../rules/replay { Plan, Trip }
 import ../rules/till { nearest }
 import ./saved
 
 pub data Replay { day_id: Int, name: Text, steps: List<Step> }
 
-// Until the slider is moved, the capital is split down the middle.
+// These are wishes, which are fitted to whatever the capital and the trip's terms are now. Until
+// a slider is moved, the opening split is down the middle and the refill is the best one.
 var wanted_cash: Int? = none
+var wanted_refill: Int? = none
+
+// This is none while the shop stays open.
+var wanted_departure: Int? = none
 
 pub live outlook = saved.book.outlook(saved.kind)
 pub live opening_stop = nearest(@outlook.stops, @wanted_cash else (@outlook.capital / 2))
 pub live opening = @outlook.stops[@opening_stop]
-pub live plan = Plan { opening: @opening }
 
-// What each of the slider's stops would earn.
-pub live opening_totals = @outlook.stops.map(opening => @outlook.total(Plan { opening }))
+// Each trip that she could make, with its best refill, and what it would gain over staying open.
+pub live trips = saved.book.terms.absences()
+  .map(absence => Trip { absence, refill: @outlook.best_refill(absence) })
+
+live if_staying = @outlook.total(Plan { opening: @opening })
+pub live gains = @trips.map(trip => @outlook.total(Plan { opening: @opening, trip }) - @if_staying)
+
+// The position of the chosen trip, or else of the best.
+pub live departure = match @wanted_departure {
+  some(minute) => @trips.find_last_where(trip => trip.absence.leaves <= minute) else 0
+  none => peak(@gains)
+}
+
+pub live refill_stop = nearest(@outlook.stops, @wanted_refill else @trips[@departure].refill.cash)
+
+pub live trip: Trip? = if @wanted_departure is not none {
+  Trip { absence: @trips[@departure].absence, refill: @outlook.stops[@refill_stop] }
+} else {
+  none
+}
+
+pub live plan = Plan { opening: @opening, trip: @trip }
+
+// What each stop of the two sliders would earn, if the rest of the plan stayed as it is.
+pub live opening_totals =
+  @outlook.stops.map(opening => @outlook.total(Plan { opening, trip: @trip }))
+
+pub live refill_totals = @outlook.stops.map(refill => {
+  @outlook.total(Plan { opening: @opening, trip: Trip { ..@trips[@departure], refill } })
+})
 
 pub live replays = saved.kind.entered_days().map(day => {
   Replay { day_id: day.id, name: day.name, steps: day.queue(saved.book.tariff).replay(@plan) }
@@ -25,3 +58,18 @@ pub live replays = saved.kind.entered_days().map(day => {
 pub live shown: Replay? = @replays.get(@replays.find_where(it => it.day_id == saved.day.id) else 0)
 
 pub fn open_with(cash: Int) { @wanted_cash = cash }
+
+pub fn refill_with(cash: Int) { @wanted_refill = cash }
+
+pub fn leave_at(minute: Int?) { (@wanted_departure, @wanted_refill) = (minute, none) }
+
+pub fn switch_trip(is_on: Bool) {
+  leave_at(if is_on { @trips[@departure].absence.leaves } else { none })
+}
+
+// The opening split carries over, so that it can be compared from kind to kind. A trip doesn't.
+pub fn choose_kind(id: Int) {
+  if id == saved.kind.id { return }
+  saved.choose_kind(id)
+  leave_at(none)
+}
