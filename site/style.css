@@ -39,6 +39,10 @@ html, body { background: var(--desk); }
   font-size: 1.1rem;
 }
 
+.top [role="tablist"] { align-self: stretch; margin: 0; border: 0; box-shadow: none; }
+.top [role="tab"] { height: auto; min-height: 2.75rem; }
+
+main > [role="tabpanel"] { padding: 0; }
 main { padding: 1rem max(1rem, 50vw - 40rem) 3rem; }
 
 .screen, .pile { display: grid; grid-template-columns: minmax(0, 1fr); align-content: start; gap: 1rem; }
@@ -67,7 +71,7 @@ main { padding: 1rem max(1rem, 50vw - 40rem) 3rem; }
 
 .cash { color: var(--cash-text); }
 .phone { color: var(--phone-text); }
-.hint { color: var(--muted-foreground); font-size: 0.85rem; }
+.hint { margin: 0; color: var(--muted-foreground); font-size: 0.85rem; }
 
 /* The kinds of day are tabs that look like pills. */
 .pills[role="tablist"] { display: flex; flex-wrap: wrap; gap: 0.4rem; border: 0; box-shadow: none; overflow: visible; }
@@ -91,3 +95,9 @@ main { padding: 1rem max(1rem, 50vw - 40rem) 3rem; }
 
 /* A table sits on its panel, and not on the page's own color. */
 .panel { --background: var(--card); }
+
+@media print {
+  html, body { background: none; }
+  main { padding: 0; }
+  .top { display: none; }
+}

@@ -4,6 +4,7 @@ import ../kind_tabs { KindTabs }
 import ../state/saved
 import ../state/trial
 import ../words { shillings }
+import ./advice { Advice }
 import ./opening { Opening }
 import ./replay { Replay }
 import ./trip { TripPanel }
@@ -22,7 +23,10 @@ pub view PlanScreen() {
         <Opening/>
         <Replay/>
       </div>
-      <div class="pile side"><TripPanel/></div>
+      <div class="pile side">
+        if trial.best is some(target) { <Advice target={target}/> }
+        <TripPanel/>
+      </div>
       if trial.shown is some(replay) { <Unserved day_name={replay.name} steps={replay.steps}/> }
     </tabs.Panel>
   </div>

@@ -2,6 +2,7 @@
 import ../rules/counter { Step }
 import ../rules/peak { peak }
 import ../rules/replay { Plan, Trip }
+import ../rules/target
 import ../rules/till { nearest }
 import ./saved
 
@@ -16,6 +17,7 @@ var wanted_refill: Int? = none
 var wanted_departure: Int? = none
 
 pub live outlook = saved.book.outlook(saved.kind)
+pub live best = target.find(@outlook, saved.book.terms.absences())
 pub live opening_stop = nearest(@outlook.stops, @wanted_cash else (@outlook.capital / 2))
 pub live opening = @outlook.stops[@opening_stop]
 
@@ -58,6 +60,11 @@ pub live replays = saved.kind.entered_days().map(day => {
 pub live shown: Replay? = @replays.get(@replays.find_where(it => it.day_id == saved.day.id) else 0)
 
 pub fn open_with(cash: Int) { @wanted_cash = cash }
+
+pub fn adopt(plan: Plan) {
+  @wanted_cash = plan.opening.cash
+  leave_at(plan.trip?.absence.leaves)
+}
 
 pub fn refill_with(cash: Int) { @wanted_refill = cash }
 

@@ -1,0 +1,33 @@
+import test_tabs { css }
+import ../helpers { open_book, open_shop, small_shop }
+
+with test_tabs
+
+// Market days earn most, 110 and 90, with exactly 6,000 in cash. Paydays earn 180 and 90 with a
+// trip at 10:15, or 110 and 120 without one, from any opening of 9,000 to 10,000.
+test "the card has a target for each kind of day" {
+  tab = open_shop()
+  tab.click("Morning card")
+  expect tab.texts(css(".paper header p")) == ["Test shop · Working capital KSh 10,000"]
+  expect tab.texts(css(".paper h3, .paper section p")) == [
+    "Market", "About KSh 100 a day", "Serves 5 of 6 customers over 2 days",
+    "Payday", "About KSh 135 a day", "Serves 5 of 5 customers over 2 days",
+  ]
+  expect tab.texts(css(".paper dd")) == ["6,000", "4,000", "9,500", "500"]
+  expect tab.attribute(css(".paper section:first-of-type .share i"), "style") == "width: 60%;"
+  expect tab.texts(css(".paper li")) == [
+    "Stay open all day. A refill trip doesn't pay.",
+    "Leave at 10:15 and be back by 10:45 with 9,000 cash and 1,000 phone.",
+    "If you can't leave, open with 9,500 cash and 500 phone. That gives up KSh 20.",
+    "Opening cash from 9,000 to 10,000 earns within 2% of the target.",
+  ]
+}
+
+test "a kind with no customers has no target" {
+  var book = small_shop()
+  for edit day in book.kinds[1].days { day.entries.clear() }
+  tab = open_book(book)
+  tab.click("Morning card")
+  expect tab.is_visible("There's no target until some customers are entered.")
+  expect tab.count(css(".paper dd")) == 2
+}
