@@ -42,6 +42,8 @@ html, body { background: var(--desk); }
 .top [role="tablist"] { align-self: stretch; margin: 0; border: 0; box-shadow: none; }
 .top [role="tab"] { height: auto; min-height: 2.75rem; }
 
+.history { display: flex; margin-inline-start: auto; }
+
 main > [role="tabpanel"] { padding: 0; }
 main { padding: 1rem max(1rem, 50vw - 40rem) 3rem; }
 
@@ -69,6 +71,8 @@ main { padding: 1rem max(1rem, 50vw - 40rem) 3rem; }
 .panel h2 { font-size: 1rem; }
 .panel :is(h2, p, dl, dd, figure) { margin: 0; }
 
+.pair { display: grid; grid-template-columns: repeat(2, minmax(0, 1fr)); align-items: end; gap: 0.75rem; }
+
 .cash { color: var(--cash-text); }
 .phone { color: var(--phone-text); }
 .hint { margin: 0; color: var(--muted-foreground); font-size: 0.85rem; }
@@ -89,7 +93,9 @@ main { padding: 1rem max(1rem, 50vw - 40rem) 3rem; }
 .pills [role="tab"]::after { display: none; }
 .pills [role="tab"][aria-selected="true"] { color: var(--background); background: var(--foreground); border-color: transparent; }
 
-@media (width < 40rem) {
+@media (width < 48rem) {
+  .top { gap: 0; }
+  .top [role="tablist"] { order: 1; width: 100%; justify-content: space-between; }
   .panel { padding: 0.9rem; }
 }
 

@@ -1,7 +1,10 @@
+import icons { Icon }
 import widgets/tabs
 import widgets/tooltips
 import ./card/card { CardScreen }
 import ./plan/plan { PlanScreen }
+import ./shop/shop { ShopScreen }
+import ./state/saved
 import ./state/screen { Screen }
 
 view Page() {
@@ -16,11 +19,32 @@ view Page() {
     >
       view label(item) { "{item.label}" }
     </tabs.Tabs>
+    <div class="history">
+      <button
+        class="ghost icon"
+        aria-label="Undo"
+        data-tip="Undo"
+        disabled={not saved.can_undo}
+        on.click={saved.step_back()}
+      >
+        <Icon name={icons.undo_2}/>
+      </button>
+      <button
+        class="ghost icon"
+        aria-label="Redo"
+        data-tip="Redo"
+        disabled={not saved.can_redo}
+        on.click={saved.step_forward()}
+      >
+        <Icon name={icons.redo_2}/>
+      </button>
+    </div>
   </header>
   <main>
     <tabs.Panel id="screens">
       match screen.current {
         :plan => <PlanScreen/>
+        :shop => <ShopScreen/>
         :card => <CardScreen/>
       }
     </tabs.Panel>

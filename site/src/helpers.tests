@@ -46,3 +46,8 @@ pub fn open_book(book: Book) -> BrowserTab {
 }
 
 pub fn open_shop() -> BrowserTab { open_book(small_shop()) }
+
+pub fn enter(tab: BrowserTab, field: Str, text: Str) {
+  tab.type(field, text)
+  tab.press("enter")
+}

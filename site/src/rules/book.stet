@@ -25,6 +25,15 @@ pub fn Terms.leaving_at(self, leaves: Minute) -> Absence {
   Absence { leaves, minutes: @minutes, fare: @fare }
 }
 
+// Either end of the hours pushes the other along, if it passes it.
+pub fn Terms.set_earliest(edit self, earliest: Minute) {
+  self = Terms { ..self, earliest, latest: max(earliest, @latest) }
+}
+
+pub fn Terms.set_latest(edit self, latest: Minute) {
+  self = Terms { ..self, earliest: min(@earliest, latest), latest }
+}
+
 // The trips that are worth trying.
 pub fn Terms.absences(self) -> List<Absence> {
   var absences = List<Absence>()

@@ -1,11 +1,15 @@
 // The book that's kept in this browser, and the part of it that's being looked at.
 import storage
+import extra/undo
 import ../rules/book { Book }
 import ../rules/example
 
 const example_shop = example.shop()
 
-live slot = storage.slot("book", example_shop)
+var history = undo.History<Book>.new(max_steps: 100)
+
+// Going back to a version from before another tab's change would erase that change.
+live slot = storage.slot("book", example_shop, on.outside_change: @history.clear())
 
 var kind_id = 0
 var day_id = 0
@@ -16,6 +20,25 @@ pub live book: Book = @slot.value
 pub live kind = @book.kinds.first_where(it => it.id == @kind_id) else @book.kinds[0]
 
 pub live day = @kind.days.first_where(it => it.id == @day_id) else @kind.days[0]
+
+pub live can_undo = @history.can_undo()
+pub live can_redo = @history.can_redo()
+
+pub fn change(make_change: pure fn(edit Book)) {
+  before = copy @book
+  @slot.change(it => make_change(edit it))
+  if @book != before { @history.record(before) }
+}
+
+pub fn step_back() {
+  var version = copy @book
+  if @history.undo(edit version) { @slot.set(version) }
+}
+
+pub fn step_forward() {
+  var version = copy @book
+  if @history.redo(edit version) { @slot.set(version) }
+}
 
 pub fn choose_kind(id: Int) { (@kind_id, @day_id) = (id, 0) }
 

@@ -1,0 +1,84 @@
+// The facts about the shop that hold on every kind of day.
+import ../rules/book { minutes_between_departures }
+import ../rules/customer { Minute, minutes_a_day }
+import ../state/saved
+import ../words { clock }
+
+pub view ShopScreen() {
+  <div class="shop">
+    <div class="pile">
+      <Agent/>
+      <TripTerms/>
+    </div>
+  </div>
+}
+
+view Agent() {
+  <section class="panel">
+    <h2>"The agent"</h2>
+    <label>
+      "Shop name"
+      <input
+        value={saved.book.shop}
+        on.change={if not value.is_blank() { saved.change(it => it.shop = value.trim()) }}
+      />
+    </label>
+    <label>
+      "Working capital, in KSh"
+      <input
+        inputmode="numeric"
+        value={saved.book.capital}
+        on.change={saved.change(it => it.capital = value)}
+      />
+    </label>
+    <p class="hint">"That's her cash and her phone balance together, without any commission."</p>
+  </section>
+}
+
+view TripTerms() {
+  live terms = saved.book.terms
+
+  <section class="panel">
+    <h2>"A refill trip"</h2>
+    <div class="pair">
+      <label>
+        "Minutes closed"
+        <input
+          inputmode="numeric"
+          value={@terms.minutes}
+          on.change={saved.change(it => it.terms.minutes = value)}
+        />
+      </label>
+      <label>
+        "Return fare, in KSh"
+        <input
+          inputmode="numeric"
+          value={@terms.fare}
+          on.change={saved.change(it => it.terms.fare = value)}
+        />
+      </label>
+      <Departure
+        label="Earliest time to leave"
+        minute={@terms.earliest}
+        on.choose={saved.change(it => it.terms.set_earliest(value))}
+      />
+      <Departure
+        label="Latest time to leave"
+        minute={@terms.latest}
+        on.choose={saved.change(it => it.terms.set_latest(value))}
+      />
+    </div>
+    <p class="hint">"Keep to the hours when the bank or the super agent will be open."</p>
+  </section>
+}
+
+view Departure(label: Str, minute: Minute, on.choose: Minute) {
+  <label>
+    {label}
+    <select value={minute} on.change={on.choose(value)}>
+      for choice in 0..minutes_a_day by minutes_between_departures {
+        <option value="{choice}">{clock(choice)}</option>
+      }
+    </select>
+  </label>
+}

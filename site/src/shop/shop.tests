@@ -1,0 +1,78 @@
+import test_tabs { BrowserTab, css, open_tab }
+import ../helpers { enter, open_shop }
+
+with test_tabs
+
+fn open_settings() -> BrowserTab {
+  tab = open_shop()
+  tab.click("Shop")
+  tab
+}
+
+fn figures(tab: BrowserTab) -> List<Text> {
+  tab.click("Plan")
+  tab.texts(css("#opening dd"))
+}
+
+test "a new capital is divided to the shilling, and is still there after a reload" {
+  tab = open_settings()
+  enter(tab, "Working capital, in KSh", "20,001")
+  tab.reload()
+  expect figures(tab) == ["KSh 10,000", "KSh 10,001", "KSh 110"]
+}
+
+test "a split and a trip that were being tried are fitted to a smaller capital" {
+  tab = open_shop()
+  tab.type("Opening cash", "90")
+  tab.click("Make the trip")
+  tab.type("Cash after the trip", "100")
+  tab.click("Shop")
+  enter(tab, "Working capital, in KSh", "4000")
+  expect figures(tab)[..2] == ["KSh 4,000", "KSh 0"]
+  expect tab.texts(css(".refill > p")) == ["Back with 4,000 cash and 0 phone"]
+}
+
+test "a capital that makes no sense isn't kept" {
+  tab = open_settings()
+  for typed in ["", "0", "-5", "12.5", "lots", "10000001"] {
+    enter(tab, "Working capital, in KSh", typed)
+    expect tab.is_disabled("Undo")
+  }
+
+  expect figures(tab)[..2] == ["KSh 5,000", "KSh 5,000"]
+}
+
+test "the trip's terms change the advice" {
+  tab = open_settings()
+  enter(tab, "Minutes closed", "20")
+  enter(tab, "Return fare, in KSh", "45")
+
+  // The earliest time is pulled back by a latest that passes it.
+  tab.type("Earliest time to leave", "11:00")
+  tab.type("Latest time to leave", "10:30")
+  expect tab.value("Earliest time to leave") == tab.value("Latest time to leave")
+  tab.click("Morning card")
+  expect tab.is_visible("Leave at 10:30 and be back by 10:50 with 9,000 cash and 1,000 phone.")
+  expect tab.is_visible("About KSh 120 a day")
+}
+
+test "a change can be undone and redone" {
+  tab = open_settings()
+  expect tab.is_disabled("Undo")
+  enter(tab, "Shop name", " Duka la Amina ")
+  enter(tab, "Shop name", "  ")
+  expect tab.value("Shop name") == "Duka la Amina"
+  tab.click("Undo")
+  expect tab.value("Shop name") == "Test shop" and tab.is_disabled("Undo")
+  tab.click("Redo")
+  expect tab.value("Shop name") == "Duka la Amina"
+}
+
+test "Undo doesn't erase what another tab has done since" {
+  first = open_settings()
+  enter(first, "Shop name", "Duka")
+  second = open_tab("/")
+  second.click("Shop")
+  enter(second, "Minutes closed", "60")
+  expect first.value("Minutes closed") == "60" and first.is_disabled("Undo")
+}
