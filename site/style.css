@@ -5,6 +5,9 @@
 :root {
   --radius: 10px;
 
+  /* Tables and fields sit on panels, and the page itself has the color `--desk`. */
+  --background: var(--card);
+
   /* Cash is always ochre and the phone's balance is always blue. Green is kept for commission. */
   --cash: light-dark(#eeb04a, #c98d2c);
   --cash-soft: light-dark(#fbe3b5, #5d431b);
@@ -98,9 +101,6 @@ main { padding: 1rem max(1rem, 50vw - 40rem) 3rem; }
   .top [role="tablist"] { order: 1; width: 100%; justify-content: space-between; }
   .panel { padding: 0.9rem; }
 }
-
-/* A table sits on its panel, and not on the page's own color. */
-.panel { --background: var(--card); }
 
 @media print {
   html, body { background: none; }

@@ -1,5 +1,6 @@
 import icons { Icon }
 import widgets/tabs
+import widgets/toasts
 import widgets/tooltips
 import ./card/card { CardScreen }
 import ./plan/plan { PlanScreen }
@@ -49,5 +50,6 @@ view Page() {
       }
     </tabs.Panel>
   </main>
+  <toasts.ToastList/>
   <tooltips.Tooltips delay={80ms}/>
 }

@@ -1,6 +1,6 @@
 // A shop that's small enough to work out by hand, for the page's tests.
 import json
-import test_tabs { BrowserTab, open_tab }
+import test_tabs { BrowserTab, css, open_tab }
 import ./rules/book { Book, Day, Kind, Terms }
 import ./rules/customer { Amount, Customer, Errand, Minute }
 import ./rules/tariff { Band, Tariff }
@@ -49,5 +49,12 @@ pub fn open_shop() -> BrowserTab { open_book(small_shop()) }
 
 pub fn enter(tab: BrowserTab, field: Str, text: Str) {
   tab.type(field, text)
+  tab.press("enter")
+}
+
+// Changes the cell of a grid that shows `was`.
+pub fn edit_cell(tab: BrowserTab, was: Str, now: Str) {
+  tab.double_click(css("td", text: was))
+  tab.type(css("td input:focus"), now)
   tab.press("enter")
 }

@@ -1,0 +1,32 @@
+import test_tabs { BrowserTab, css }
+import ../helpers { edit_cell, open_shop }
+
+with test_tabs
+
+fn open_rates() -> BrowserTab {
+  tab = open_shop()
+  tab.click("Shop")
+  tab
+}
+
+fn cells(tab: BrowserTab) -> List<Text> {
+  tab.texts(css("#rates tbody td")).filter(text => text != "")
+}
+
+test "a changed rate changes the commission" {
+  tab = open_rates()
+  expect cells(tab) == ["1", "4,999", "20", "10", "5,000", "and above", "100", "60"]
+  edit_cell(tab, "60", "90")
+  tab.click("Plan")
+  expect tab.texts(css("#opening dd"))[2] == "KSh 75"
+}
+
+test "bands are added and removed, and two can't start together" {
+  tab = open_rates()
+  tab.click("Add a band")
+  edit_cell(tab, "10,000", "5000")
+  expect tab.is_visible("Two bands can't start at the same amount.")
+  tab.click(css("#rates tbody input[aria-label*='5']"))
+  tab.click("Remove ticked")
+  expect cells(tab) == ["1", "9,999", "20", "10", "10,000", "and above", "100", "60"]
+}
