@@ -3,6 +3,7 @@ import widgets/tabs
 import widgets/toasts
 import widgets/tooltips
 import ./card/card { CardScreen }
+import ./days/days { DaysScreen }
 import ./plan/plan { PlanScreen }
 import ./shop/shop { ShopScreen }
 import ./state/saved
@@ -45,6 +46,7 @@ view Page() {
     <tabs.Panel id="screens">
       match screen.current {
         :plan => <PlanScreen/>
+        :days => <DaysScreen/>
         :shop => <ShopScreen/>
         :card => <CardScreen/>
       }

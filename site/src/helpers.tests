@@ -47,6 +47,12 @@ pub fn open_book(book: Book) -> BrowserTab {
 
 pub fn open_shop() -> BrowserTab { open_book(small_shop()) }
 
+pub fn open_days() -> BrowserTab {
+  tab = open_shop()
+  tab.click("Days")
+  tab
+}
+
 pub fn enter(tab: BrowserTab, field: Str, text: Str) {
   tab.type(field, text)
   tab.press("enter")

@@ -2,6 +2,7 @@
 import widgets/tabs
 import ../kind_tabs { KindTabs }
 import ../state/saved
+import ../state/screen
 import ../state/trial
 import ../words { shillings }
 import ./advice { Advice }
@@ -18,16 +19,25 @@ pub view PlanScreen() {
         "{saved.book.shop} has {shillings(saved.book.capital)}. Slide to divide it between notes and the phone."
       </p>
     </div>
-    <tabs.Panel id="kinds" class="board">
-      <div class="pile">
-        <Opening/>
-        <Replay/>
-      </div>
-      <div class="pile side">
-        if trial.best is some(target) { <Advice target={target}/> }
-        <TripPanel/>
-      </div>
-      if trial.shown is some(replay) { <Unserved day_name={replay.name} steps={replay.steps}/> }
+    <tabs.Panel id="kinds" style.padding="0">
+      if trial.shown is some(replay) and trial.best is some(target) {
+        <div class="board">
+          <div class="pile">
+            <Opening/>
+            <Replay/>
+          </div>
+          <div class="pile side">
+            <Advice target={target}/>
+            <TripPanel/>
+          </div>
+          <Unserved day_name={replay.name} steps={replay.steps}/>
+        </div>
+      } else {
+        <div class="panel nothing">
+          <p>"No customers have been entered for {saved.kind.name} yet."</p>
+          <button class="primary" on.click={screen.show(:days)}>"Enter a day"</button>
+        </div>
+      }
     </tabs.Panel>
   </div>
 }

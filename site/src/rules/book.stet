@@ -44,10 +44,12 @@ pub fn Terms.absences(self) -> List<Absence> {
   absences
 }
 
+fn next_id(used: [Int]) -> Int { (used.max() else 0) + 1 }
+
 pub fn Day.customers(self) -> List<Customer> { @entries.map(entry => entry.customer) }
 
 pub fn Day.add(edit self, customers: [Customer]) {
-  first_id = (@entries.map(entry => entry.id).max() else 0) + 1
+  first_id = next_id(@entries.map(entry => entry.id))
   for at, customer in customers { @entries.push(Entry { id: first_id + at, customer }) }
 }
 
@@ -57,6 +59,29 @@ pub fn Day.queue(self, tariff: Tariff) -> Queue {
 
 // A day that has no customers hasn't been entered yet, so it's left out of every average.
 pub fn Kind.entered_days(self) -> List<Day> { @days.filter(day => not day.entries.is_empty()) }
+
+pub fn Kind.add_day(edit self, customers: [Customer]) {
+  id = next_id(@days.map(day => day.id))
+  var day = Day { id, name: "Day {id}" }
+  day.add(customers)
+  @days.push(day)
+}
+
+// A kind keeps its last day, and a book its last kind.
+pub fn Kind.remove_day(edit self, id: Int) {
+  others = @days.filter(day => day.id != id)
+  if not others.is_empty() { @days = others }
+}
+
+pub fn Book.remove_kind(edit self, id: Int) {
+  others = @kinds.filter(kind => kind.id != id)
+  if not others.is_empty() { @kinds = others }
+}
+
+pub fn Book.add_kind(edit self) {
+  id = next_id(@kinds.map(kind => kind.id))
+  @kinds.push(Kind { id, name: "New kind of day", days: [Day { id: 1, name: "Day 1" }] })
+}
 
 pub fn Book.outlook(self, kind: Kind) -> Outlook {
   Outlook(@capital, kind.entered_days().map(day => day.queue(@tariff)))

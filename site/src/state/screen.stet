@@ -2,6 +2,7 @@
 
 pub table Screen | label: Str {
   plan           | "Plan"
+  days           | "Days"
   shop           | "Shop"
   card           | "Morning card"
 }

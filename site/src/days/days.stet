@@ -1,0 +1,83 @@
+// The screen where the supervisor enters typical days.
+import icons { Icon }
+import random
+import widgets/tabs
+import widgets/toasts
+import ../kind_tabs { KindTabs }
+import ../rules/crowd
+import ../state/editing
+import ../state/saved
+
+pub view DaysScreen() {
+  <div class="screen">
+    <div class="bar">
+      <KindTabs/>
+      <button on.click={editing.add_kind()}><Icon name={icons.plus}/>"Add a kind of day"</button>
+    </div>
+    <tabs.Panel id="kinds" class="editor" key={saved.kind.id}>
+      <KindPanel/>
+      <tabs.Panel id="days" class="day" key={saved.day.id}><DayPanel/></tabs.Panel>
+    </tabs.Panel>
+  </div>
+}
+
+view KindPanel() {
+  fn add_similar() {
+    var rng = random.new(Random.below(1_000_000_000))
+    editing.add_day(crowd.vary(saved.day.customers(), edit rng))
+  }
+
+  fn remove() {
+    toasts.show("Removed {saved.kind.name}. Undo brings it back.")
+    editing.remove_kind()
+  }
+
+  <section class="panel">
+    <label>
+      "Kind of day" <input value={saved.kind.name} on.change={editing.rename_kind(value)}/>
+    </label>
+    <tabs.Tabs
+      id="days"
+      class="day-list"
+      aria-label="Days"
+      is_vertical={true}
+      items={saved.kind.days.map(day => day.id)}
+      selected={saved.day.id}
+      on.select={saved.choose_day(value)}
+    >
+      view label(id) {
+        day = saved.kind.days.first_where(it => it.id == id) else return
+        <b>{day.name}</b>
+        <small>{day.entries.size.with_noun("customer", "customers")}</small>
+      }
+    </tabs.Tabs>
+    <button on.click={editing.add_day([])}><Icon name={icons.plus}/>"Add a blank day"</button>
+    <button disabled={saved.day.entries.is_empty()} on.click={add_similar()}>
+      <Icon name={icons.shuffle}/>"Add a similar day"
+    </button>
+    <p class="hint">
+      "A target is safer if it's tried on several days. A similar day shifts this one's times and sums a little."
+    </p>
+    <button class="ghost danger" disabled={saved.book.kinds.size == 1} on.click={remove()}>
+      "Remove this kind of day"
+    </button>
+  </section>
+}
+
+view DayPanel() {
+  fn remove() {
+    toasts.show("Removed {saved.day.name}. Undo brings it back.")
+    editing.remove_day()
+  }
+
+  <section class="panel">
+    <div class="title">
+      <label>
+        "Name of this day" <input value={saved.day.name} on.change={editing.rename_day(value)}/>
+      </label>
+      <button class="ghost danger" disabled={saved.kind.days.size == 1} on.click={remove()}>
+        "Remove this day"
+      </button>
+    </div>
+  </section>
+}

@@ -1,0 +1,50 @@
+import test_tabs { BrowserTab, css }
+import ../helpers { enter, open_days }
+
+with test_tabs
+
+fn days(tab: BrowserTab) -> List<Text> { tab.texts(css(".day-list :is(b, small)")) }
+
+test "a blank day is added and named, and doesn't lower the average" {
+  tab = open_days()
+  tab.click("Add a blank day")
+  expect tab.is_disabled("Add a similar day")
+  enter(tab, "Name of this day", "Saturday")
+  expect days(tab) == ["Tuesday", "3 customers", "Friday", "3 customers", "Saturday", "0 customers"]
+  tab.click("Plan")
+  expect tab.texts(css("#opening dd"))[2] == "KSh 60"
+  expect tab.texts(css(".summary b")) == ["Tuesday", "Friday"]
+}
+
+test "a name that's left half typed goes to the day that it was typed for" {
+  tab = open_days()
+  tab.type("Name of this day", "Monday")
+  tab.click(css("b", text: "Friday"))
+  expect days(tab) == ["Monday", "3 customers", "Friday", "3 customers"]
+  expect tab.value("Name of this day") == "Friday"
+}
+
+test "a similar day has as many customers, and the last day can't be removed" {
+  tab = open_days()
+  tab.click("Add a similar day")
+  expect days(tab)[4..] == ["Day 3", "3 customers"]
+  tab.click("Remove this day")
+  tab.click("Remove this day")
+  expect days(tab) == ["Friday", "3 customers"] and tab.is_disabled("Remove this day")
+  tab.click("Undo")
+  expect days(tab) == ["Tuesday", "3 customers", "Friday", "3 customers"]
+}
+
+test "a new kind of day asks for customers, and the last kind can't be removed" {
+  tab = open_days()
+  tab.click("Add a kind of day")
+  enter(tab, "Kind of day", "Harvest")
+  expect tab.texts(css(".pills [role=tab]")) == ["Market", "Payday", "Harvest"]
+  tab.click("Plan")
+  expect tab.is_visible("No customers have been entered for Harvest yet.")
+  tab.click("Enter a day")
+  tab.click("Remove this kind of day")
+  tab.click("Remove this kind of day")
+  expect tab.texts(css(".pills [role=tab]")) == ["Payday"]
+    and tab.is_disabled("Remove this kind of day")
+}

@@ -1,0 +1,52 @@
+// Changes to the chosen kind of day, and to its chosen day.
+import ../rules/book { Day, Kind }
+import ../rules/customer { Customer }
+import ./saved
+import ./trial
+
+fn change_kind(make_change: pure fn(edit Kind)) {
+  id = saved.kind.id
+  saved.change(
+    book => for edit kind in book.kinds {
+      if kind.id == id { make_change(edit kind) }
+    }
+  )
+}
+
+pub fn change_day(make_change: pure fn(edit Day)) {
+  id = saved.day.id
+  change_kind(
+    kind => for edit day in kind.days {
+      if day.id == id { make_change(edit day) }
+    }
+  )
+}
+
+pub fn add_kind() {
+  saved.change(book => book.add_kind())
+  trial.choose_kind(saved.book.kinds[saved.book.kinds.size - 1].id)
+}
+
+pub fn rename_kind(name: Str) {
+  if not name.is_blank() { change_kind(kind => kind.name = name.trim()) }
+}
+
+pub fn remove_kind() {
+  id = saved.kind.id
+  saved.change(book => book.remove_kind(id))
+  trial.leave_at(none)
+}
+
+pub fn add_day(customers: [Customer]) {
+  change_kind(kind => kind.add_day(customers))
+  saved.choose_day(saved.kind.days[saved.kind.days.size - 1].id)
+}
+
+pub fn rename_day(name: Str) {
+  if not name.is_blank() { change_day(day => day.name = name.trim()) }
+}
+
+pub fn remove_day() {
+  id = saved.day.id
+  change_kind(kind => kind.remove_day(id))
+}
