@@ -7,6 +7,7 @@ import ../kind_tabs { KindTabs }
 import ../rules/crowd
 import ../state/editing
 import ../state/saved
+import ./paste { PasteDialog }
 
 pub view DaysScreen() {
   <div class="screen">
@@ -65,6 +66,8 @@ view KindPanel() {
 }
 
 view DayPanel() {
+  var is_pasting = false
+
   fn remove() {
     toasts.show("Removed {saved.day.name}. Undo brings it back.")
     editing.remove_day()
@@ -79,5 +82,11 @@ view DayPanel() {
         "Remove this day"
       </button>
     </div>
+    <div class="row">
+      <button on.click={@is_pasting = true}>
+        <Icon name={icons.clipboard_paste}/>"Paste a logbook"
+      </button>
+    </div>
+    if @is_pasting { <PasteDialog on.close={@is_pasting = false}/> }
   </section>
 }

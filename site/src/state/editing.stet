@@ -50,3 +50,5 @@ pub fn remove_day() {
   id = saved.day.id
   change_kind(kind => kind.remove_day(id))
 }
+
+pub fn add_customers(customers: [Customer]) { change_day(day => day.add(customers)) }

@@ -1,0 +1,27 @@
+import test_tabs { css }
+import ../helpers { open_days }
+
+with test_tabs
+
+test "a pasted logbook joins the chosen day, once every line can be read" {
+  tab = open_days()
+  tab.click("Paste a logbook")
+  expect tab.is_disabled("Add 0 customers")
+  tab.type(css("#logbook"), "08:30 deposit 1,000\n12:00 loan 50\nnoon")
+  expect tab.is_visible("Line 2 can't be read: “12:00 loan 50”. Nor can 1 more.")
+  expect tab.is_disabled("Add 1 customer")
+
+  // The early deposit brings in just enough cash for the withdrawal of 6,000.
+  tab.type(css("#logbook"), "08:30 deposit 1,000\n12:00 deposit 50")
+  tab.click("Add 2 customers")
+  tab.click("Plan")
+  expect tab.texts(css(".summary > *"))[..3] == ["Tuesday", "KSh 130", "1 not served"]
+}
+
+test "a paste that's canceled adds nobody" {
+  tab = open_days()
+  tab.click("Paste a logbook")
+  tab.type(css("#logbook"), "08:30 deposit 1,000")
+  tab.click("Cancel")
+  expect tab.is_disabled("Undo") and not tab.is_visible(css("#logbook"))
+}

@@ -1,0 +1,77 @@
+// Reads times, sums and logbook lines as people write them.
+import ./customer { Amount, Customer, Errand, Minute }
+
+// Reads "09:15", "9.15", "09:15:42", "2:30 pm" or "2pm". A bare "9" could be either end of the day.
+pub fn read_time(typed: Str) -> Minute? {
+  text = typed.trim().lower_ascii().replace(".", ":")
+  is_pm = text.ends_with("pm")
+  is_twelve_hour = is_pm or text.ends_with("am")
+  digits = if is_twelve_hour { text.first_bytes(text.size - 2).trim() } else { text[..] }
+  parts = digits.split(':').list()
+  if parts.size > 3 or (parts.size == 1 and not is_twelve_hour) { return none }
+  if parts[1..].any(part => part.size != 2 or (part.parse_digits(10) else 60) >= 60) { return none }
+
+  hour = try parts[0].parse_digits(10)
+  minute = try (parts.get(1) else "0").parse_digits(10)
+  if is_twelve_hour {
+    if not (1 <= hour <= 12) { return none }
+    return Minute.of((hour % 12 + if is_pm { 12 } else { 0 }) * 60 + minute)
+  }
+
+  if hour < 24 { Minute.of(hour * 60 + minute) } else { none }
+}
+
+// Reads "2500", "2,500", "2500.00" or "2500/=". Cents are refused, and never rounded.
+fn read_amount(word: Str) -> Amount? {
+  whole = word.strip_suffix("/=") else word.strip_suffix(".00") else word
+  groups = whole.split(',').list()
+  is_grouped = 1 <= groups[0].size <= 3 and groups[1..].all(group => group.size == 3)
+  if groups.size > 1 and not is_grouped { return none }
+  Amount.of(try groups.join("").parse_digits(10))
+}
+
+table read_errand(word: Str) -> Errand? {
+  "withdrawal" or "withdraw" or "w" or "toa" => :withdrawal
+  "deposit" or "d" or "weka"                 => :deposit
+  else                                       => none
+}
+
+// A comma separates cells, unless it's between two digits.
+fn spaced(line: Str) -> Text {
+  bytes = List.filled_by(line.size, at => {
+    is_in_number = 0 < at < line.size - 1 and line[at - 1].is_digit() and line[at + 1].is_digit()
+    if line[at] is ';' | '"' or (line[at] == ',' and not is_in_number) { ' ' } else { line[at] }
+  })
+
+  bytes.utf8_lossy()
+}
+
+fn read_line(line: Str) -> Customer? {
+  text = spaced(line).lower_ascii().replace("ksh", " ").replace("kes", " ")
+  words = text.words().list()
+  if words.size < 3 { return none }
+  (time, errand, amount) = (words[..words.size - 2], words[words.size - 2], words[words.size - 1])
+  Customer {
+    minute: try read_time(time.join(" ")),
+    errand: try read_errand(errand),
+    amount: try read_amount(amount),
+  }
+}
+
+// `unread` has the number of each line that isn't a customer, counting from 1.
+pub data Reading { customers: List<Customer>, unread: List<Int> }
+
+// Blank lines are skipped, and so is a first line of headings.
+pub fn read(text: Str) -> Reading {
+  var customers = List<Customer>(), unread = List<Int>()
+  for at, line in text.lines() {
+    is_headings = at == 0 and not line.bytes.any(byte => byte.is_digit())
+    if line.is_blank() or is_headings { continue }
+    match read_line(line) {
+      some(found) => customers.push(found)
+      none => unread.push(at + 1)
+    }
+  }
+
+  Reading { customers, unread }
+}

@@ -1,0 +1,49 @@
+test "times are read on either clock" {
+  for (text, minute) in [
+    ("9:05", 545), ("09.05", 545), ("23:59:59", 1439), ("2:30 PM", 870), ("12am", 0), ("12pm", 720),
+  ] {
+    expect read_time(text).map(it => Int(it)) == minute
+  }
+}
+
+test "a time that's unclear or impossible is refused" {
+  for text in ["", "9", "9:5", "24:00", "9:60", "13pm", "0am", "-1:00", "am", "1:00:00:00"] {
+    expect read_time(text) is none
+  }
+}
+
+test "a line may come from a notebook, a spreadsheet or a CSV file" {
+  lines = [
+    "09:15 withdrawal 2500",
+    "9.15 am\tW\tKSh 2,500.00",
+    `09:15,Withdraw,"2,500"`,
+    "09:15; toa; 2500/=",
+  ]
+  for line in lines {
+    expect read_line(line) == Customer { minute: 555, errand: :withdrawal, amount: 2500 }
+  }
+}
+
+test "a sum is never guessed at" {
+  for sum in ["0", "-500", "12.50", "25,00", "2500,300", "2 500", "2k", "10000001", ""] {
+    expect read_line("09:15 deposit {sum}") is none
+  }
+}
+
+test "headings and blank lines are skipped, and other lines are reported" {
+  reading = read("Time,Type,Amount\r\n09:00,d,100\r\n\r\nlunch\r\n10:00,loan,5\r\n")
+  expect reading == Reading {
+    customers: [Customer { minute: 540, errand: :deposit, amount: 100 }],
+    unread: [4, 5],
+  }
+}
+
+test "any customer who is written out reads back" (written: Customer) {
+  time = "{written.minute / 60}:{(written.minute % 60).zero_pad(2)}"
+  expect read("{time},{written.errand.label},{written.amount.with_commas()}").customers == [written]
+}
+
+test "no text makes it panic" (text: Text) {
+  _ = read(text)
+  _ = read_time(text)
+}
