@@ -7,6 +7,8 @@ import ../kind_tabs { KindTabs }
 import ../rules/crowd
 import ../state/editing
 import ../state/saved
+import ./customers { Customers }
+import ./one_customer { OneCustomer }
 import ./paste { PasteDialog }
 
 pub view DaysScreen() {
@@ -88,5 +90,10 @@ view DayPanel() {
       </button>
     </div>
     if @is_pasting { <PasteDialog on.close={@is_pasting = false}/> }
+  </section>
+  <section class="panel">
+    <h2>"Customers"</h2>
+    <OneCustomer/>
+    if not saved.day.entries.is_empty() { <Customers/> }
   </section>
 }

@@ -53,6 +53,11 @@ pub fn Day.add(edit self, customers: [Customer]) {
   for at, customer in customers { @entries.push(Entry { id: first_id + at, customer }) }
 }
 
+// Each of these takes the place of the entry that has its id.
+pub fn Day.correct(edit self, corrected: [Entry]) {
+  @entries = @entries.map(entry => corrected.first_where(it => it.id == entry.id) else entry)
+}
+
 pub fn Day.queue(self, tariff: Tariff) -> Queue {
   Queue(@customers().map(customer => Visit { customer, commission: tariff.commission(customer) }))
 }

@@ -1,0 +1,72 @@
+// The chosen day's customers, in a grid that's edited as a spreadsheet is.
+import fields
+import extra/data_table { FilterOption }
+import extra/data_table/grid
+import ../rules/book { Entry }
+import ../rules/customer { Amount, Customer, Errand }
+import ../rules/logbook { read_time }
+import ../state/editing
+import ../state/saved
+import ../words { clock, shillings }
+
+type TimeText = Text where read_time(it) is not none, "Enter a time such as 09:30 or 2:30 pm."
+
+data Row { id: Int, time: TimeText, errand: Errand, amount: Amount }
+Row is fields.Fields
+
+fn to_row(entry: Entry) -> Row {
+  it = entry.customer
+  Row { id: entry.id, time: clock(it.minute), errand: it.errand, amount: it.amount }
+}
+
+fn Row.entry(self) -> Entry {
+  minute = read_time(@time) else panic("a row's time can always be read")
+  Entry { id: @id, customer: Customer { minute, errand: @errand, amount: @amount } }
+}
+
+fn apply(edits: [grid.Edit<Row>]) {
+  entries = edits.map(change => change.after.entry())
+  editing.change_day(day => day.correct(entries))
+}
+
+pub view Customers() {
+  live errands = Errand.all.map(errand => FilterOption { value: errand.name, label: errand.label })
+  live columns = [
+    data_table.column("time", "Time"),
+    data_table.column("errand", "Wants", options: @errands),
+    data_table.column("amount", "Amount"),
+  ]
+  live table = data_table.table(
+    saved.day.entries.map(to_row),
+    row => "{row.id}",
+    @columns,
+    default_sort: "time",
+    is_paged: false,
+    selectable: true,
+  )
+  live cursor = grid.cursor(@table, can_edit: (_, _) => true, on.edit: apply(value))
+
+  fn remove_ticked() {
+    ticked = @table.selected_rows().map(row => row.id)
+    editing.change_day(day => day.entries.retain(entry => not ticked.has(entry.id)))
+    @table.clear_selection()
+  }
+
+  <div class="bar">
+    <p class="hint">"Double-click a cell to change it."</p>
+    <button class="small" disabled={@table.selected_rows().is_empty()} on.click={remove_ticked()}>
+      "Remove ticked"
+    </button>
+  </div>
+  <grid.Grid
+    table={@table}
+    cursor={@cursor}
+    label="Customers"
+    id="customers"
+    style.max-height="24rem"
+  >
+    view cell(row, field) {
+      if field == "amount" { "{shillings(row.amount)}" } else { "{@table.cell_text(row, field)}" }
+    }
+  </grid.Grid>
+}

@@ -1,0 +1,43 @@
+import test_tabs { BrowserTab, css }
+import ../helpers { edit_cell, enter, open_days }
+
+with test_tabs
+
+fn cells(tab: BrowserTab) -> Text {
+  tab.texts(css("#customers tbody td")).filter(text => text != "").join(" ")
+}
+
+test "a customer is added once, in their place by the clock" {
+  tab = open_days()
+  tab.type("Arrives at", "9.30")
+  tab.type("Wants a", "Deposit")
+  enter(tab, "Amount, in KSh", "1,250")
+  expect tab.is_visible("Added a deposit of KSh 1,250 at 09:30.") and tab.is_focused("Arrives at")
+
+  tab.click("Add customer")
+  expect tab.is_visible("Enter a time, such as 09:30 or 2:30 pm, and an amount.")
+  expect cells(tab)
+    == "09:00 Withdrawal KSh 6,000 09:30 Deposit KSh 1,250 10:00 Deposit KSh 2,000 11:00 Withdrawal KSh 3,000"
+}
+
+test "a corrected time changes who can be served" {
+  tab = open_days()
+  edit_cell(tab, "10:00", "8:15 am")
+  edit_cell(tab, "11:00", "25:00")
+  tab.press("escape")
+  expect cells(tab)
+    == "08:15 Deposit KSh 2,000 09:00 Withdrawal KSh 6,000 11:00 Withdrawal KSh 3,000"
+  tab.click("Plan")
+  expect tab.texts(css(".summary small"))[0] == "KSh 110"
+}
+
+test "only the ticked customers of the chosen day are removed" {
+  tab = open_days()
+  tab.click(css("#customers thead input"))
+  tab.click(css("b", text: "Friday"))
+  expect tab.is_disabled("Remove ticked")
+  tab.click(css("#customers tbody input[aria-label*='10:30']"))
+  tab.click("Remove ticked")
+  expect cells(tab) == "09:15 Deposit KSh 1,000 11:40 Deposit KSh 7,000"
+  expect tab.texts(css(".day-list small")) == ["3 customers", "2 customers"]
+}
