@@ -7,7 +7,9 @@ import ../kind_tabs { KindTabs }
 import ../rules/crowd
 import ../state/editing
 import ../state/saved
+import ./crowd_dialog { CrowdDialog }
 import ./customers { Customers }
+import ./demand { Demand }
 import ./one_customer { OneCustomer }
 import ./paste { PasteDialog }
 
@@ -69,6 +71,7 @@ view KindPanel() {
 
 view DayPanel() {
   var is_pasting = false
+  var is_adding_crowd = false
 
   fn remove() {
     toasts.show("Removed {saved.day.name}. Undo brings it back.")
@@ -84,11 +87,18 @@ view DayPanel() {
         "Remove this day"
       </button>
     </div>
+    if saved.day.entries.is_empty() {
+      <p class="empty">"This day has no customers yet, so it's left out of the plan. Describe a crowd, paste a logbook, or add them one by one."</p>
+    } else {
+      <Demand customers={saved.day.customers()}/>
+    }
     <div class="row">
+      <button on.click={@is_adding_crowd = true}><Icon name={icons.users}/>"Add a crowd"</button>
       <button on.click={@is_pasting = true}>
         <Icon name={icons.clipboard_paste}/>"Paste a logbook"
       </button>
     </div>
+    if @is_adding_crowd { <CrowdDialog on.close={@is_adding_crowd = false}/> }
     if @is_pasting { <PasteDialog on.close={@is_pasting = false}/> }
   </section>
   <section class="panel">
