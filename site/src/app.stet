@@ -1,4 +1,5 @@
 import icons { Icon }
+import widgets/dialog
 import widgets/tabs
 import widgets/toasts
 import widgets/tooltips
@@ -43,6 +44,9 @@ view Page() {
     </div>
   </header>
   <main>
+    if saved.is_unreadable {
+      <p class="alert warning" role="alert">"The shop that this browser had saved couldn't be read, so this is the example."</p>
+    }
     <tabs.Panel id="screens">
       match screen.current {
         :plan => <PlanScreen/>
@@ -52,6 +56,7 @@ view Page() {
       }
     </tabs.Panel>
   </main>
+  <dialog.ConfirmDialog/>
   <toasts.ToastList/>
   <tooltips.Tooltips delay={80ms}/>
 }

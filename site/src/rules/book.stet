@@ -83,11 +83,34 @@ pub fn Book.remove_kind(edit self, id: Int) {
   if not others.is_empty() { @kinds = others }
 }
 
+fn blank_kind(id: Int, name: Str) -> Kind {
+  Kind { id, name, days: [Day { id: 1, name: "Day 1" }] }
+}
+
 pub fn Book.add_kind(edit self) {
   id = next_id(@kinds.map(kind => kind.id))
-  @kinds.push(Kind { id, name: "New kind of day", days: [Day { id: 1, name: "Day 1" }] })
+  @kinds.push(blank_kind(id, "New kind of day"))
 }
 
 pub fn Book.outlook(self, kind: Kind) -> Outlook {
   Outlook(@capital, kind.entered_days().map(day => day.queue(@tariff)))
+}
+
+// A book for another agent, with the same settings and kinds of day, but no customers.
+pub fn Book.blanked(self) -> Book {
+  Book { ..self, shop: "New shop", kinds: @kinds.map(kind => blank_kind(kind.id, kind.name)) }
+}
+
+// Reads a saved file. It may have been edited by hand, so its ids are given out afresh.
+pub fn read(text: Str) -> Book? {
+  var found = try json.try_decode<Book>(text)
+  for kind_at, edit kind in found.kinds {
+    kind.id = kind_at + 1
+    for day_at, edit day in kind.days {
+      day.id = day_at + 1
+      for entry_at, edit entry in day.entries { entry.id = entry_at + 1 }
+    }
+  }
+
+  found
 }

@@ -15,3 +15,8 @@ test "a day with no customers is left out" {
 test "a book reads back as it was saved" {
   expect json.try_decode<Book>(json.encode(example.shop())) == example.shop()
 }
+
+test "a file whose ids clash is given new ones" {
+  text = json.encode(example.shop()).replace(`"id":2,`, `"id":1,`)
+  expect read(text) == example.shop()
+}

@@ -3,6 +3,7 @@ import ../rules/book { minutes_between_departures }
 import ../rules/customer { Minute, minutes_a_day }
 import ../state/saved
 import ../words { clock }
+import ./files { ShopFiles }
 import ./rates { Rates }
 
 pub view ShopScreen() {
@@ -10,6 +11,7 @@ pub view ShopScreen() {
     <div class="pile">
       <Agent/>
       <TripTerms/>
+      <ShopFiles/>
     </div>
     <Rates/>
   </div>

@@ -4,7 +4,7 @@ import extra/undo
 import ../rules/book { Book }
 import ../rules/example
 
-const example_shop = example.shop()
+pub const example_shop = example.shop()
 
 var history = undo.History<Book>.new(max_steps: 100)
 
@@ -15,6 +15,8 @@ var kind_id = 0
 var day_id = 0
 
 pub live book: Book = @slot.value
+pub live is_example = @book == example_shop
+pub live is_unreadable = @slot.is_unreadable
 
 // If the chosen kind or day has gone, the first takes its place.
 pub live kind = @book.kinds.first_where(it => it.id == @kind_id) else @book.kinds[0]

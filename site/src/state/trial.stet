@@ -80,3 +80,5 @@ pub fn choose_kind(id: Int) {
   saved.choose_kind(id)
   leave_at(none)
 }
+
+pub fn start_over() { (@wanted_cash, @wanted_refill, @wanted_departure) = (none, none, none) }

@@ -1,0 +1,38 @@
+import test_tabs { BrowserTab, css, open_tab }
+import ../helpers { open_shop, small_shop }
+
+with test_tabs
+
+fn choose_file(tab: BrowserTab, text: Str) {
+  tab.add_file("shop.json", "application/json", text.bytes)
+  tab.type(css("input[type=file]"), "shop.json")
+}
+
+test "a file that's opened over the example takes its place" {
+  tab = open_tab("/")
+  tab.click("Shop")
+  choose_file(tab, json.encode(small_shop()))
+  expect tab.value("Shop name") == "Test shop"
+  tab.click("Save to a file")
+  expect tab.downloads().map(file => json.try_decode<Book>(file.text())) == [some(small_shop())]
+}
+
+test "a file that breaks a rule is refused" {
+  tab = open_shop()
+  tab.click("Shop")
+  choose_file(tab, json.encode(small_shop()).replace(`"amount":6000`, `"amount":-6000`))
+  expect tab.is_visible("That file isn't a shop that was saved from this page.")
+  expect tab.is_disabled("Undo")
+}
+
+test "a blank shop is started only after a yes, and keeps the kinds of day" {
+  tab = open_shop()
+  tab.click("Shop")
+  tab.click("Start a blank shop")
+  tab.click("Cancel")
+  expect tab.value("Shop name") == "Test shop"
+  tab.click("Start a blank shop")
+  tab.click("Replace")
+  tab.click("Plan")
+  expect tab.is_visible("No customers have been entered for Market yet.")
+}
