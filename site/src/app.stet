@@ -45,7 +45,9 @@ view Page() {
   </header>
   <main>
     if saved.is_unreadable {
-      <p class="alert warning" role="alert">"The shop that this browser had saved couldn't be read, so this is the example."</p>
+      <p class="alert warning" role="alert">
+        "The shop that this browser had saved couldn't be read, so this is the example."
+      </p>
     }
     <tabs.Panel id="screens">
       match screen.current {

@@ -32,9 +32,9 @@ fn apply(edits: [grid.Edit<Row>]) {
 pub view Customers() {
   live errands = Errand.all.map(errand => FilterOption { value: errand.name, label: errand.label })
   live columns = [
-    data_table.column("time", "Time"),
-    data_table.column("errand", "Wants", options: @errands),
-    data_table.column("amount", "Amount"),
+    data_table.column("time", "Time", width: 80),
+    data_table.column("errand", "Wants", options: @errands, width: 104),
+    data_table.column("amount", "Amount", width: 104),
   ]
   live table = data_table.table(
     saved.day.entries.map(to_row),

@@ -88,7 +88,9 @@ view DayPanel() {
       </button>
     </div>
     if saved.day.entries.is_empty() {
-      <p class="empty">"This day has no customers yet, so it's left out of the plan. Describe a crowd, paste a logbook, or add them one by one."</p>
+      <p class="empty">
+        "This day has no customers yet, so it's left out of the plan. Describe a crowd, paste a logbook, or add them one by one."
+      </p>
     } else {
       <Demand customers={saved.day.customers()}/>
     }

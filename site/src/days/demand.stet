@@ -13,7 +13,11 @@ fn by_hour(customers: [Customer]) -> List<Hour> {
   (some(first), some(last)) = (hours.min(), hours.max()) else return []
   List.filled_by(last - first + 1, at => {
     came = customers.filter(it => it.minute / 60 == first + at)
-    Hour { hour: first + at, withdrawals: asked(came, :withdrawal), deposits: asked(came, :deposit) }
+    Hour {
+      hour: first + at,
+      withdrawals: asked(came, :withdrawal),
+      deposits: asked(came, :deposit),
+    }
   })
 }
 
@@ -23,8 +27,12 @@ pub view Demand(customers: [Customer]) {
 
   <figure class="demand">
     <figcaption>
-      <span class="cash">"Withdrawals need " <b>{shillings(asked(customers, :withdrawal))}</b> " in cash"</span>
-      <span class="phone">"Deposits need " <b>{shillings(asked(customers, :deposit))}</b> " on the phone"</span>
+      <span class="cash">
+        "Withdrawals need " <b>{shillings(asked(customers, :withdrawal))}</b> " in cash"
+      </span>
+      <span class="phone">
+        "Deposits need " <b>{shillings(asked(customers, :deposit))}</b> " on the phone"
+      </span>
     </figcaption>
     <div class="hours" role="img" aria-label="Withdrawals and deposits in each hour">
       for it in @hours {

@@ -17,9 +17,9 @@
   border-left: 2px solid var(--foreground);
 }
 
-.name { position: absolute; left: 0.5rem; font-size: 0.75rem; font-weight: 700; }
-.name.phone { top: 0.3rem; }
-.name.cash { bottom: 0.3rem; }
+.name { position: absolute; left: 0.3rem; padding: 0 0.35rem; border-radius: 4px; font-size: 0.75rem; font-weight: 700; }
+.name.phone { top: 0.3rem; background: var(--phone-soft); }
+.name.cash { bottom: 0.3rem; background: var(--cash-soft); }
 
 .mark {
   --size: clamp(8px, var(--share) * 56px, 20px);
@@ -51,5 +51,10 @@
 .ticks span[style*="100%"] { translate: -100%; }
 
 @keyframes arrive { from { scale: 0; } 60% { scale: 1.4; } }
+
+@media (width < 40rem) {
+  .served { --size: 3px; }
+  .ticks span:nth-child(even) { display: none; }
+}
 
 @media (prefers-reduced-motion) { .mark { animation: none; } }

@@ -7,13 +7,15 @@
 
 .stops i {
   --color: color-mix(in oklab, var(--rich) calc(var(--heat) * var(--heat) * 100%), var(--poor));
+  position: relative;
   flex: 1;
   height: calc(1.4rem + var(--heat) * (100% - 1.4rem));
-  background:
-    linear-gradient(var(--color), var(--color)) bottom / 100% 1rem no-repeat,
-    linear-gradient(var(--color), var(--color)) top / 70% calc(100% - 1.15rem) no-repeat;
+  background: linear-gradient(var(--color), var(--color)) top / 70% calc(100% - 1.15rem) no-repeat;
   transition: height 0.25s;
 }
+
+/* These make up the track, and overlap a little so that no seams show. */
+.stops i::after { content: ""; position: absolute; inset: auto -0.5px 0; height: 1rem; background: var(--color); }
 
 .best {
   position: absolute;

@@ -15,8 +15,14 @@ pub view PlanScreen() {
   <div class="screen">
     <div class="bar">
       <KindTabs/>
-      <p class="hint">
-        "{saved.book.shop} has {shillings(saved.book.capital)}. Slide to divide it between notes and the phone."
+      <p class="hint lede">
+        "Withdrawals use up the agent's cash, and deposits use up her phone balance. "
+        <b>"Slide to divide the {shillings(saved.book.capital)} at {saved.book.shop}."</b>
+        if saved.is_example {
+          " It's a made-up shop, so "
+          <button class="link" on.click={screen.show(:days)}>"enter your own days"</button>
+          "."
+        }
       </p>
     </div>
     <tabs.Panel id="kinds" style.padding="0">

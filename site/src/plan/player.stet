@@ -68,6 +68,7 @@ pub view Player(steps: [Step], plan: Plan, hours: Hours) {
     <p class="story hint">
       if @now == hours.end {
         "Red dots are customers turned away: below for lack of cash, and above for lack of balance."
+        if plan.trip is not none { " Rings were lost to the trip." }
       } else {
         {@so_far.last().map(step => story(step)) else "Nobody has come yet."}
       }

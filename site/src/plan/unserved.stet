@@ -31,10 +31,10 @@ pub view Unserved(day_name: Str, steps: [Step]) {
   live summary = tally(steps)
   live columns = [
     data_table.column("time", "Time"),
-    data_table.column("errand", "Wanted"),
-    data_table.column("amount", "Amount"),
+    data_table.column("errand", "Wanted", cell_class: "card-top"),
+    data_table.column("amount", "Amount", cell_class: "card-top"),
     data_table.column("reason", "Why not", sortable: false),
-    data_table.column("missed", "Commission missed"),
+    data_table.column("missed", "Commission missed", cell_class: "wide-only"),
   ]
   live table = data_table.table(
     rows(steps),
@@ -54,7 +54,7 @@ pub view Unserved(day_name: Str, steps: [Step]) {
     if @summary.unserved() == 0 {
       <p>"Everyone was served in full."</p>
     } else {
-      <data_table.Table table={@table} label="Customers who weren't served" cards={false}>
+      <data_table.Table table={@table} label="Customers who weren't served">
         view cell(row, field) {
           match field {
             "amount" => "{shillings(row.amount)}"

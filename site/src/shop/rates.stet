@@ -1,24 +1,13 @@
 // The commission tariff, which is edited as a spreadsheet is.
-import fields
 import icons { Icon }
 import extra/data_table
 import extra/data_table/grid
 import widgets/toasts
-import ../rules/customer { Amount, Shillings, max_shillings }
+import ../rules/customer { max_shillings }
 import ../rules/tariff { Band, Tariff }
 import ../state/saved
 
-data Row { from: Amount, up_to: Text, withdrawal: Shillings, deposit: Shillings }
-Row is fields.Fields
-
 live bands = saved.book.tariff.bands
-
-fn rows(all: [Band]) -> List<Row> {
-  List.filled_by(all.size, at => {
-    up_to = all.get(at + 1).map(next => (next.from - 1).with_commas()) else "and above"
-    Row { from: all[at].from, up_to, withdrawal: all[at].withdrawal, deposit: all[at].deposit }
-  })
-}
 
 fn save(changed: [Band]) {
   match Tariff.of(changed) {
@@ -27,11 +16,8 @@ fn save(changed: [Band]) {
   }
 }
 
-fn apply(edits: [grid.Edit<Row>]) {
-  save(@bands.map(band => {
-    row = edits.first_where(it => it.before.from == band.from)?.after else return band
-    Band { from: row.from, withdrawal: row.withdrawal, deposit: row.deposit }
-  }))
+fn apply(edits: [grid.Edit<Band>]) {
+  save(@bands.map(band => edits.first_where(it => it.before.from == band.from)?.after else band))
 }
 
 // The new band pays what the last one does, so that nothing changes until it's edited.
@@ -46,14 +32,13 @@ fn add_band() {
 
 pub view Rates() {
   live columns = [
-    data_table.column("from", "From", sortable: false),
-    data_table.column("up_to", "Up to", sortable: false, numeric: true, cell_class: "muted"),
-    data_table.column("withdrawal", "Withdrawal", sortable: false),
-    data_table.column("deposit", "Deposit", sortable: false),
+    data_table.column("from", "From", sortable: false, width: 100),
+    data_table.column("withdrawal", "Withdrawal", sortable: false, width: 108),
+    data_table.column("deposit", "Deposit", sortable: false, width: 84),
   ]
   live table =
-    data_table.table(rows(@bands), row => "{row.from}", @columns, is_paged: false, selectable: true)
-  live cursor = grid.cursor(@table, can_edit: (_, field) => field != "up_to", on.edit: apply(value))
+    data_table.table(@bands, row => "{row.from}", @columns, is_paged: false, selectable: true)
+  live cursor = grid.cursor(@table, can_edit: (_, _) => true, on.edit: apply(value))
 
   fn remove_ticked() {
     ticked = @table.selected_rows().map(row => row.from)
@@ -76,7 +61,7 @@ pub view Rates() {
       </div>
     </header>
     <p class="hint">
-      "The example's rates are only illustrative, so enter your network's. Double-click a cell to change it, or paste from a spreadsheet."
+      "Each band runs up to the next. The example's rates are only illustrative, so enter your network's. Double-click a cell to change it, or paste from a spreadsheet."
     </p>
     <grid.Grid
       table={@table}

@@ -15,7 +15,7 @@ fn cells(tab: BrowserTab) -> List<Text> {
 
 test "a changed rate changes the commission" {
   tab = open_rates()
-  expect cells(tab) == ["1", "4,999", "20", "10", "5,000", "and above", "100", "60"]
+  expect cells(tab) == ["1", "20", "10", "5,000", "100", "60"]
   edit_cell(tab, "60", "90")
   tab.click("Plan")
   expect tab.texts(css("#opening dd"))[2] == "KSh 75"
@@ -28,5 +28,5 @@ test "bands are added and removed, and two can't start together" {
   expect tab.is_visible("Two bands can't start at the same amount.")
   tab.click(css("#rates tbody input[aria-label*='5']"))
   tab.click("Remove ticked")
-  expect cells(tab) == ["1", "9,999", "20", "10", "10,000", "and above", "100", "60"]
+  expect cells(tab) == ["1", "20", "10", "10,000", "100", "60"]
 }

@@ -81,4 +81,6 @@ pub fn choose_kind(id: Int) {
   leave_at(none)
 }
 
-pub fn start_over() { (@wanted_cash, @wanted_refill, @wanted_departure) = (none, none, none) }
+pub fn start_over() {
+  (@wanted_cash, @wanted_refill, @wanted_departure) = (none, none, none)
+}

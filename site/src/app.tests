@@ -1,0 +1,66 @@
+import test_tabs { BrowserTab, css, open_tab }
+import ./helpers { open_shop }
+
+with test_tabs
+
+test "a first visit shows the example, and says that it's made up" {
+  tab = open_tab("/")
+  expect tab.texts(css(".pills [role=tab]")) == ["Market day", "Payday", "School fee week"]
+  expect tab.texts(css("#opening dd"))[..2] == ["KSh 50,000", "KSh 50,000"]
+  tab.click("enter your own days")
+  expect tab.is_visible("Add a crowd")
+  expect not open_shop().is_visible("enter your own days")
+}
+
+test "a saved shop that can't be read is reported" {
+  tab = open_tab("/")
+  expect not tab.is_visible(css(".alert"))
+  tab.store(:local, "book", `{"capital": -1}`)
+  tab.reload()
+  expect tab.is_visible(
+    "The shop that this browser had saved couldn't be read, so this is the example."
+  )
+}
+
+// Presses the unseen slider at the place where one of its bars is drawn.
+fn press_over(tab: BrowserTab, slider: Str, bar: Str) {
+  (whole, part) = (tab.bounding_box(slider), tab.bounding_box(css(bar)))
+  tab.point_at(slider, part.x + part.width / 2.0 - whole.x, whole.height / 2.0)
+  tab.pointer_down()
+  tab.pointer_up()
+}
+
+test "a press on a bar chooses that bar, even if it's the trip that was already suggested" {
+  tab = open_shop()
+  tab.click("Payday")
+  press_over(tab, css("#opening input"), "#opening .stops i:nth-child(91)")
+  expect tab.texts(css("#opening dd"))[0] == "KSh 9,000"
+  for (bar, time) in [(2, "10:15"), (1, "10:00"), (4, "10:45"), (5, "11:00")] {
+    press_over(tab, "Time to leave", ".bars span:nth-of-type({bar})")
+    expect tab.has_text(css(".verdict"), "closing from {time}")
+  }
+}
+
+test "every screen fits a phone" {
+  tab = open_tab("/")
+  tab.resize(360, 740)
+  tab.click("Make the trip")
+  for item in Screen.all {
+    tab.click(item.label)
+    expect not tab.overflows_horizontally(css("html"))
+  }
+}
+
+test "the printed card has the targets, and none of the controls" {
+  tab = open_shop()
+  tab.click("Morning card")
+  expect tab.is_visible("Print") and tab.is_visible("Plan")
+  tab.set_printing(true)
+  expect tab.is_visible("Morning targets")
+  expect not tab.is_visible("Print") and not tab.is_visible("Plan")
+}
+
+test "nothing that's pressed at random makes the page panic" {
+  set_time_limit(120s)
+  open_shop().run_random_steps(80)
+}
