@@ -11,7 +11,6 @@
   flex: 1;
   height: calc(1.4rem + var(--heat) * (100% - 1.4rem));
   background: linear-gradient(var(--color), var(--color)) top / 70% calc(100% - 1.15rem) no-repeat;
-  transition: height 0.25s;
 }
 
 /* These make up the track, and overlap a little so that no seams show. */

@@ -3,7 +3,7 @@
 // Where several tie, this picks the middle of their longest run, so that a target has the most
 // room for error on either side.
 pub fn peak(totals: [Int]) -> Size {
-  proved require totals.size > 0
+  require totals.size > 0
   claim result < totals.size and every total in totals { total <= totals[result] }
 
   highest = totals.max() else panic("there's at least one total")
@@ -21,7 +21,7 @@ pub fn peak(totals: [Int]) -> Size {
 
 // The first and last positions of the unbroken run round the peak that's within `percent` of it.
 pub fn near_peak(totals: [Int], percent: Int) -> (Size, Size) {
-  proved require totals.size > 0
+  require totals.size > 0
 
   top = peak(totals)
   least = totals[top] - totals[top].abs() * percent / 100
