@@ -5,7 +5,7 @@ import ./rules/book { Book, Day, Kind, Terms }
 import ./rules/customer { Amount, Customer, Errand, Minute }
 import ./rules/tariff { Band, Tariff }
 
-fn day(id: Int, name: Str, rows: [(Minute, Errand, Amount)]) -> Day {
+pub fn day(id: Int, name: Str, rows: [(Minute, Errand, Amount)]) -> Day {
   var made = Day { id, name }
   made.add(rows.map(((minute, errand, amount)) => Customer { minute, errand, amount }))
   made

@@ -1,5 +1,5 @@
 import test_tabs { css }
-import ../helpers { open_book, open_shop, small_shop }
+import ../helpers { day, open_book, open_shop, small_shop }
 
 with test_tabs
 
@@ -30,4 +30,18 @@ test "a kind with no customers has no target" {
   tab.click("Morning card")
   expect tab.is_visible("There's no target until some customers are entered.")
   expect tab.count(css(".paper dd")) == 2
+}
+
+// The first deposit needs 2,000 or less in cash. With no trip only one of the two can be served,
+// and up to 3,000 will do for that.
+test "the fallback is the best split for staying open, and not the trip's" {
+  var book = small_shop()
+  book.kinds.truncate(1)
+  book.kinds[0].days = [day(1, "Fees", [(540, :deposit, 8000), (690, :deposit, 7000)])]
+  tab = open_book(book)
+  tab.click("Morning card")
+  expect tab.texts(css(".paper dd")) == ["1,000", "9,000"]
+  expect tab.is_visible(
+    "If you can't leave, open with 1,500 cash and 8,500 phone. That gives up KSh 30."
+  )
 }

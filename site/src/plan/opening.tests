@@ -30,4 +30,6 @@ test "each stop is colored by its commission, and the best is marked" {
     [0, 50, 60, 70].map(at => tab.attribute(css("#opening .stops i:nth-child({at + 1})"), "style"))
   expect heats == ["0.25", "0.5", "1", "0.75"].map(heat => some("--heat: {heat};"))
   expect tab.attribute(css("#opening .best"), "style") == "left: 60%;"
+  tab.type("Opening cash", "20")
+  expect tab.attribute(css("#opening .thumb"), "style") == "left: 20%;"
 }

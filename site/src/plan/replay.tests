@@ -33,3 +33,12 @@ test "a customer who is turned away is marked, with the reason" {
   expect tab.attribute(css(".mark.turned_away.deposit"), "data-tip")
     == "At 11:40 a deposit of KSh 7,000 was turned away, with only KSh 6,000 on the phone."
 }
+
+test "each day's thumbnail is its own, and a served customer's dot is where they left the till" {
+  tab = open_shop()
+  expect tab.attribute(css("[role=tab]:last-child .border"), "d")
+    == "M0 50H8.33V40H50V80H88.89V10H100"
+  expect (tab.attribute(css(".mark.served.deposit"), "style") else "").starts_with(
+    "left: 33.33%; --y: 30%;"
+  )
+}

@@ -74,3 +74,18 @@ test "the switch makes the best trip, and another kind of day starts without one
   tab.click("Market")
   expect not tab.is_checked("Make the trip")
 }
+
+// Staying open with 6,000 earns 200 over both days. Leaving at 10:00 loses Tuesday's deposit of 10,
+// but a refill of 4,000 serves everyone else, which wins back 20. The fares come to 60.
+test "a trip that loses money hangs below the line" {
+  tab = open_shop()
+  tab.type("Opening cash", "60")
+  tab.click("Make the trip")
+  expect tab.texts(css("#trip dd")) == ["+KSh 10", "−KSh 5", "−KSh 30", "−KSh 25"]
+  expect tab.count(css(".bars .gains")) == 0
+
+  // No departure does worse than losing both fares, as 10:15 does.
+  bars =
+    [1, 2].map(at => tab.attribute(css(".bars span:nth-of-type({at}) .loses"), "style") else "")
+  expect bars[0].starts_with("top: 0%; height: 83.3") and bars[1] == "top: 0%; height: 100%;"
+}
