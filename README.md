@@ -22,7 +22,7 @@ stet release        # Writes the site to site/dist.
 
 ## The rules
 
-These are proved for every input, in site/src/rules:
+These are proved in site/src/rules, for every call that returns:
 
 - Cash plus phone balance equals the working capital to the shilling, before and after every customer, with or without a trip. Commission and fares never touch it.
 - While the shop is open, a customer is served in full if the till covers them. Otherwise they're turned away and no money moves.

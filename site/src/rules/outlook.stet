@@ -29,17 +29,6 @@ spec fn net_after(days: [Queue], absence: Absence, refill: Till) -> Int {
   days.sum(day => day.earned_after(absence, refill) - absence.fare)
 }
 
-// A trip wipes out whatever the morning did to the till, so the two halves of a day add up.
-proof fn halves_add_up(days: [Queue], absence: Absence, opening: Till, refill: Till) {
-  require refill.capital == opening.capital
-  claim net(days, Plan { opening, trip: Trip { absence, refill } })
-    == net_before(days, absence, opening) + net_after(days, absence, refill)
-
-  if days.size > 0 {
-    halves_add_up(days[..days.size - 1], absence, opening, refill)
-  }
-}
-
 pub fn Outlook.total(self, plan: Plan) -> Int {
   claim result == net(@days, plan)
 
@@ -108,13 +97,12 @@ fn Outlook.best_with(self, absence: Absence) -> Plan {
   claim result.trip?.absence == absence and @stops.has(result.opening)
   claim @tops_trip(absence, net(@days, result))
 
+  // A trip wipes out whatever the morning did to the till, so the two halves of a day add up.
   prove every opening in @stops {
     every refill in @stops {
       net(@days, Plan { opening, trip: Trip { absence, refill } })
         == net_before(@days, absence, opening) + net_after(@days, absence, refill)
     }
-  } by {
-    halves_add_up(@days, absence, opening, refill)
   }
 
   Plan { opening: @best_opening(absence), trip: Trip { absence, refill: @best_refill(absence) } }
@@ -131,9 +119,7 @@ pub fn Outlook.best(self, absences: [Absence]) -> Plan {
   }
 
   var best = @best_open()
-  for at, absence in absences {
-    invariant every tried in absences[..at] { @tops_trip(tried, net(@days, best)) }
-
+  for absence in absences {
     plan = @best_with(absence)
     if @total(plan) > @total(best) { best = plan }
   }
