@@ -36,6 +36,12 @@ pub fn Terms.set_latest(edit self, latest: Minute) {
 
 // The trips that are worth trying.
 pub fn Terms.absences(self) -> List<Absence> {
+  // There's one each quarter of an hour, for as long as she may leave.
+  claim result.size == (@latest - @earliest) / 15 + 1
+  claim every at, absence in result {
+    absence.leaves == @earliest + 15 * at and absence.minutes == @minutes and absence.fare == @fare
+  }
+
   var absences = List<Absence>()
   for leaves in @earliest..=@latest by minutes_between_departures {
     absences.push(@leaving_at(leaves))
@@ -58,7 +64,17 @@ pub fn Day.correct(edit self, corrected: [Entry]) {
   @entries = @entries.map(entry => corrected.first_where(it => it.id == entry.id) else entry)
 }
 
+// The queue has just the customers who were entered for this day, each at the tariff's rate.
+pub spec fn Day.is_queued_as(self, queue: Queue, tariff: Tariff) -> Bool {
+  queue.lines_up(@entries.map(entry => Visit {
+    customer: entry.customer,
+    commission: tariff.commission(entry.customer),
+  }))
+}
+
 pub fn Day.queue(self, tariff: Tariff) -> Queue {
+  claim @is_queued_as(result, tariff)
+
   Queue(@customers().map(customer => Visit { customer, commission: tariff.commission(customer) }))
 }
 
@@ -92,7 +108,15 @@ pub fn Book.add_kind(edit self) {
   @kinds.push(blank_kind(id, "New kind of day"))
 }
 
+// There's one queue for each day of this kind that has any customers, in the same order.
+pub spec fn Kind.is_queued_as(self, queues: [Queue], tariff: Tariff) -> Bool {
+  entered = @days.filter(day => day.entries.size > 0)
+  queues.size == entered.size and every at, day in entered { day.is_queued_as(queues[at], tariff) }
+}
+
 pub fn Book.outlook(self, kind: Kind) -> Outlook {
+  claim result.capital == @capital and kind.is_queued_as(result.days, @tariff)
+
   Outlook(@capital, kind.entered_days().map(day => day.queue(@tariff)))
 }
 

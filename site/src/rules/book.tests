@@ -5,6 +5,28 @@ test "trips are tried every quarter of an hour, up to and including the latest" 
   expect terms.absences().map(absence => absence.leaves) == [480, 495, 510, 525]
 }
 
+test "there's always one departure, and none after the latest time" {
+  for (earliest, latest, times) in [
+    (0, 0, [0].list()),
+    (487, 516, [487, 502].list()),
+    (1424, 1439, [1424, 1439].list()),
+  ] {
+    terms = Terms { minutes: 480, fare: 7, earliest, latest }
+    expect terms.absences() == times.map(leaves => Absence { leaves, minutes: 480, fare: 7 })
+  }
+}
+
+test "customers who were entered out of order, or twice, are all queued at their own rates" {
+  late = Customer { minute: 700, errand: :deposit, amount: 2501 }
+  early = Customer { minute: 600, errand: :withdrawal, amount: 2501 }
+  unpaid = Customer { minute: 700, errand: :deposit, amount: 49 }
+  var day = Day { id: 1, name: "Monday" }
+  day.add([late, early, unpaid, late])
+  expect day.queue(example.shop().tariff).visits
+      .map(visit => (visit.customer, Int(visit.commission)))
+    == [(early, 20), (late, 12), (unpaid, 0), (late, 12)]
+}
+
 test "a day with no customers is left out" {
   book = example.shop()
   var kind = copy book.kinds[0]

@@ -11,9 +11,14 @@ pub type Queue { pub readonly visits: List<Visit> }
     }
   }
 
-// Customers who arrive in the same minute stay in the order that they were given in.
+// The queue has each of these visits once, and those in the same minute are in the order given.
+pub spec fn Queue.lines_up(self, visits: [Visit]) -> Bool {
+  is_permutation(@visits, visits)
+    and keeps_ties(@visits, visits, (a, b) => a.customer.minute < b.customer.minute)
+}
+
 pub fn Queue.new(visits: [Visit]) -> Queue {
-  claim is_permutation(result.visits, visits)
+  claim result.lines_up(visits)
 
   Queue { visits: visits.sorted_by(visit => visit.customer.minute) }
 }

@@ -26,6 +26,11 @@ fn is_rising(bands: [Band]) -> Bool {
 
 // The bands may come in any order. This is none if two of them start at the same amount.
 pub fn Tariff.of(bands: [Band]) -> Tariff? {
+  claim if result is some(tariff) { is_permutation(tariff.bands, bands) }
+  claim (result is not none) == every later in 0..bands.size {
+    every earlier in 0..later { bands[earlier].from != bands[later].from }
+  }
+
   sorted = bands.sorted_by(band => band.from)
   if is_rising(sorted) { Tariff { bands: sorted } } else { none }
 }
