@@ -3,7 +3,7 @@
 import ./customer { Amount }
 import ./peak { peak }
 import ./replay { Absence, Plan, Queue, Trip }
-import ./till { Till, splits }
+import ./till { Till, are_stops, splits }
 
 pub type Outlook {
   pub readonly capital: Amount,
@@ -11,6 +11,7 @@ pub type Outlook {
   pub readonly days: List<Queue>,
 }
   claim @stops.size > 0 and every stop in @stops { stop.capital == @capital }
+  claim are_stops(@stops, @capital)
 
 pub fn Outlook.new(capital: Amount, take days: List<Queue>) -> Outlook {
   claim result.capital == capital and result.days == days

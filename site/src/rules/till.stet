@@ -50,26 +50,76 @@ pub fn Till.serve(edit self, customer: Customer) -> Bool {
   true
 }
 
+spec fn is_round(sum: Int) -> Bool {
+  sum is 1 | 5 | 10 | 50 | 100 | 200 | 500 | 1000 | 2000 | 5000 | 10_000 | 20_000 | 50_000 | 100_000
+}
+
 // The gap between the slider's stops, which is a sum that's easy to count out in notes.
 pub fn step_for(capital: Amount) -> Amount {
+  // It's the smallest round sum that gets to the capital in a hundred steps.
+  claim is_round(result) and 100 * result >= capital
+  claim every smaller in 1..result { not is_round(smaller) or 100 * smaller < capital }
+
+  // So the slider is never coarse: the gap is one shilling, or less than a twentieth of the
+  // capital.
+  claim result == 1 or 20 * result < capital
+
   steps: List<Amount> = [1, 5, 10, 50, 100, 200, 500, 1000, 2000, 5000, 10_000, 20_000, 50_000]
   steps.first_where(step => step * most_steps >= capital) else 100_000
+}
+
+// The cash rises from nothing, one step at a time, and the last stop has all of the capital.
+pub spec fn are_stops(stops: [Till], capital: Amount) -> Bool {
+  step = step_for(capital)
+  stops.size >= 2 and stops[stops.size - 1].phone == 0 and every at, stop in stops {
+    stop.capital == capital
+      and stop.cash == min(at * step, capital)
+      and (stop.phone > 0 or at == stops.size - 1)
+  }
+}
+
+// Its cash is a whole number of steps, or is all of the capital.
+pub spec fn Till.is_stop(self) -> Bool { @cash % step_for(@capital) == 0 or @phone == 0 }
+
+pub proof fn no_stop_is_missed(stops: [Till], till: Till) {
+  require are_stops(stops, till.capital)
+  claim stops.has(till) == till.is_stop()
+
+  step = step_for(till.capital)
+  if till.phone == 0 {
+    prove stops[stops.size - 1] == till
+  } else if till.cash % step == 0 {
+    prove till.cash / step < stops.size - 1
+    prove stops[till.cash / step] == till
+  }
 }
 
 // The slider's stops, from no cash to all cash.
 pub fn splits(capital: Amount) -> List<Till> {
   claim every till in result { till.capital == capital }
   claim result.size >= 2 and result[0].cash == 0 and result[result.size - 1].phone == 0
+  claim are_stops(result, capital) and result.size <= 101
 
   step = step_for(capital)
   var tills = [Till(capital, 0)].list()
-  for cash in step..capital by step { tills.push(Till(capital, cash)) }
+  for cash in step..capital by step {
+    invariant cash == tills.size * step
+    invariant every at, till in tills { till.cash == at * step and till.phone > 0 }
+
+    tills.push(Till(capital, cash))
+  }
+
   tills.push(Till(capital, capital))
   tills
 }
 
 // The position of the stop whose cash is nearest to this.
 pub fn nearest(stops: [Till], cash: Int) -> Size {
+  claim stops.is_empty() or result < stops.size
+  claim every stop in stops {
+    (stops[result].cash - cash).abs() <= (stop.cash - cash).abs()
+  }
+
   var found: Size = 0
   for at, stop in stops {
     if (stop.cash - cash).abs() < (stops[found].cash - cash).abs() { found = at }

@@ -24,6 +24,12 @@ test "the stops are round sums, and the last is all of an odd capital" {
   expect splits(1).map(till => till.cash) == [0, 1]
 }
 
+test "one shilling more than a hundred steps takes the next round sum" {
+  capitals: List<Amount> = [100, 101, 100_000, 100_001, 5_000_000, 5_000_001, 10_000_000]
+  expect capitals.map(capital => Int(step_for(capital)))
+    == [1, 5, 1000, 2000, 50_000, 100_000, 100_000]
+}
+
 test "the stops rise, and there are never too many" (capital: Amount) {
   stops = splits(capital)
   expect stops.size <= 101
