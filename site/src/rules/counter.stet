@@ -11,6 +11,9 @@ pub type Outcome = served | turned_away | lost
 pub data Step { visit: Visit, outcome: Outcome, before: Till, after: Till }
 
 pub fn Step.earned(self) -> Int {
+  claim if @outcome is :served { result == @visit.commission }
+  claim if @outcome is :turned_away | :lost { result == 0 }
+
   if @outcome is :served { @visit.commission } else { 0 }
 }
 

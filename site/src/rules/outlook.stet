@@ -48,8 +48,18 @@ fn Outlook.total_after(self, absence: Absence, refill: Till) -> Int {
   @days.sum(day => day.takings_after(absence, refill) - absence.fare)
 }
 
-// A day's share of a total, to the nearest shilling.
+// This is a day's share of the total to the nearest shilling, and a half goes up.
+pub spec fn Outlook.is_average(self, share: Int, total: Int) -> Bool {
+  if @days.is_empty() {
+    share == 0
+  } else {
+    -@days.size < 2 * (share * @days.size - total) <= @days.size
+  }
+}
+
 pub fn Outlook.per_day(self, total: Int) -> Int {
+  claim @is_average(result, total)
+
   if @days.is_empty() { 0 } else { (2 * total + @days.size).floor_div(2 * @days.size) }
 }
 

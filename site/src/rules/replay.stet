@@ -37,7 +37,11 @@ pub type TripMinutes = Int where 5 <= it <= 480, "Enter from 5 to 480 minutes."
 // back. The fare comes out of her commission, and never out of the capital.
 pub data Absence { leaves: Minute, minutes: TripMinutes, fare: Shillings }
 
-pub fn Absence.returns(self) -> Int { @leaves + @minutes }
+pub fn Absence.returns(self) -> Int {
+  claim result - @leaves == @minutes
+
+  @leaves + @minutes
+}
 
 pub data Trip { absence: Absence, refill: Till }
 
@@ -49,7 +53,11 @@ fn keeps_capital(opening: Till, planned: Trip?) -> Bool {
   trip.refill.capital == opening.capital
 }
 
-pub fn Plan.fare(self) -> Shillings { @trip?.absence.fare else 0 }
+pub fn Plan.fare(self) -> Shillings {
+  claim if @trip is some(trip) { result == trip.absence.fare } else { result == 0 }
+
+  @trip?.absence.fare else 0
+}
 
 pub spec fn Queue.earned_before(self, absence: Absence, opening: Till) -> Int {
   totals_after(@visits[..@count_before(absence.leaves)], opening).1

@@ -8,6 +8,17 @@ pub data Tally { served: Int, turned_away: Int, lost: Int, commission: Int, miss
 
 pub fn tally(steps: [Step]) -> Tally {
   claim result.served + result.turned_away + result.lost == steps.size
+  claim result.served == steps.count(step => step.outcome is :served)
+  claim result.turned_away == steps.count(step => step.outcome is :turned_away)
+  claim result.lost == steps.count(step => step.outcome is :lost)
+  claim result.commission
+    == steps.filter(step => step.outcome is :served).sum(step => step.visit.commission)
+  claim result.missed
+    == steps.filter(step => step.outcome is not :served).sum(step => step.visit.commission)
+
+  // The totals that the page works out from these.
+  claim result.customers() == steps.size
+  claim result.unserved() == steps.count(step => step.outcome is not :served)
 
   commission = steps.sum(step => step.earned())
   Tally {
