@@ -3,6 +3,7 @@ import icons { Icon }
 import ../rules/counter { Step }
 import ../rules/replay { Plan }
 import ../rules/tally { tally, till_at }
+import ../rules/till { Till }
 import ../words { clock, story }
 import ./chart { Chart }
 import ./geometry { Hours }
@@ -50,7 +51,7 @@ pub view Player(steps: [Step], plan: Plan, hours: Hours) {
           <Icon name={icons.play}/> "Replay"
         }
       </button>
-      <Reading steps={@so_far} plan={plan} now={@now}/>
+      <Reading now={@now} till={till_at(steps, plan, @now)} earned={tally(@so_far).commission}/>
     </div>
     <Chart steps={steps} plan={plan} hours={hours} now={@now}/>
     <input
@@ -76,17 +77,15 @@ pub view Player(steps: [Step], plan: Plan, hours: Hours) {
   </div>
 }
 
-view Reading(steps: [Step], plan: Plan, now: Int) {
-  live till = till_at(steps, plan, now)
-
+view Reading(now: Int, till: Till, earned: Int) {
   <p class="reading">
     <b class="now">{clock(now)}</b>
     <span>
-      <span class="cash"><b>{@till.cash.with_commas()}</b> " cash"</span>
+      <span class="cash"><b>{till.cash.with_commas()}</b> " cash"</span>
       " + "
-      <span class="phone"><b>{@till.phone.with_commas()}</b> " phone"</span>
-      " = " <b>{(@till.cash + @till.phone).with_commas()}</b>
+      <span class="phone"><b>{till.phone.with_commas()}</b> " phone"</span>
+      " = " <b>{(till.cash + till.phone).with_commas()}</b>
     </span>
-    <span class="earned"><b>{tally(steps).commission.with_commas()}</b> " earned"</span>
+    <span class="earned"><b>{earned.with_commas()}</b> " earned"</span>
   </p>
 }

@@ -41,3 +41,18 @@ test "choosing another day stops the replay, and shows that day whole" {
   wait(1s)
   expect reading(tab) == ["12:00", "9,000 cash + 1,000 phone = 10,000", "90 earned"]
 }
+
+// May's first withdrawal takes all 9,000, its deposit is lost, and she brings back 9,000.
+test "the reading stands still during a trip, and has the refill once she's back" {
+  tab = open_shop()
+  tab.click("Payday")
+  tab.type("Opening cash", "90")
+  tab.type("Time to leave", "0")
+  tab.type("Time of day", "629")
+  expect reading(tab) == ["10:29", "0 cash + 10,000 phone = 10,000", "100 earned"]
+  expect tab.is_visible("At 10:10 a deposit of KSh 500 was lost, as the shop was closed.")
+  tab.type("Time of day", "630")
+  expect reading(tab) == ["10:30", "9,000 cash + 1,000 phone = 10,000", "100 earned"]
+  tab.type("Time of day", "690")
+  expect reading(tab) == ["11:30", "1,000 cash + 9,000 phone = 10,000", "200 earned"]
+}

@@ -111,6 +111,18 @@ spec fn till_found(plan: Plan, steps: [Step], at: Int) -> Till {
   if at == 0 { plan.opening } else { steps[at - 1].after }
 }
 
+// What a reader of the steps may rely on: they're in order, the till passes from each to the next,
+// and only a customer who is served changes it.
+pub spec fn is_replay(steps: [Step], plan: Plan) -> Bool {
+  every at, step in steps {
+    step.before == till_found(plan, steps, at)
+      and (step.outcome is :served or step.after == step.before)
+      and every earlier in 0..at {
+        steps[earlier].visit.customer.minute <= step.visit.customer.minute
+      }
+  }
+}
+
 pub fn Queue.replay(self, plan: Plan) -> List<Step> {
   // Every customer has one turn, in order.
   claim result.size == @visits.size
@@ -133,6 +145,7 @@ pub fn Queue.replay(self, plan: Plan) -> List<Step> {
 
   // Between customers, money moves only on the trip.
   claim every at, step in result { step.before == till_found(plan, result, at) }
+  claim is_replay(result, plan)
 
   // The sum that the searches compare is the commission of those who were served.
   claim result.sum(step => step.earned()) == @earned(plan)
