@@ -56,6 +56,9 @@ pub fn serve_all(visits: [Visit], opening: Till) -> List<Step> {
   }
 
   claim result.sum(step => step.earned()) == totals_after(visits, opening).1
+  claim every count in 0..=visits.size {
+    result[..count].sum(step => step.earned()) == totals_after(visits[..count], opening).1
+  }
 
   var till = opening, steps = List<Step>()
   for at, visit in visits {

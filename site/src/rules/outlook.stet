@@ -20,7 +20,9 @@ pub fn Outlook.new(capital: Amount, take days: List<Queue>) -> Outlook {
 }
 
 // The commission from all the days together, less a fare for each trip.
-spec fn net(days: [Queue], plan: Plan) -> Int { days.sum(day => day.earned(plan) - plan.fare()) }
+pub spec fn net(days: [Queue], plan: Plan) -> Int {
+  days.sum(day => day.earned(plan) - plan.fare())
+}
 
 spec fn net_before(days: [Queue], absence: Absence, opening: Till) -> Int {
   days.sum(day => day.earned_before(absence, opening))

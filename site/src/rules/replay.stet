@@ -59,8 +59,13 @@ pub fn Plan.fare(self) -> Shillings {
   @trip?.absence.fare else 0
 }
 
+// The commission from those who come before this minute, if the shop is open all that time.
+pub spec fn Queue.earned_until(self, minute: Int, opening: Till) -> Int {
+  totals_after(@visits[..@count_before(minute)], opening).1
+}
+
 pub spec fn Queue.earned_before(self, absence: Absence, opening: Till) -> Int {
-  totals_after(@visits[..@count_before(absence.leaves)], opening).1
+  @earned_until(absence.leaves, opening)
 }
 
 pub spec fn Queue.earned_after(self, absence: Absence, refill: Till) -> Int {
@@ -149,6 +154,11 @@ pub fn Queue.replay(self, plan: Plan) -> List<Step> {
 
   // The sum that the searches compare is the commission of those who were served.
   claim result.sum(step => step.earned()) == @earned(plan)
+  claim if plan.trip is none {
+    every count in 0..=@visits.size {
+      result[..count].sum(step => step.earned()) == totals_after(@visits[..count], plan.opening).1
+    }
+  }
 
   trip = plan.trip else return serve_all(@visits, plan.opening)
   (left, back) = (@count_before(trip.absence.leaves), @count_before(trip.absence.returns()))

@@ -27,3 +27,15 @@ test "a trip that only breaks even doesn't pay" {
   expect at_fare(21).pays and not at_fare(22).pays
   expect at_fare(43).days_that_pay == 1 and at_fare(44).days_that_pay == 0
 }
+
+test "a trip that wins back one shilling is worth making only if it's free" {
+  outlook = Outlook(1000, [
+    Queue([withdrawal(720, 900, 1)]),
+    Queue([deposit(540, 10)]),
+    Queue([deposit(540, 10)]),
+  ])
+  free = Trip { absence: Absence { leaves: 600, minutes: 30, fare: 0 }, refill: Till(1000, 1000) }
+  expect weigh(outlook, Till(1000, 0), free)
+    == Verdict { pays: true, gain: 0, won_back: 0, given_up: 0, days_that_pay: 1, highest_fare: 0 }
+  expect weigh(outlook, Till(1000, 900), free).highest_fare is none
+}
