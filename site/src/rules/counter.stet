@@ -40,6 +40,8 @@ spec fn cash_moved(customer: Customer, cash: Int, capital: Int) -> Int {
 
 // The cash that's left and the commission that's been earned after all of these visits.
 pub spec fn totals_after(visits: [Visit], opening: Till) -> (Int, Int) {
+  claim result.1 >= 0
+
   last = visits.last() else return (opening.cash, 0)
   (cash, earned) = totals_after(visits[..visits.size - 1], opening)
   moved = cash_moved(last.customer, cash, opening.capital)

@@ -38,6 +38,26 @@ pub fn Outlook.total(self, plan: Plan) -> Int {
   @days.sum(day => day.takings(plan) - plan.fare())
 }
 
+// What each stop would earn as the opening, if the rest of the plan stayed as it is.
+pub fn Outlook.opening_totals(self, trip: Trip?) -> List<Int> {
+  require (trip?.refill.capital else @capital) == @capital
+  claim result.size == @stops.size
+  claim every at, opening in @stops { result[at] == net(@days, Plan { opening, trip }) }
+
+  @stops.map(opening => @total(Plan { opening, trip }))
+}
+
+// The same for each stop as the refill.
+pub fn Outlook.refill_totals(self, opening: Till, absence: Absence) -> List<Int> {
+  require opening.capital == @capital
+  claim result.size == @stops.size
+  claim every at, refill in @stops {
+    result[at] == net(@days, Plan { opening, trip: Trip { absence, refill } })
+  }
+
+  @stops.map(refill => @total(Plan { opening, trip: Trip { absence, refill } }))
+}
+
 fn Outlook.total_before(self, absence: Absence, opening: Till) -> Int {
   claim result == net_before(@days, absence, opening)
 
@@ -66,7 +86,7 @@ pub fn Outlook.per_day(self, total: Int) -> Int {
 }
 
 // No way of staying open earns more than this.
-spec fn Outlook.tops_staying_open(self, earned: Int) -> Bool {
+pub spec fn Outlook.tops_staying_open(self, earned: Int) -> Bool {
   every opening in @stops { net(@days, Plan { opening }) <= earned }
 }
 
@@ -83,8 +103,9 @@ spec fn Outlook.tops_trip(self, absence: Absence, earned: Int) -> Bool {
 pub fn Outlook.best_open(self) -> Plan {
   claim result.trip is none and @stops.has(result.opening)
   claim @tops_staying_open(net(@days, result))
+  claim net(@days, result) >= 0
 
-  Plan { opening: @stops[peak(@stops.map(opening => @total(Plan { opening })))] }
+  Plan { opening: @stops[peak(@opening_totals(none))] }
 }
 
 pub fn Outlook.best_opening(self, absence: Absence) -> Till {
@@ -108,6 +129,7 @@ pub fn Outlook.best_refill(self, absence: Absence) -> Till {
 // The best plan that makes this trip, which is found without trying every pair of splits.
 fn Outlook.best_with(self, absence: Absence) -> Plan {
   claim result.trip?.absence == absence and @stops.has(result.opening)
+  claim result.trip is some(trip) and @stops.has(trip.refill)
   claim @tops_trip(absence, net(@days, result))
 
   // A trip wipes out whatever the morning did to the till, so the two halves of a day add up.
@@ -125,6 +147,8 @@ fn Outlook.best_with(self, absence: Absence) -> Plan {
 pub fn Outlook.best(self, absences: [Absence]) -> Plan {
   claim @stops.has(result.opening) and @tops_staying_open(net(@days, result))
   claim every absence in absences { @tops_trip(absence, net(@days, result)) }
+
+  claim if result.trip is some(trip) { @stops.has(trip.refill) }
 
   // She's never sent on a trip unless it beats every way of staying open.
   claim if result.trip is some(trip) {

@@ -19,11 +19,19 @@ pub fn peak(totals: [Int]) -> Size {
   found
 }
 
-// The first and last positions of the unbroken run round the peak that's within `percent` of it.
-pub fn near_peak(totals: [Int], percent: Int) -> (Size, Size) {
-  require totals.size > 0
+// The total falls short of the best by no more than this share of it.
+pub spec fn is_within(total: Int, best: Int, percent: Int) -> Bool {
+  100 * (best - total) <= percent * best.abs()
+}
 
-  top = peak(totals)
+// The first and last positions of the unbroken run round `top` that's within `percent` of it.
+pub fn near_peak(totals: [Int], top: Size, percent: Size) -> (Size, Size) {
+  require top < totals.size
+  claim result.0 <= top <= result.1 < totals.size
+  claim every at in result.0..=result.1 { is_within(totals[at], totals[top], percent) }
+  claim result.0 == 0 or not is_within(totals[result.0 - 1], totals[top], percent)
+  claim result.1 == totals.size - 1 or not is_within(totals[result.1 + 1], totals[top], percent)
+
   least = totals[top] - totals[top].abs() * percent / 100
   first = totals[..top].find_last_where(total => total < least).map(at => at + 1) else 0
   length = totals[top..].find_where(total => total < least) else (totals.size - top)
@@ -33,5 +41,6 @@ pub fn near_peak(totals: [Int], percent: Int) -> (Size, Size) {
 expect peak([1, 5, 2]) == 1
 expect peak([-3, -3, -3]) == 1
 expect peak([9, 1, 9, 9, 9, 2]) == 3
-expect near_peak([99, 10, 97, 98, 100, 98, 50], 2) == (3, 5)
-expect near_peak([7, 7], 2) == (0, 1)
+expect near_peak([99, 10, 97, 98, 100, 98, 50], 4, 2) == (3, 5)
+expect near_peak([7, 7], 0, 2) == (0, 1)
+expect near_peak([145, 146, 147, 149], 3, 2) == (2, 3)

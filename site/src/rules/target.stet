@@ -1,7 +1,7 @@
 // The advice for one kind of day.
-import ./outlook { Outlook }
-import ./peak { near_peak }
-import ./replay { Absence, Plan }
+import ./outlook { Outlook, net }
+import ./peak { is_within, near_peak }
+import ./replay { Absence, Plan, Queue }
 import ./tally { tally }
 import ./till { Till }
 
@@ -20,22 +20,98 @@ pub data Target {
   fallback_commission: Int,
 }
 
+// The range is a run of stops round the plan's own, which all earn within 2% of it. It takes in
+// every stop that it can, so the next one on either side earns less than that.
+spec fn is_leeway(outlook: Outlook, plan: Plan, least: Till, most: Till) -> Bool {
+  require plan.opening.capital == outlook.capital
+
+  stops = outlook.stops
+  stops.has(least)
+    and stops.has(most)
+    and least.cash <= plan.opening.cash <= most.cash
+    and every at, opening in stops {
+      is_near = is_within(net(outlook.days, Plan { ..plan, opening }), net(outlook.days, plan), 2)
+      is_next =
+        (at > 0 and stops[at - 1] == most) or (at < stops.size - 1 and stops[at + 1] == least)
+      if least.cash <= opening.cash <= most.cash {
+        is_near
+      } else if is_next {
+        not is_near
+      } else {
+        true
+      }
+    }
+}
+
+fn leeway(outlook: Outlook, plan: Plan) -> (Till, Till) {
+  require outlook.stops.has(plan.opening)
+  claim is_leeway(outlook, plan, result.0, result.1)
+
+  top = outlook.stops.find(plan.opening) else panic("the plan opens at a stop")
+  (least, most) = near_peak(outlook.opening_totals(plan.trip), top, leeway_percent)
+  (outlook.stops[least], outlook.stops[most])
+}
+
+spec fn served_on(days: [Queue], plan: Plan) -> Int {
+  days.sum(day => day.replay(plan).count(step => step.outcome is :served))
+}
+
+// How many customers are served over all the days, and how many come.
+fn head_count(days: [Queue], plan: Plan) -> (Int, Int) {
+  claim result.0 == served_on(days, plan) and result.1 == days.sum(day => day.visits.size)
+  claim 0 <= result.0 <= result.1
+
+  var served = 0, customers = 0
+  for at, day in days {
+    invariant served == served_on(days[..at], plan)
+      and customers == days[..at].sum(it => it.visits.size)
+
+    summary = tally(day.replay(plan))
+    (served, customers) = (served + summary.served, customers + summary.customers())
+  }
+
+  (served, customers)
+}
+
 // This is none if no customers have been entered.
 pub fn find(outlook: Outlook, absences: [Absence]) -> Target? {
   claim (result is none) == outlook.days.is_empty()
   claim if result is some(found) { found.plan == outlook.best(absences) }
 
+  // The commission is the plan's own, after fares, and the counts are those of its replays.
+  claim if result is some(found) {
+    outlook.is_average(found.commission, net(outlook.days, found.plan))
+      and found.customers == outlook.days.sum(day => day.visits.size)
+      and found.served == served_on(outlook.days, found.plan)
+  }
+
+  // No stop does better than the fallback if she can't leave, and the commission is its own.
+  claim if result is some(found) {
+    earned = net(outlook.days, Plan { opening: found.fallback })
+    outlook.stops.has(found.fallback)
+      and outlook.tops_staying_open(earned)
+      and outlook.is_average(found.fallback_commission, earned)
+  }
+
+  claim if result is some(found) {
+    is_leeway(outlook, found.plan, found.leeway.0, found.leeway.1)
+  }
+
+  // The card never has her work at a loss, or do better by ignoring it, or serve people who didn't
+  // come.
+  claim if result is some(found) {
+    0 <= found.fallback_commission <= found.commission and 0 <= found.served <= found.customers
+  }
+
   if outlook.days.is_empty() { return none }
   (plan, fallback) = (outlook.best(absences), outlook.best_open())
-  totals = outlook.stops.map(opening => outlook.total(Plan { ..plan, opening }))
-  (least, most) = near_peak(totals, leeway_percent)
-  summary = tally(outlook.days.flat_map(day => day.replay(plan)))
+  (served, customers) = head_count(outlook.days, plan)
   Target {
     plan,
     commission: outlook.per_day(outlook.total(plan)),
-    served: summary.served,
-    customers: summary.customers(),
-    leeway: (outlook.stops[least], outlook.stops[most]),
+    served,
+    customers,
+    leeway: leeway(outlook, plan),
     fallback: fallback.opening,
     fallback_commission: outlook.per_day(outlook.total(fallback)),
   }

@@ -45,12 +45,9 @@ pub live trip: Trip? = if @wanted_departure is not none {
 pub live plan = Plan { opening: @opening, trip: @trip }
 
 // What each stop of the two sliders would earn, if the rest of the plan stayed as it is.
-pub live opening_totals =
-  @outlook.stops.map(opening => @outlook.total(Plan { opening, trip: @trip }))
+pub live opening_totals = @outlook.opening_totals(@trip)
 
-pub live refill_totals = @outlook.stops.map(refill => {
-  @outlook.total(Plan { opening: @opening, trip: Trip { ..@trips[@departure], refill } })
-})
+pub live refill_totals = @outlook.refill_totals(@opening, @trips[@departure].absence)
 
 pub live replays = saved.kind.entered_days().map(day => {
   Replay { day_id: day.id, name: day.name, steps: day.queue(saved.book.tariff).replay(@plan) }

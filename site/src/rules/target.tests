@@ -1,0 +1,24 @@
+import ./helpers { deposit, withdrawal }
+
+// All three are served with 400 to 500 in cash. Below that the last is turned away, which costs
+// just 2%. Below 200 the large withdrawal is, and above 500 the deposit is, and both cost more.
+test "the range takes in a stop that's exactly 2% short, and none that's shorter" {
+  day = Queue([deposit(540, 500, 3), withdrawal(550, 700, 95), withdrawal(560, 200, 2)])
+  found = find(Outlook(1000, [day]), []) else panic("there's a day")
+  expect (found.plan.opening.cash, found.commission, found.served, found.customers)
+    == (450, 100, 3, 3)
+  expect (found.leeway.0.cash, found.leeway.1.cash) == (200, 500)
+}
+
+test "where nobody can be served, every split is as good as any, and no trip is advised" {
+  free = Absence { leaves: 0, minutes: 5, fare: 0 }
+  expect find(Outlook(1000, [Queue([withdrawal(540, 1001)])]), [free]) == Target {
+    plan: Plan { opening: Till(1000, 500) },
+    commission: 0,
+    served: 0,
+    customers: 1,
+    leeway: (Till(1000, 0), Till(1000, 1000)),
+    fallback: Till(1000, 500),
+    fallback_commission: 0,
+  }
+}
