@@ -2,7 +2,7 @@
 import icons { Icon }
 import ../rules/book { Kind }
 import ../rules/target { Target, leeway_percent }
-import ../rules/till { Till }
+import ../rules/till { Till, step_for }
 import ../state/saved
 import ../words { clock, margin, shillings }
 
@@ -64,7 +64,7 @@ view Orders(target: Target) {
       (least, most) = target.leeway
       if least != most {
         <li>
-          "Opening cash from {least.cash.with_commas()} to {most.cash.with_commas()} earns within {leeway_percent}% of the target."
+          "Opening cash from {least.cash.with_commas()} to {most.cash.with_commas()}, in steps of {step_for(most.capital).with_commas()}, earns within {leeway_percent}% of the target."
         </li>
       }
     </ul>

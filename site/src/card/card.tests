@@ -19,7 +19,7 @@ test "the card has a target for each kind of day" {
     "Stay open all day. A refill trip doesn't pay.",
     "Leave at 10:15 and be back by 10:45 with 9,000 cash and 1,000 phone.",
     "If you can't leave, open with 9,500 cash and 500 phone. That gives up KSh 20.",
-    "Opening cash from 9,000 to 10,000 earns within 2% of the target.",
+    "Opening cash from 9,000 to 10,000, in steps of 100, earns within 2% of the target.",
   ]
 }
 

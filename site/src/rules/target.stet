@@ -13,7 +13,8 @@ pub data Target {
   commission: Int,
   served: Int,
   customers: Int,
-  // Any opening between these two earns within `leeway_percent` of the plan.
+  // Every stop from one of these to the other earns within `leeway_percent` of the plan. A split
+  // between two stops may not, as it can serve one large customer in place of several small ones.
   leeway: (Till, Till),
   // The best that she can do if she can't leave the shop.
   fallback: Till,

@@ -22,3 +22,15 @@ test "where nobody can be served, every split is as good as any, and no trip is 
     fallback_commission: 0,
   }
 }
+
+test "a split between two stops of the range can earn only half as much" {
+  day = Queue([
+    withdrawal(540, 4970), withdrawal(541, 2475), withdrawal(542, 2475), withdrawal(543, 30),
+  ])
+  outlook = Outlook(5000, [day])
+  (least, most) = find(outlook, [])?.leeway else panic("there's a day")
+  expect (least.cash, most.cash) == (2550, 5000)
+  expect [Till(5000, 4950), Till(5000, 4980), Till(5000, 5000)].map(opening => outlook.total(Plan {
+    opening,
+  })) == [20, 10, 20]
+}
