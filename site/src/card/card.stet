@@ -26,7 +26,7 @@ pub view CardScreen() {
 }
 
 view KindTarget(kind: Kind) {
-  live found = target.find(saved.book.outlook(kind), saved.book.terms.absences())
+  live found = saved.book.target(kind)
 
   <section>
     <div>

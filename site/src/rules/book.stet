@@ -2,9 +2,11 @@
 import json { Json }
 import ./counter { Visit }
 import ./customer { Amount, Customer, Minute, Shillings }
-import ./outlook { Outlook }
-import ./replay { Absence, Queue, TripMinutes }
+import ./outlook { Outlook, net }
+import ./replay { Absence, Plan, Queue, TripMinutes }
+import ./target { Target }
 import ./tariff { Tariff }
+import ./till { no_stop_is_missed }
 
 pub const minutes_between_departures = 15
 
@@ -32,6 +34,13 @@ pub fn Terms.set_earliest(edit self, earliest: Minute) {
 
 pub fn Terms.set_latest(edit self, latest: Minute) {
   self = Terms { ..self, earliest: min(@earliest, latest), latest }
+}
+
+spec fn Terms.allow(self, absence: Absence) -> Bool {
+  @earliest <= absence.leaves <= @latest
+    and (absence.leaves - @earliest) % 15 == 0
+    and absence.minutes == @minutes
+    and absence.fare == @fare
 }
 
 // The trips that are worth trying.
@@ -118,6 +127,44 @@ pub fn Book.outlook(self, kind: Kind) -> Outlook {
   claim result.capital == @capital and kind.is_queued_as(result.days, @tariff)
 
   Outlook(@capital, kind.entered_days().map(day => day.queue(@tariff)))
+}
+
+// A plan that the page lets the supervisor try: round splits of this capital, and any trip is on
+// the terms that she entered.
+spec fn Book.allows(self, plan: Plan) -> Bool {
+  if plan.trip is some(trip) and not (@terms.allow(trip.absence) and trip.refill.is_stop()) {
+    return false
+  }
+
+  plan.opening.capital == @capital and plan.opening.is_stop()
+}
+
+// The morning target for one kind of day. This is none if it has no customers.
+pub fn Book.target(self, kind: Kind) -> Target? {
+  claim (result is none) == kind.days.all(day => day.entries.is_empty())
+  claim if result is some(found) { found.has_true_figures(@outlook(kind)) }
+
+  // From what was entered to what's advised: she can follow the target, and can't do better.
+  claim if result is some(found) { @allows(found.plan) }
+  claim if result is some(found) {
+    days = @outlook(kind).days
+    every plan: Plan {
+      not @allows(plan) or net(days, plan) <= net(days, found.plan)
+    }
+  }
+
+  (outlook, absences) = (@outlook(kind), @terms.absences())
+  prove every plan: Plan { @allows(plan) == outlook.offers(plan, absences) } by {
+    no_stop_is_missed(outlook.stops, plan.opening, @capital)
+    if plan.trip is some(trip) {
+      no_stop_is_missed(outlook.stops, trip.refill, @capital)
+      if @terms.allow(trip.absence) {
+        prove absences[(trip.absence.leaves - @terms.earliest) / 15] == trip.absence
+      }
+    }
+  }
+
+  target.find(outlook, absences)
 }
 
 // A book for another agent, with the same settings and kinds of day, but no customers.

@@ -99,6 +99,15 @@ spec fn Outlook.tops_trip(self, absence: Absence, earned: Int) -> Bool {
   }
 }
 
+// The plan is one of those that the search has to consider.
+pub spec fn Outlook.offers(self, plan: Plan, absences: [Absence]) -> Bool {
+  if plan.trip is some(trip) and not (absences.has(trip.absence) and @stops.has(trip.refill)) {
+    return false
+  }
+
+  @stops.has(plan.opening)
+}
+
 // The best plan that keeps the shop open all day.
 pub fn Outlook.best_open(self) -> Plan {
   claim result.trip is none and @stops.has(result.opening)

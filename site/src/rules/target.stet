@@ -74,28 +74,29 @@ fn head_count(days: [Queue], plan: Plan) -> (Int, Int) {
   (served, customers)
 }
 
+// The commission is the plan's own, after fares, and the counts are those of its replays. No stop
+// does better than the fallback if she can't leave, and that has its own commission too.
+pub spec fn Target.has_true_figures(self, outlook: Outlook) -> Bool {
+  if_staying = net(outlook.days, Plan { opening: @fallback })
+  outlook.is_average(@commission, net(outlook.days, @plan))
+    and @customers == outlook.days.sum(day => day.visits.size)
+    and @served == served_on(outlook.days, @plan)
+    and outlook.stops.has(@fallback)
+    and outlook.tops_staying_open(if_staying)
+    and outlook.is_average(@fallback_commission, if_staying)
+    and @plan.opening.capital == outlook.capital
+    and is_leeway(outlook, @plan, @leeway.0, @leeway.1)
+}
+
 // This is none if no customers have been entered.
 pub fn find(outlook: Outlook, absences: [Absence]) -> Target? {
   claim (result is none) == outlook.days.is_empty()
   claim if result is some(found) { found.plan == outlook.best(absences) }
-
-  // The commission is the plan's own, after fares, and the counts are those of its replays.
+  claim if result is some(found) { found.has_true_figures(outlook) }
   claim if result is some(found) {
-    outlook.is_average(found.commission, net(outlook.days, found.plan))
-      and found.customers == outlook.days.sum(day => day.visits.size)
-      and found.served == served_on(outlook.days, found.plan)
-  }
-
-  // No stop does better than the fallback if she can't leave, and the commission is its own.
-  claim if result is some(found) {
-    earned = net(outlook.days, Plan { opening: found.fallback })
-    outlook.stops.has(found.fallback)
-      and outlook.tops_staying_open(earned)
-      and outlook.is_average(found.fallback_commission, earned)
-  }
-
-  claim if result is some(found) {
-    is_leeway(outlook, found.plan, found.leeway.0, found.leeway.1)
+    outlook.offers(found.plan, absences) and every plan: Plan {
+      not outlook.offers(plan, absences) or net(outlook.days, plan) <= net(outlook.days, found.plan)
+    }
   }
 
   // The card never has her work at a loss, or do better by ignoring it, or serve people who didn't

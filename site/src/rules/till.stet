@@ -81,10 +81,11 @@ pub spec fn are_stops(stops: [Till], capital: Amount) -> Bool {
 // Its cash is a whole number of steps, or is all of the capital.
 pub spec fn Till.is_stop(self) -> Bool { @cash % step_for(@capital) == 0 or @phone == 0 }
 
-pub proof fn no_stop_is_missed(stops: [Till], till: Till) {
-  require are_stops(stops, till.capital)
-  claim stops.has(till) == till.is_stop()
+pub proof fn no_stop_is_missed(stops: [Till], till: Till, capital: Amount) {
+  require are_stops(stops, capital)
+  claim stops.has(till) == (till.capital == capital and till.is_stop())
 
+  if till.capital != capital { return }
   step = step_for(till.capital)
   if till.phone == 0 {
     prove stops[stops.size - 1] == till

@@ -2,7 +2,6 @@
 import ../rules/counter { Step }
 import ../rules/peak { peak }
 import ../rules/replay { Plan, Trip }
-import ../rules/target
 import ../rules/till { nearest }
 import ./saved
 
@@ -17,7 +16,7 @@ var wanted_refill: Int? = none
 var wanted_departure: Int? = none
 
 pub live outlook = saved.book.outlook(saved.kind)
-pub live best = target.find(@outlook, saved.book.terms.absences())
+pub live best = saved.book.target(saved.kind)
 pub live opening_stop = nearest(@outlook.stops, @wanted_cash else (@outlook.capital / 2))
 pub live opening = @outlook.stops[@opening_stop]
 
