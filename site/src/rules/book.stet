@@ -59,17 +59,36 @@ pub fn Terms.absences(self) -> List<Absence> {
   absences
 }
 
-fn next_id(used: [Int]) -> Int { (used.max() else 0) + 1 }
+fn next_id(used: [Int]) -> Int {
+  claim every id in used { id < result }
+
+  (used.max() else 0) + 1
+}
 
 pub fn Day.customers(self) -> List<Customer> { @entries.map(entry => entry.customer) }
 
 pub fn Day.add(edit self, customers: [Customer]) {
+  claim @customers() == old @customers() + customers
+  claim @id == old @id and @name == old @name and @entries[..old @entries.size] == old @entries
+
+  // Customers are corrected and removed by id, so a newcomer never gets someone else's.
+  claim every later in old @entries.size..@entries.size {
+    every earlier in 0..later { @entries[earlier].id != @entries[later].id }
+  }
+
   first_id = next_id(@entries.map(entry => entry.id))
   for at, customer in customers { @entries.push(Entry { id: first_id + at, customer }) }
 }
 
 // Each of these takes the place of the entry that has its id.
 pub fn Day.correct(edit self, corrected: [Entry]) {
+  claim @entries.size == old @entries.size
+  claim every at, was in old @entries {
+    now = @entries[at]
+    now.id == was.id
+      and if corrected.any(it => it.id == was.id) { corrected.has(now) } else { now == was }
+  }
+
   @entries = @entries.map(entry => corrected.first_where(it => it.id == entry.id) else entry)
 }
 
@@ -91,6 +110,10 @@ pub fn Day.queue(self, tariff: Tariff) -> Queue {
 pub fn Kind.entered_days(self) -> List<Day> { @days.filter(day => not day.entries.is_empty()) }
 
 pub fn Kind.add_day(edit self, customers: [Customer]) {
+  claim @days.size == old @days.size + 1 and @days[..@days.size - 1] == old @days
+  claim @days[@days.size - 1].customers() == customers
+  claim every day in old @days { day.id != @days[@days.size - 1].id }
+
   id = next_id(@days.map(day => day.id))
   var day = Day { id, name: "Day {id}" }
   day.add(customers)
@@ -113,6 +136,9 @@ fn blank_kind(id: Int, name: Str) -> Kind {
 }
 
 pub fn Book.add_kind(edit self) {
+  claim @kinds.size == old @kinds.size + 1 and @kinds[..@kinds.size - 1] == old @kinds
+  claim every kind in old @kinds { kind.id != @kinds[@kinds.size - 1].id }
+
   id = next_id(@kinds.map(kind => kind.id))
   @kinds.push(blank_kind(id, "New kind of day"))
 }

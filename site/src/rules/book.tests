@@ -42,3 +42,44 @@ test "a file whose ids clash is given new ones" {
   text = json.encode(example.shop()).replace(`"id":2,`, `"id":1,`)
   expect read(text) == example.shop()
 }
+
+// Clashing ids would make one correction or removal hit several customers, days or kinds.
+test "any saved book opens with all that it held, and with ids that differ" (saved: Book) {
+  opened = read(json.encode(saved)) else panic("a saved book can be read")
+  expect Book { ..opened, kinds: saved.kinds } == saved
+  expect opened.kinds.map(kind => kind.name) == saved.kinds.map(kind => kind.name)
+  expect Set.of(opened.kinds.map(kind => kind.id)).size == saved.kinds.size
+  for at, kind in opened.kinds {
+    expect kind.days.map(day => (day.name, day.customers()))
+      == saved.kinds[at].days.map(day => (day.name, day.customers()))
+    expect Set.of(kind.days.map(day => day.id)).size == kind.days.size
+    for day in kind.days {
+      expect Set.of(day.entries.map(entry => entry.id)).size == day.entries.size
+    }
+  }
+}
+
+test "only the day or kind that's named is removed, and never the last" {
+  var book = example.shop()
+  book.remove_kind(2)
+  expect book.kinds == [example.shop().kinds[0], example.shop().kinds[2]]
+  for id in [1, 3] { book.remove_kind(id) }
+  expect book.kinds == [example.shop().kinds[2]]
+
+  edit kind = book.kinds[0]
+  kind.remove_day(4)
+  expect kind.days.map(day => day.name) == ["Monday", "Tuesday", "Wednesday", "Friday"]
+  for id in 1..=5 { kind.remove_day(id) }
+  expect kind.days == [example.shop().kinds[2].days[4]]
+}
+
+test "either end of the trip's hours pushes the other along, only if it passes it" {
+  var terms = Terms { minutes: 45, fare: 100, earliest: 480, latest: 600 }
+  terms.set_earliest(540)
+  terms.set_latest(570)
+  expect terms == Terms { minutes: 45, fare: 100, earliest: 540, latest: 570 }
+  terms.set_earliest(660)
+  expect (terms.earliest, terms.latest) == (660, 660)
+  terms.set_latest(300)
+  expect (terms.earliest, terms.latest) == (300, 300)
+}
