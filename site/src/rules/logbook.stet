@@ -63,6 +63,16 @@ pub data Reading { customers: List<Customer>, unread: List<Int> }
 
 // Blank lines are skipped, and so is a first line of headings.
 pub fn read(text: Str) -> Reading {
+  // No other line is dropped without a word, and a line that's reported is one that can't be read.
+  spec lines = text.lines()
+  spec kept = lines[
+    if lines.size > 0 and not lines[0].bytes.any(byte => byte.is_digit()) { 1 } else { 0 }..
+  ].filter(line => not line.is_blank())
+  claim result.customers.size + result.unread.size == kept.size
+  claim every number in result.unread {
+    1 <= number <= lines.size and read_line(lines[number - 1]) is none
+  }
+
   var customers = List<Customer>(), unread = List<Int>()
   for at, line in text.lines() {
     is_headings = at == 0 and not line.bytes.any(byte => byte.is_digit())

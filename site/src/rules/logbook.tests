@@ -47,3 +47,29 @@ test "no text makes it panic" (text: Text) {
   _ = read(text)
   _ = read_time(text)
 }
+
+test "every minute of the day is read on both clocks" {
+  for minute in 0..24 * 60 {
+    (hour, past) = (minute / 60, (minute % 60).zero_pad(2))
+    twelve =
+      "{if hour % 12 == 0 { 12 } else { hour % 12 }}:{past} {if hour < 12 { "am" } else { "pm" }}"
+    for text in ["{hour.zero_pad(2)}:{past}", twelve] {
+      expect read_time(text).map(it => Int(it)) == minute
+    }
+  }
+}
+
+test "a logbook keeps its customers in order, repeats and all, and names each bad line" (
+  lines: List<Customer?>,
+) {
+  rows = lines.map(line => match line {
+    some(it) => "{it.minute / 60}.{(it.minute % 60).zero_pad(2)} {it.errand.name} {it.amount}"
+    none => "9.15 airtime 50"
+  })
+
+  reading = read((rows + rows).join("\n"))
+  twice = lines + lines
+  expect reading.customers == twice.filter_map(line => line)
+  expect reading.unread
+    == List.filled_by(twice.size, at => at + 1).filter(number => twice[number - 1] is none)
+}
