@@ -1,5 +1,5 @@
-import test_tabs { BrowserTab, css }
-import ../helpers { edit_cell, enter, open_days }
+import test_tabs { BrowserTab, css, open_tab }
+import ../helpers { edit_cell, enter, open_days, small_shop, stored_book }
 
 with test_tabs
 
@@ -40,4 +40,31 @@ test "only the ticked customers of the chosen day are removed" {
   tab.click("Remove ticked")
   expect cells(tab) == "09:15 Deposit KSh 1,000 11:40 Deposit KSh 7,000"
   expect tab.texts(css(".day-list small")) == ["3 customers", "2 customers"]
+}
+
+// Other days, and the other kind's, have customers with the same ids.
+test "a correction changes one cell of one customer, and nothing else that's saved" {
+  tab = open_days()
+  var expected = small_shop()
+  edit_cell(tab, "KSh 3,000", "3500")
+  expected.kinds[0].days[0].entries[2].customer.amount = 3500
+  expect stored_book(tab) == expected
+
+  tab.click("Payday")
+  tab.click(css("b", text: "June"))
+  edit_cell(tab, "09:10", "2:05 pm")
+  expected.kinds[1].days[1].entries[0].customer.minute = 845
+  expect stored_book(tab) == expected
+}
+
+test "two tabs that add customers in turn keep each other's" {
+  (first, second) = (open_days(), open_tab("/"))
+  second.click("Days")
+  for tab in [first, second] { tab.type("Arrives at", "12:00") }
+  enter(first, "Amount, in KSh", "111")
+  enter(second, "Amount, in KSh", "222")
+  entries = stored_book(first)?.kinds[0].days[0].entries else panic("the book is saved")
+  expect entries.map(entry => (entry.id, Int(entry.customer.amount)))
+    == [(1, 6000), (2, 2000), (3, 3000), (4, 111), (5, 222)]
+  expect cells(first) == cells(second)
 }

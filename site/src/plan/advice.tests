@@ -25,3 +25,14 @@ test "a target that has a trip makes that trip" {
   tab.type("Opening cash", "100")
   expect tab.is_visible("This plan earns just as much.")
 }
+
+test "trying the target also puts back a refill that was moved" {
+  tab = open_shop()
+  tab.click("Payday")
+  tab.click("Try the target")
+  tab.type("Cash after the trip", "10")
+  expect not tab.is_visible("This plan is the target.")
+  tab.click("Try the target")
+  expect tab.texts(css(".refill > p")) == ["Back with 9,000 cash and 1,000 phone"]
+  expect tab.is_visible("This plan is the target.")
+}

@@ -1,5 +1,6 @@
 import test_tabs { BrowserTab, css }
-import ../helpers { open_shop }
+import ../helpers { day, open_book, open_shop, small_shop }
+import ../rules/tariff { Band, Tariff }
 
 with test_tabs
 
@@ -88,4 +89,45 @@ test "a trip that loses money hangs below the line" {
   bars =
     [1, 2].map(at => tab.attribute(css(".bars span:nth-of-type({at}) .loses"), "style") else "")
   expect bars[0].starts_with("top: 0%; height: 83.3") and bars[1] == "top: 0%; height: 100%;"
+}
+
+test "a trip that only pays its fare breaks even" {
+  var book = small_shop()
+  book.terms.fare = 50
+  tab = open_book(book)
+  tab.click("Payday")
+  tab.type("Opening cash", "90")
+  expect verdict(tab)
+    == "No. With this opening split, the best time to leave is 10:15, which only breaks even."
+}
+
+// A refill serves one more customer in three days, and that earns one shilling.
+test "a gain that the average rounds away is still called a gain" {
+  var book = small_shop()
+  book.terms.fare = 0
+  book.tariff =
+    Tariff.of([Band { from: 1, withdrawal: 1, deposit: 0 }]) else panic("there's one band")
+  book.kinds[0].days = [
+    day(1, "Busy", [(690, :withdrawal, 9000)]),
+    day(2, "Quiet", [(540, :deposit, 10)]),
+    day(3, "Wet", [(540, :deposit, 10)]),
+  ]
+  tab = open_book(book)
+  expect verdict(tab)
+    == "Yes. With this opening split, the best time to leave is 10:00, which adds less than KSh 1 a day."
+  expect tab.is_visible("That earns less than KSh 1 a day more than this plan.")
+}
+
+// Nobody comes between 09:00 and 11:30, so all five departures earn the same.
+test "where departures tie, the trip that's suggested is the target's" {
+  var book = small_shop()
+  book.kinds[0].days = [day(1, "Fees", [(540, :deposit, 8000), (690, :deposit, 7000)])]
+  tab = open_book(book)
+  tab.type("Opening cash", "10")
+  expect tab.texts(css("#advice .plan"))
+    == ["Open with 1,000 cash and 9,000 phone, and leave at 10:00 to refill."]
+  expect verdict(tab)
+    == "Yes. With this opening split, the best time to leave is 10:00, which adds KSh 30 a day."
+  tab.click("Make the trip")
+  expect tab.is_visible("This plan is the target.")
 }

@@ -83,3 +83,12 @@ test "either end of the trip's hours pushes the other along, only if it passes i
   terms.set_latest(300)
   expect (terms.earliest, terms.latest) == (300, 300)
 }
+
+test "a blank book keeps the capital, the tariff, the terms and the kinds, but no customer" (
+  book: Book,
+) {
+  blank = book.blanked()
+  expect (blank.capital, blank.tariff, blank.terms) == (book.capital, book.tariff, book.terms)
+  expect blank.kinds.map(kind => kind.name) == book.kinds.map(kind => kind.name)
+  expect blank.kinds.all(kind => blank.target(kind) is none)
+}

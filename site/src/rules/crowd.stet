@@ -68,6 +68,7 @@ test "a similar day keeps each errand, and stays close in time and size" (
   for at, was in day {
     now = varied[at]
     expect now.errand == was.errand and (now.minute - was.minute).abs() <= 45
+    expect day.any(it => it.minute <= now.minute) and day.any(it => it.minute >= now.minute)
     expect (now.amount - was.amount).abs() * 3 <= was.amount
   }
 }

@@ -19,6 +19,16 @@ pub fn peak(totals: [Int]) -> Size {
   found
 }
 
+// Where several tie, this picks the first.
+pub fn first_peak(totals: [Int]) -> Size {
+  require totals.size > 0
+  claim result < totals.size and every total in totals { total <= totals[result] }
+  claim every earlier in 0..result { totals[earlier] < totals[result] }
+
+  highest = totals.max() else panic("there's at least one total")
+  totals.find(highest) else panic("the highest is one of them")
+}
+
 // The total falls short of the best by no more than this share of it.
 pub spec fn is_within(total: Int, best: Int, percent: Int) -> Bool {
   100 * (best - total) <= percent * best.abs()
@@ -41,6 +51,7 @@ pub fn near_peak(totals: [Int], top: Size, percent: Size) -> (Size, Size) {
 expect peak([1, 5, 2]) == 1
 expect peak([-3, -3, -3]) == 1
 expect peak([9, 1, 9, 9, 9, 2]) == 3
+expect peak([9, 9, 1, 9, 9]) == 0
 expect near_peak([99, 10, 97, 98, 100, 98, 50], 4, 2) == (3, 5)
 expect near_peak([7, 7], 0, 2) == (0, 1)
 expect near_peak([145, 146, 147, 149], 3, 2) == (2, 3)

@@ -36,3 +36,14 @@ test "a blank shop is started only after a yes, and keeps the kinds of day" {
   tab.click("Plan")
   expect tab.is_visible("No customers have been entered for Market yet.")
 }
+
+test "another shop starts with none of the plan that was being tried" {
+  tab = open_tab("/")
+  tab.type("Opening cash", "9")
+  tab.click("Make the trip")
+  tab.click("Shop")
+  choose_file(tab, json.encode(small_shop()))
+  tab.click("Plan")
+  expect tab.texts(css("#opening dd")) == ["KSh 5,000", "KSh 5,000", "KSh 60"]
+  expect not tab.is_checked("Make the trip")
+}

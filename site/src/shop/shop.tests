@@ -32,6 +32,21 @@ test "a split and a trip that were being tried are fitted to a smaller capital" 
   expect tab.texts(css(".refill > p")) == ["Back with 4,000 cash and 0 phone"]
 }
 
+test "a trip that was being tried moves to the nearer end of the new hours" {
+  tab = open_shop()
+  tab.type("Time to leave", "1")
+  tab.click("Shop")
+  tab.type("Earliest time to leave", "10:30")
+  tab.click("Plan")
+  expect tab.has_text(css(".verdict"), "closing from 10:30 to 11:00")
+
+  tab.type("Time to leave", "2")
+  tab.click("Shop")
+  tab.type("Latest time to leave", "10:45")
+  tab.click("Plan")
+  expect tab.has_text(css(".verdict"), "closing from 10:45 to 11:15")
+}
+
 test "a capital that makes no sense isn't kept" {
   tab = open_settings()
   for typed in ["", "0", "-5", "12.5", "lots", "10000001"] {

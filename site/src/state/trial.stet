@@ -1,6 +1,6 @@
 // The plan that the supervisor is trying out, and what it would earn.
 import ../rules/counter { Step }
-import ../rules/peak { peak }
+import ../rules/peak { first_peak }
 import ../rules/replay { Plan, Trip }
 import ../rules/till { nearest }
 import ./saved
@@ -27,10 +27,10 @@ pub live trips = saved.book.terms.absences()
 live if_staying = @outlook.total(Plan { opening: @opening })
 pub live gains = @trips.map(trip => @outlook.total(Plan { opening: @opening, trip }) - @if_staying)
 
-// The position of the chosen trip, or else of the best.
+// The position of the chosen trip, or else of the earliest of the best, as in the target.
 pub live departure = match @wanted_departure {
   some(minute) => @trips.find_last_where(trip => trip.absence.leaves <= minute) else 0
-  none => peak(@gains)
+  none => first_peak(@gains)
 }
 
 pub live refill_stop = nearest(@outlook.stops, @wanted_refill else @trips[@departure].refill.cash)
