@@ -53,7 +53,9 @@ pub fn open_days() -> BrowserTab {
   tab
 }
 
-pub fn stored_book(tab: BrowserTab) -> Book? { json.try_decode<Book>(try tab.stored(:local, "book")) }
+pub fn stored_book(tab: BrowserTab) -> Book? {
+  json.try_decode<Book>(try tab.stored(:local, "book"))
+}
 
 pub fn enter(tab: BrowserTab, field: Str, text: Str) {
   tab.type(field, text)

@@ -180,9 +180,12 @@ pub fn Book.target(self, kind: Kind) -> Target? {
   }
 
   (outlook, absences) = (@outlook(kind), @terms.absences())
+
+  // The lists that are searched hold just the plans that the book allows.
   prove every plan: Plan { @allows(plan) == outlook.offers(plan, absences) } by {
     no_stop_is_missed(outlook.stops, plan.opening, @capital)
     if plan.trip is some(trip) {
+      // The refill is a stop for the same reason as the opening.
       no_stop_is_missed(outlook.stops, trip.refill, @capital)
       if @terms.allow(trip.absence) {
         prove absences[(trip.absence.leaves - @terms.earliest) / 15] == trip.absence

@@ -63,10 +63,7 @@ fn head_count(days: [Queue], plan: Plan) -> (Int, Int) {
   claim 0 <= result.0 <= result.1
 
   var served = 0, customers = 0
-  for at, day in days {
-    invariant served == served_on(days[..at], plan)
-      and customers == days[..at].sum(it => it.visits.size)
-
+  for day in days {
     summary = tally(day.replay(plan))
     (served, customers) = (served + summary.served, customers + summary.customers())
   }

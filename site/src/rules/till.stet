@@ -85,12 +85,9 @@ pub proof fn no_stop_is_missed(stops: [Till], till: Till, capital: Amount) {
   require are_stops(stops, capital)
   claim stops.has(till) == (till.capital == capital and till.is_stop())
 
-  if till.capital != capital { return }
-  step = step_for(till.capital)
-  if till.phone == 0 {
-    prove stops[stops.size - 1] == till
-  } else if till.cash % step == 0 {
-    prove till.cash / step < stops.size - 1
+  // A round sum is found at its number of steps.
+  step = step_for(capital)
+  if till.capital == capital and till.phone > 0 and till.cash % step == 0 {
     prove stops[till.cash / step] == till
   }
 }

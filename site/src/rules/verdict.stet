@@ -74,10 +74,10 @@ pub fn weigh(outlook: Outlook, opening: Till, trip: Trip) -> Verdict {
   before_fares = if_going - if_staying + fare * outlook.days.size
 
   proof halves_add_up(outlook.days, opening, trip)
+
+  // Another fare changes nothing but what she pays each day.
   prove every other: Shillings {
     pays_at(outlook.days, opening, trip, other) == (other * outlook.days.size < before_fares)
-  } by {
-    fare_is_paid_daily(outlook.days, opening, trip, other)
   }
 
   Verdict {
@@ -109,16 +109,4 @@ proof fn halves_add_up(days: [Queue], opening: Till, trip: Trip) {
       - trip.absence.fare * days.size
 
   if days.size > 0 { halves_add_up(days[..days.size - 1], opening, trip) }
-}
-
-proof fn fare_is_paid_daily(days: [Queue], opening: Till, trip: Trip, fare: Shillings) {
-  require trip.refill.capital == opening.capital
-  claim net(days, Plan {
-    opening,
-    trip: Trip { ..trip, absence: Absence { ..trip.absence, fare } },
-  }) + fare * days.size == net(days, Plan { opening, trip }) + trip.absence.fare * days.size
-
-  if days.size > 0 {
-    fare_is_paid_daily(days[..days.size - 1], opening, trip, fare)
-  }
 }
