@@ -22,28 +22,55 @@ stet release        # Writes the site to site/dist.
 
 ## The rules
 
-These are proved in site/src/rules, for every call that returns:
+### Proved
+
+These hold for the functions in site/src/rules, for every call that returns.
+
+**A day**
 
 - Cash plus phone balance equals the working capital to the shilling, before and after every customer, with or without a trip. Commission and fares never touch it.
 - While the shop is open, a customer is served in full if the till covers them. Otherwise they're turned away and no money moves.
 - Exactly those who arrive during the trip are lost. That's from the minute that she leaves up to, but not including, the minute that she's back.
-- Each customer has one turn, in order of arrival. Between customers, money moves only on the trip.
-- A day's commission is the sum for those who were served. The tariff gives an amount the rate of the band that it falls in.
-- Over the days entered, no other plan earns more than the morning target, after fares. The plans compared are every stop of the slider, with no trip or with any of the departures offered and any stop as the refill. A split between two stops, or a time between two departures, might earn more.
+- Each customer has one turn, in order of arrival, and within a minute in the order that they were entered. Between customers, money moves only on the trip.
+- A day's commission is the sum for those who were served, and what's missed is the sum for the rest. The counts of served, turned away and lost are each exact.
+- At any minute, the replay's reading and the corners of its line give what the last customer left in the till, or the refill if she has come back since. Turning those into a drawing is only tested.
+
+**What was entered**
+
+- The plans are tried on every day that has customers, with just that day's customers, each at the tariff's rate, and with the shop's capital.
+- The tariff gives an amount the rate of the band that it falls in. It keeps every band that it's given, and refuses them only if two start at the same amount.
+- There's a departure at the earliest time and every quarter of an hour after it, up to the latest, each with the entered length and fare.
+- Adding customers to a day, or correcting some, leaves its other customers as they were. Sending the change to the chosen day is only tested.
+- A pasted logbook gives as many customers and reported lines as it has lines, leaving out blank ones and a heading. What a line means is only tested.
+
+**The advice**
+
+- The slider's stops are every multiple of its step, and all of the capital. The step is the smallest round sum that needs at most 101 stops, and is one shilling or under a twentieth of the capital. The total that colors a stop is what that stop earns.
+- Over the days entered, no other plan earns more than the morning target, after fares. The plans compared are every stop, with no trip or with any departure and any stop as the refill, and the target is one of them. A split between two stops, or a time between two departures, might earn more.
 - A target includes a trip only if that earns more than staying open does at every stop.
+- The card's commission is the target's average, to the nearest shilling, and its counts are those of the target's replays. Its fallback is a stop that earns the most without a trip. That never earns less than nothing, or more than the target.
+- The card's range is the whole unbroken run of stops round the target that earn within 2% of it, with the same trip. A split between two of those stops can earn much less, so the card gives the step.
+- A trip "pays" exactly when it earns more than staying open with the same split, and the days on which it pays are counted the same way. It would pay at every fare up to the highest that's given, and at none above.
+- In a trip's breakdown, what's given up is the average that staying open would have earned in those minutes. The lines add up to the gain. To make them do so, the change once she's back takes up the rounding, and is less than a shilling and a half from its true average.
 
-These are only tested:
+### Checked as the page runs
 
-- Turning the saved days into priced customers, listing the stops and departures, and reading logbooks and files.
-- Averages, the trip's breakdown and highest fare, the range that earns within 2%, and which of several equal splits is chosen.
-- All that the page shows. Page tests compare its figures, lists and drawings with a small shop that was worked out by hand. The search is also compared with a slow model that tries every plan.
+- A shop that's read from a file or from storage is refused if a sum or a time is out of range, or its bands are out of order.
+- The proofs don't follow the page's state, so what it hands to the rules is checked on every call: a plan's opening and refill divide the same capital, and a row of totals isn't empty.
+
+### Only tested
+
+- All that the page shows, and that it gives the rules the chosen day, kind and plan. Page tests compare its figures, lists and drawings with a small shop that was worked out by hand. On 24 made-up shops, they also compare the card and the Plan screen with a slow model that tries every plan (site/src/model.tests).
+- Which of several equal splits or trips is the target, and the gains that are drawn as the trip's bars.
+- Reading times, sums and files, removing things, saving, Undo, and changes from a second tab. The browser has no lock on its storage, so if two tabs save in the same instant, one change may be lost.
+- "Add a similar day".
 
 ## Choices that the brief left open
 
 - One plan serves every day of a kind, since in the morning she knows only what kind of day it is. Each day starts afresh from the opening split, including each day of a school fee week.
 - A customer who is turned away or lost doesn't come back. Serving takes no time, and customers in the same minute are taken in the order that they were entered.
 - A trip can bring back any split. Departures are a quarter of an hour apart, and the slider has at most 101 stops, at round sums.
-- Where splits tie, the target is the middle of their longest run. Where trips tie, it's the earliest.
+- Where splits tie, the target is the middle of their longest run. Where trips tie, it's the earliest, and so is the trip that the Plan screen suggests.
 - A day with no customers is left out. An amount below the first band earns nothing.
 - Figures "a day" are averages rounded to the shilling, but plans are compared by their exact totals.
 - Sums are whole shillings, up to 10,000,000.
