@@ -30,3 +30,12 @@ test "bands are added and removed, and two can't start together" {
   tab.click("Remove ticked")
   expect cells(tab) == ["1", "20", "10", "10,000", "100", "60"]
 }
+
+test "a band that's added between two others gets the rate that's typed next" {
+  tab = open_rates()
+  tab.click("Add a band")
+  tab.double_click(css("td", text: "10,000"))
+  tab.type(css("td input:focus"), "2000")
+  for key in ["tab", "7", "enter"] { tab.press(key) }
+  expect cells(tab) == ["1", "20", "10", "2,000", "7", "60", "5,000", "100", "60"]
+}
