@@ -1,11 +1,10 @@
 // What the network pays the agent for each transaction.
-import fields
 import json { Json }
 import ./customer { Amount, Customer, Errand, Shillings }
 
 // A band runs from its own amount up to the next band's.
 pub data Band { from: Amount, withdrawal: Shillings, deposit: Shillings }
-pub Band is Json, fields.Fields
+pub Band is Json
 
 pub type Tariff { pub readonly bands: List<Band> }
   claim is_rising(@bands)

@@ -1,23 +1,49 @@
 // The commission tariff, which is edited as a spreadsheet is.
+import fields
 import icons { Icon }
 import extra/data_table
 import extra/data_table/grid
 import widgets/toasts
-import ../rules/customer { max_shillings }
+import ../rules/customer { Amount, Shillings, max_shillings }
 import ../rules/tariff { Band, Tariff }
 import ../state/saved
 
 live bands = saved.book.tariff.bands
 
-fn save(changed: [Band]) {
-  match Tariff.of(changed) {
-    some(valid) => saved.change(it => it.tariff = valid)
-    none => toasts.show("Two bands can't start at the same amount.", kind: :error)
-  }
+// The grid's cursor and ticks follow a row by its id, so a band has to keep its id when a new start
+// moves it. Saved bands have none, so each edit notes the id that goes with each start.
+var row_ids = Map<Amount, Text>()
+var edit_count = 0
+
+data Row { id: Text, from: Amount, withdrawal: Shillings, deposit: Shillings }
+Row is fields.Fields
+
+live rows = @bands.map(band => {
+  // The count stops a band that has appeared since then from getting an id that's in use.
+  id: Text = @row_ids.get(band.from) else "{@edit_count}-{band.from}"
+  Row { id, from: band.from, withdrawal: band.withdrawal, deposit: band.deposit }
+})
+
+fn Row.band(self) -> Band {
+  Band { from: @from, withdrawal: @withdrawal, deposit: @deposit }
 }
 
-fn apply(edits: [grid.Edit<Band>]) {
-  save(@bands.map(band => edits.first_where(it => it.before.from == band.from)?.after else band))
+// Returns false if the bands are refused.
+fn save(changed: [Band]) -> ignorable Bool {
+  valid = Tariff.of(changed) else {
+    toasts.show("Two bands can't start at the same amount.", kind: :error)
+    return false
+  }
+
+  saved.change(it => it.tariff = valid)
+  true
+}
+
+fn apply(edits: [grid.Edit<Row>]) {
+  changed = @rows.map(row => edits.first_where(it => it.before.id == row.id)?.after else row)
+  if not save(changed.map(row => row.band())) { return }
+  @row_ids = Map.of(changed, row => (row.from, row.id))
+  @edit_count += 1
 }
 
 // The new band pays what the last one does, so that nothing changes until it's edited.
@@ -36,8 +62,7 @@ pub view Rates() {
     data_table.column("withdrawal", "Withdrawal", sortable: false, width: 108),
     data_table.column("deposit", "Deposit", sortable: false, width: 84),
   ]
-  live table =
-    data_table.table(@bands, row => "{row.from}", @columns, is_paged: false, selectable: true)
+  live table = data_table.table(@rows, row => row.id, @columns, is_paged: false, selectable: true)
   live cursor = grid.cursor(@table, can_edit: (_, _) => true, on.edit: apply(value))
 
   fn remove_ticked() {

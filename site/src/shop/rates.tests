@@ -39,3 +39,12 @@ test "a band that's added between two others gets the rate that's typed next" {
   for key in ["tab", "7", "enter"] { tab.press(key) }
   expect cells(tab) == ["1", "20", "10", "2,000", "7", "60", "5,000", "100", "60"]
 }
+
+test "a tick stays with a band that moves, and not with a new band at its old start" {
+  tab = open_rates()
+  tab.click("Select 5000")
+  edit_cell(tab, "5,000", "2500")
+  tab.click("Add a band")
+  tab.click("Remove ticked")
+  expect cells(tab) == ["1", "20", "10", "5,000", "100", "60"]
+}
