@@ -68,3 +68,14 @@ test "two tabs that add customers in turn keep each other's" {
     == [(1, 6000), (2, 2000), (3, 3000), (4, 111), (5, 222)]
   expect cells(first) == cells(second)
 }
+
+test "a cell that was left open doesn't undo another tab's correction" {
+  (first, second) = (open_days(), open_tab("/"))
+  first.double_click(css("td", text: "KSh 3,000"))
+  first.type(css("td input:focus"), "3500")
+  second.click("Days")
+  edit_cell(second, "11:00", "11:40")
+  first.press("enter")
+  expect cells(second)
+    == "09:00 Withdrawal KSh 6,000 10:00 Deposit KSh 2,000 11:40 Withdrawal KSh 3,500"
+}
