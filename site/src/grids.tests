@@ -1,4 +1,5 @@
 // Rules that hold for each of the page's grids: the customers, and the commission bands.
+import json
 import test_tabs { BrowserTab, css }
 import ./helpers { open_book, small_shop, stored_book }
 import ./rules/book { Book }
@@ -35,27 +36,27 @@ fn begin_edit(tab: BrowserTab, text: Str) {
   tab.type(css("td :focus"), text)
 }
 
-// What to type in the first column: a time of day, or the sum that a band starts at.
-fn Sheet.first_cell(self, number: Int) -> Text {
-  if self is :customers { clock(number) } else { "{number}" }
+// What to type for this number. In the customers' first column it's a time of day.
+fn Sheet.text(self, column: Int, number: Int) -> Text {
+  if self is :customers and column == 0 { clock(number) } else { "{number}" }
 }
 
-// The shop with new numbers in the first and last cells of one row.
-fn Sheet.changed(self, row: Size, first: Int, last: Int) -> Book {
-  var book = shop()
-  match self {
-    :customers => {
-      edit customer = book.kinds[0].days[0].entries[row].customer
-      (customer.minute, customer.amount) = (first, last)
-    }
-    :bands => {
-      var bands = copy book.tariff.bands
-      (bands[row].from, bands[row].deposit) = (first, last)
-      book.tariff = Tariff.of(bands) else panic("the bands differ")
+// The shop with new numbers in some columns of one row. For an errand, any number is a deposit.
+fn Sheet.changed(self, row: Size, cells: [(Int, Int)]) -> Book {
+  var book = shop(), bands = copy book.tariff.bands
+  edit customer = book.kinds[0].days[0].entries[row].customer
+  for (column, number) in cells {
+    match (self, column) {
+      (:customers, 0) => customer.minute = number
+      (:customers, 1) => customer.errand = :deposit
+      (:customers, _) => customer.amount = number
+      (:bands, 0) => bands[row].from = number
+      (:bands, 1) => bands[row].withdrawal = number
+      (:bands, _) => bands[row].deposit = number
     }
   }
 
-  book
+  Book { ..book, tariff: Tariff.of(bands) else panic("the bands differ") }
 }
 
 test "wherever an edit moves a row, what's typed next goes to that row and no other" {
@@ -66,15 +67,32 @@ test "wherever an edit moves a row, what's typed next goes to that row and no ot
     for first in [500, 630, 700] {
       go_to(tab, row, 0)
       if is_pasted {
-        tab.paste(css("[role=grid]"), sheet.first_cell(first))
+        tab.paste(css("[role=grid]"), sheet.text(0, first))
       } else {
-        begin_edit(tab, sheet.first_cell(first))
+        begin_edit(tab, sheet.text(0, first))
         tab.press("tab")
       }
 
       for key in ["end", "7", "enter"] { tab.press(key) }
-      expect stored_book(tab) == sheet.changed(row, first, 7)
+      expect stored_book(tab) == sheet.changed(row, [(0, first), (2, 7)])
       for _ in 0..2 { tab.click("Undo") }
     }
+  }
+}
+
+test "an edit changes just its own cell, whatever another tab has done to the row meanwhile" {
+  set_time_limit(120s)
+  (sheet, mine, theirs) = (each(Sheet.all), each(0, 2), each(0..3))
+  tab = open_sheet(sheet)
+  go_to(tab, 2, mine)
+  begin_edit(tab, sheet.text(mine, 700))
+  tab.store(:local, "book", json.encode(sheet.changed(2, [(theirs, 680)])))
+  tab.press("enter")
+
+  // Saved bands have no ids, so to this tab a band that was given a new start has gone.
+  if sheet is :bands and theirs == 0 {
+    expect stored_book(tab) == sheet.changed(2, [(theirs, 680)])
+  } else {
+    expect stored_book(tab) == sheet.changed(2, [(theirs, 680), (mine, 700)])
   }
 }
