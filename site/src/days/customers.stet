@@ -2,6 +2,7 @@
 import fields
 import extra/data_table { FilterOption }
 import extra/data_table/grid
+import ../grids { edited }
 import ../rules/book { Entry }
 import ../rules/customer { Amount, Customer, Errand }
 import ../rules/logbook { read_time }
@@ -25,7 +26,11 @@ fn Row.entry(self) -> Entry {
 }
 
 fn apply(edits: [grid.Edit<Row>]) {
-  entries = edits.map(change => change.after.entry())
+  entries = saved.day.entries.filter_map(entry => {
+    change = try edits.first_where(it => it.before.id == entry.id)
+    edited(to_row(entry), change).entry()
+  })
+
   editing.change_day(day => day.correct(entries))
 }
 

@@ -4,6 +4,7 @@ import icons { Icon }
 import extra/data_table
 import extra/data_table/grid
 import widgets/toasts
+import ../grids { edited }
 import ../rules/customer { Amount, Shillings, max_shillings }
 import ../rules/tariff { Band, Tariff }
 import ../state/saved
@@ -40,7 +41,11 @@ fn save(changed: [Band]) -> ignorable Bool {
 }
 
 fn apply(edits: [grid.Edit<Row>]) {
-  changed = @rows.map(row => edits.first_where(it => it.before.id == row.id)?.after else row)
+  changed = @rows.map(row => match edits.first_where(it => it.before.id == row.id) {
+    some(change) => edited(row, change)
+    none => row
+  })
+
   if not save(changed.map(row => row.band())) { return }
   @row_ids = Map.of(changed, row => (row.from, row.id))
   @edit_count += 1
