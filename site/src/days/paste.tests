@@ -25,3 +25,13 @@ test "a paste that's canceled adds nobody" {
   tab.click("Cancel")
   expect tab.is_disabled("Undo") and not tab.is_visible(css("#logbook"))
 }
+
+test "a logbook whose afternoon has no pm is warned about" {
+  tab = open_days()
+  tab.click("Paste a logbook")
+  tab.type(css("#logbook"), "11:50 d 500\n12:40 w 300\n1:15 w 900\n2:30 d 100")
+  tab.click("Add 4 customers")
+  expect tab.texts(css(".day .alert")) == [
+    "This day has 2 customers before 06:00. If you meant the afternoon, write their times as 2:30 pm or 14:30.",
+  ]
+}
