@@ -1,5 +1,5 @@
 import test_tabs { BrowserTab, css }
-import ../helpers { enter, open_days }
+import ../helpers { edit_cell, enter, open_days }
 
 with test_tabs
 
@@ -47,4 +47,38 @@ test "a new kind of day asks for customers, and the last kind can't be removed" 
   tab.click("Remove this kind of day")
   expect tab.texts(css(".pills [role=tab]")) == ["Payday"]
     and tab.is_disabled("Remove this kind of day")
+}
+
+type Way = typed | pasted | crowd | corrected
+
+fn enter_arrival(tab: BrowserTab, way: Way, time: Str) {
+  match way {
+    :typed => {
+      tab.type("Arrives at", time)
+      enter(tab, "Amount, in KSh", "500")
+    }
+    :pasted => {
+      tab.click("Paste a logbook")
+      tab.type(css("#logbook"), "{time} d 500")
+      tab.click("Add 1 customer")
+    }
+    :crowd => {
+      tab.click("Add a crowd")
+      for field in ["Arriving from", "Until"] { tab.type(field, time) }
+      tab.click("Add them")
+    }
+    :corrected => edit_cell(tab, "11:00", time)
+  }
+}
+
+test "however a time is entered, a day that starts before dawn has a warning, and no other does" {
+  set_time_limit(120s)
+  way = each(Way.all)
+  tab = open_days()
+  for (time, warnings) in [("1:00", 1), ("5:59", 1), ("6:00", 0), ("1:00 pm", 0)] {
+    enter_arrival(tab, way, time)
+    expect tab.count(css(".day .alert")) == warnings
+    tab.click("Undo")
+    expect tab.count(css(".day .alert")) == 0
+  }
 }
