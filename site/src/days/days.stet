@@ -7,11 +7,15 @@ import ../kind_tabs { KindTabs }
 import ../rules/crowd
 import ../state/editing
 import ../state/saved
+import ../words { clock }
 import ./crowd_dialog { CrowdDialog }
 import ./customers { Customers }
 import ./demand { Demand }
 import ./one_customer { OneCustomer }
 import ./paste { PasteDialog }
+
+// Few shops are open this early, so an earlier time is probably an afternoon's without its "pm".
+const dawn = 6 * 60
 
 pub view DaysScreen() {
   <div class="screen">
@@ -73,6 +77,8 @@ view DayPanel() {
   var is_pasting = false
   var is_adding_crowd = false
 
+  live before_dawn = saved.day.customers().count(customer => customer.minute < dawn)
+
   fn remove() {
     toasts.show("Removed {saved.day.name}. Undo brings it back.")
     editing.remove_day()
@@ -93,6 +99,11 @@ view DayPanel() {
       </p>
     } else {
       <Demand customers={saved.day.customers()}/>
+    }
+    if @before_dawn > 0 {
+      <p class="alert warning" role="alert">
+        "This day has {@before_dawn.with_noun("customer", "customers")} before {clock(dawn)}. If you meant the afternoon, write their times as 2:30 pm or 14:30."
+      </p>
     }
     <div class="row">
       <button on.click={@is_adding_crowd = true}><Icon name={icons.users}/>"Add a crowd"</button>
