@@ -154,11 +154,11 @@ test "the card says what trying every plan finds" {
     ]
   }
 
+  // The range holds only if she follows the rest of the plan, so it has to name any trip.
   (least, most) = range_round(shop, best)
   if least < most {
-    orders.push(
-      "Opening cash from {least} to {most}, in steps of 5, earns within 2% of the target."
-    )
+    subject = if best.leaves is none { "Opening cash" } else { "With the trip, opening cash" }
+    orders.push("{subject} from {least} to {most}, in steps of 5, earns within 2% of the target.")
   }
 
   tab = open_book(shop)
