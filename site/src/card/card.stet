@@ -63,8 +63,13 @@ view Orders(target: Target) {
       }
       (least, most) = target.leeway
       if least != most {
+        subject = if target.plan.trip is none {
+          "Opening cash"
+        } else {
+          "With the trip, opening cash"
+        }
         <li>
-          "Opening cash from {least.cash.with_commas()} to {most.cash.with_commas()}, in steps of {step_for(most.capital).with_commas()}, earns within {leeway_percent}% of the target."
+          "{subject} from {least.cash.with_commas()} to {most.cash.with_commas()}, in steps of {step_for(most.capital).with_commas()}, earns within {leeway_percent}% of the target."
         </li>
       }
     </ul>

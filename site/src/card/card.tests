@@ -19,7 +19,7 @@ test "the card has a target for each kind of day" {
     "Stay open all day. A refill trip doesn't pay.",
     "Leave at 10:15 and be back by 10:45 with 9,000 cash and 1,000 phone.",
     "If you can't leave, open with 9,500 cash and 500 phone. That gives up KSh 20.",
-    "Opening cash from 9,000 to 10,000, in steps of 100, earns within 2% of the target.",
+    "With the trip, opening cash from 9,000 to 10,000, in steps of 100, earns within 2% of the target.",
   ]
 }
 
@@ -44,14 +44,4 @@ test "the fallback is the best split for staying open, and not the trip's" {
   expect tab.is_visible(
     "If you can't leave, open with 1,500 cash and 8,500 phone. That gives up KSh 30."
   )
-}
-
-// Without the trip, 9,000 in cash earns 115 a day, which is far from 2% short of 135.
-test "a range that needs the trip says so, as it follows the line on staying open" {
-  tab = open_shop()
-  tab.click("Morning card")
-  expect tab.texts(css(".paper li"))[2..] == [
-    "If you can't leave, open with 9,500 cash and 500 phone. That gives up KSh 20.",
-    "With the trip, opening cash from 9,000 to 10,000, in steps of 100, earns within 2% of the target.",
-  ]
 }
