@@ -118,6 +118,21 @@ test "a gain that the average rounds away is still called a gain" {
   expect tab.is_visible("That earns less than KSh 1 a day more than this plan.")
 }
 
+// The same refill earns 2 here, and the three fares come to 3.
+test "a loss that the average rounds away is still called a loss" {
+  var book = small_shop()
+  book.terms.fare = 1
+  book.tariff =
+    Tariff.of([Band { from: 1, withdrawal: 2, deposit: 0 }]) else panic("there's one band")
+  book.kinds[0].days = [
+    day(1, "Busy", [(690, :withdrawal, 9000)]),
+    day(2, "Quiet", [(540, :deposit, 10)]),
+    day(3, "Wet", [(540, :deposit, 10)]),
+  ]
+  expect verdict(open_book(book))
+    == "No. With this opening split, the best time to leave is 10:00, which loses less than KSh 1 a day."
+}
+
 // Nobody comes between 09:00 and 11:30, so all five departures earn the same.
 test "where departures tie, the trip that's suggested is the target's" {
   var book = small_shop()
