@@ -1,5 +1,6 @@
 import test_tabs { BrowserTab, css }
 import ../helpers { day, open_book, open_shop, small_shop }
+import ../rules/customer { Shillings }
 import ../rules/tariff { Band, Tariff }
 
 with test_tabs
@@ -101,36 +102,39 @@ test "a trip that only pays its fare breaks even" {
     == "No. With this opening split, the best time to leave is 10:15, which only breaks even."
 }
 
-// A refill serves one more customer in three days, and that earns one shilling.
-test "a gain that the average rounds away is still called a gain" {
+// A refill serves one more customer in three days, and that earns this commission.
+fn open_close_call(commission: Shillings, fare: Shillings) -> BrowserTab {
   var book = small_shop()
-  book.terms.fare = 0
+  book.terms.fare = fare
   book.tariff =
-    Tariff.of([Band { from: 1, withdrawal: 1, deposit: 0 }]) else panic("there's one band")
+    Tariff.of([Band { from: 1, withdrawal: commission, deposit: 0 }]) else panic("there's one band")
   book.kinds[0].days = [
     day(1, "Busy", [(690, :withdrawal, 9000)]),
     day(2, "Quiet", [(540, :deposit, 10)]),
     day(3, "Wet", [(540, :deposit, 10)]),
   ]
-  tab = open_book(book)
+  open_book(book)
+}
+
+test "a gain that the average rounds away is still called a gain" {
+  tab = open_close_call(1, 0)
   expect verdict(tab)
     == "Yes. With this opening split, the best time to leave is 10:00, which adds less than KSh 1 a day."
   expect tab.is_visible("That earns less than KSh 1 a day more than this plan.")
 }
 
-// The same refill earns 2 here, and the three fares come to 3.
 test "a loss that the average rounds away is still called a loss" {
-  var book = small_shop()
-  book.terms.fare = 1
-  book.tariff =
-    Tariff.of([Band { from: 1, withdrawal: 2, deposit: 0 }]) else panic("there's one band")
-  book.kinds[0].days = [
-    day(1, "Busy", [(690, :withdrawal, 9000)]),
-    day(2, "Quiet", [(540, :deposit, 10)]),
-    day(3, "Wet", [(540, :deposit, 10)]),
-  ]
-  expect verdict(open_book(book))
+  expect verdict(open_close_call(2, 1))
     == "No. With this opening split, the best time to leave is 10:00, which loses less than KSh 1 a day."
+}
+
+test "the verdict's words go by what a trip earns exactly, however the average rounds" {
+  (commission, is_made) = (each(0..=6), each(false, true))
+  tab = open_close_call(commission, 1)
+  if is_made { tab.click("Make the trip") }
+  after_fares = commission - 3
+  expect ["adds", "breaks even", "loses"].map(words => verdict(tab).contains(words))
+    == [after_fares > 0, after_fares == 0, after_fares < 0]
 }
 
 // Nobody comes between 09:00 and 11:30, so all five departures earn the same.
