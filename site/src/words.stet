@@ -9,7 +9,7 @@ pub fn signed(sum: Int) -> Text {
   if sum > 0 { "+{shillings(sum)}" } else { shillings(sum) }
 }
 
-// A gain that's known to be real, though an average may have rounded it away.
+// A gain or a loss that's known to be real, though an average may have rounded it away.
 pub fn margin(gain: Int) -> Text {
   if gain == 0 { "less than KSh 1" } else { shillings(gain) }
 }

@@ -47,10 +47,10 @@ fn explain(trip: Trip, verdict: Verdict, is_chosen: Bool) -> Text {
 
   effect = if verdict.pays {
     "adds {margin(verdict.gain)} a day"
-  } else if verdict.gain == 0 {
-    "only breaks even"
+  } else if verdict.loses {
+    "loses {margin(-verdict.gain)} a day"
   } else {
-    "loses {shillings(-verdict.gain)} a day"
+    "only breaks even"
   }
 
   "With this opening split, {subject} {effect}."

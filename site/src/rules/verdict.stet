@@ -4,10 +4,12 @@ import ./outlook { Outlook, net }
 import ./replay { Absence, Plan, Queue, Trip }
 import ./till { Till }
 
-// The sums are for an average day. `gain` is the difference between the two plans' rounded
-// commissions, and `won_back` takes up the rounding, so that the figures on the page add up.
+// `pays` and `loses` go by the exact totals, and the sums are for an average day. `gain` is the
+// difference between the two plans' rounded commissions, and `won_back` takes up the rounding, so
+// that the figures on the page add up.
 pub data Verdict {
   pays: Bool,
+  loses: Bool,
   gain: Int,
   won_back: Int,
   given_up: Int,
@@ -38,12 +40,14 @@ pub fn weigh(outlook: Outlook, opening: Till, trip: Trip) -> Verdict {
   require trip.refill.capital == opening.capital
   claim result.gain == result.won_back - result.given_up - trip.absence.fare
   claim result.pays == (outlook.total(Plan { opening, trip }) > outlook.total(Plan { opening }))
+  claim result.loses == (outlook.total(Plan { opening, trip }) < outlook.total(Plan { opening }))
   claim result.gain
     == outlook.per_day(outlook.total(Plan { opening, trip }))
       - outlook.per_day(outlook.total(Plan { opening }))
 
-  // The page never says "Yes" over a loss, or "No" over a gain.
+  // The page never says "Yes" over a loss, "No" over a gain, or "breaks even" over either.
   claim if result.pays { result.gain >= 0 } else { result.gain <= 0 }
+  claim result.pays or result.loses or result.gain == 0
 
   // Each line of the breakdown is right by itself. Three roundings go into `won_back`, so it's
   // less than a shilling and a half out.
@@ -82,6 +86,7 @@ pub fn weigh(outlook: Outlook, opening: Till, trip: Trip) -> Verdict {
 
   Verdict {
     pays: if_going > if_staying,
+    loses: if_going < if_staying,
     gain,
     won_back: gain + given_up + fare,
     given_up,

@@ -15,6 +15,7 @@ fn at_fare(fare: Shillings) -> Verdict {
 test "a trip is weighed over all the days" {
   expect at_fare(10) == Verdict {
     pays: true,
+    loses: false,
     gain: 12,
     won_back: 25,
     given_up: 3,
@@ -35,7 +36,15 @@ test "a trip that wins back one shilling is worth making only if it's free" {
     Queue([deposit(540, 10)]),
   ])
   free = Trip { absence: Absence { leaves: 600, minutes: 30, fare: 0 }, refill: Till(1000, 1000) }
-  expect weigh(outlook, Till(1000, 0), free)
-    == Verdict { pays: true, gain: 0, won_back: 0, given_up: 0, days_that_pay: 1, highest_fare: 0 }
+  expect weigh(outlook, Till(1000, 0), free) == Verdict {
+    pays: true,
+    loses: false,
+    gain: 0,
+    won_back: 0,
+    given_up: 0,
+    days_that_pay: 1,
+    highest_fare: 0,
+  }
+
   expect weigh(outlook, Till(1000, 900), free).highest_fare is none
 }
