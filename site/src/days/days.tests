@@ -1,4 +1,4 @@
-import test_tabs { BrowserTab, css }
+import test_tabs { BrowserTab, css, role, wait }
 import ../helpers { edit_cell, enter, open_days }
 
 with test_tabs
@@ -47,6 +47,13 @@ test "a new kind of day asks for customers, and the last kind can't be removed" 
   tab.click("Remove this kind of day")
   expect tab.texts(css(".pills [role=tab]")) == ["Payday"]
     and tab.is_disabled("Remove this kind of day")
+}
+
+test "the keyboard can find out each hour's sums" {
+  tab = open_days()
+  tab.press_in("Remove this day", "tab")
+  wait(1s)
+  expect tab.texts(role(:tooltip)) == ["From 09:00: KSh 6,000 to withdraw, KSh 0 to deposit"]
 }
 
 type Way = typed | pasted | crowd | corrected
