@@ -1,5 +1,6 @@
 import test_tabs { BrowserTab, css, open_tab }
-import ./helpers { open_shop }
+import ./helpers { day, open_book, open_shop, small_shop }
+import ./rules/customer { Amount, Errand, Minute }
 
 with test_tabs
 
@@ -39,6 +40,36 @@ test "a press on a bar chooses that bar, even if it's the trip that was already 
     press_over(tab, "Time to leave", ".bars span:nth-of-type({bar})")
     expect tab.has_text(css(".verdict"), "closing from {time}")
   }
+}
+
+// The replay's marks are too many to tab through, so the next test covers those.
+test "the keyboard can reach whatever has a tooltip" {
+  tab = open_shop()
+  for item in Screen.all {
+    tab.click(item.label)
+    expect tab.count(css("[data-tip]:not(.mark)"))
+      == tab.count(css("button[data-tip], [data-tip][tabindex='0']"))
+  }
+}
+
+test "the replay's clock tells all that the marks' tooltips do, even of those who come together" {
+  var book = small_shop()
+  rows: List<(Minute, Errand, Amount)> = [
+    (540, :withdrawal, 6000), (540, :deposit, 200), (540, :withdrawal, 300), (541, :deposit, 400),
+  ]
+  book.kinds[0].days = [day(1, "Rush", rows)]
+  tab = open_book(book)
+  tips = [1, 2, 3, 4].map(at => {
+    tab.attribute(css(".plot > :nth-child({at} of .mark)"), "data-tip") else panic("it has a tip")
+  })
+
+  var told = List<Text>()
+  for minute in [540, 541] {
+    tab.type("Time of day", "{minute}")
+    told += tab.texts(css(".story"))
+  }
+
+  expect told == [tips[..3].join(" "), tips[3]]
 }
 
 test "every screen fits a phone" {
