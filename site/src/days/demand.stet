@@ -34,9 +34,10 @@ pub view Demand(customers: [Customer]) {
         "Deposits need " <b>{shillings(asked(customers, :deposit))}</b> " on the phone"
       </span>
     </figcaption>
-    <div class="hours" role="img" aria-label="Withdrawals and deposits in each hour">
+    <div class="hours" role="group" aria-label="Withdrawals and deposits in each hour">
       for it in @hours {
-        <div data-tip="From {clock(it.hour * 60)}: {shillings(it.withdrawals)} to withdraw, {shillings(it.deposits)} to deposit">
+        sums = "From {clock(it.hour * 60)}: {shillings(it.withdrawals)} to withdraw, {shillings(it.deposits)} to deposit"
+        <div role="img" tabindex="0" aria-label={sums} data-tip={sums}>
           <i class="withdrawals" style.height="{100 * it.withdrawals / @tallest}%"></i>
           <i class="deposits" style.height="{100 * it.deposits / @tallest}%"></i>
           <small>{it.hour.zero_pad(2)}</small>

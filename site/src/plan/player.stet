@@ -71,10 +71,16 @@ pub view Player(steps: [Step], plan: Plan, hours: Hours) {
         "Red dots are customers turned away: below for lack of cash, and above for lack of balance."
         if plan.trip is not none { " Rings were lost to the trip." }
       } else {
-        {@so_far.last().map(step => story(step)) else "Nobody has come yet."}
+        {latest_stories(@so_far)}
       }
     </p>
   </div>
+}
+
+// The clock moves a minute at a time, so this tells of everyone who came in the same minute.
+fn latest_stories(steps: [Step]) -> Text {
+  minute = steps.last()?.visit.customer.minute else return "Nobody has come yet."
+  steps.filter(step => step.visit.customer.minute == minute).map(story).join(" ")
 }
 
 view Reading(now: Int, till: Till, earned: Int) {
