@@ -179,6 +179,11 @@ pub fn Book.target(self, kind: Kind) -> Target? {
     }
   }
 
+  // She's never sent on a trip when staying open would earn as much.
+  claim if result is some(found) and found.plan.trip is not none {
+    @outlook(kind).tops_staying_open(net(@outlook(kind).days, found.plan) - 1)
+  }
+
   (outlook, absences) = (@outlook(kind), @terms.absences())
 
   // The lists that are searched hold just the plans that the book allows.
