@@ -4,6 +4,15 @@ A mobile money agent needs banknotes for withdrawals and phone balance for depos
 
 It runs in the browser with no server, and keeps the shop in that browser's storage. It's written in Stet, whose pages are experimental. It has been tried only in Chromium.
 
+## Open questions for the owner
+
+1. **Should a time with no am or pm be refused?** "2:30" is read as 02:30. The Days screen warns of customers before 06:00, but an evening's "6:30" passes for the morning's. Refusing would mean retyping most notebooks.
+2. **Should a comma-separated line need quotes round "2,500"?** Without them, `09:15,deposit,2,500` is read as 2,500. But so a fourth column of three digits joins the amount, and `09:15,deposit,500,101` is read as 500,101.
+3. **Are round splits and quarter hours fine enough?** On the example's days, finer ones gained under 1%. With very few customers, a split between two stops can earn twice the target, or make its trip needless. A finer search would give sums that are harder to count out.
+4. **Should a trip's breakdown add up, or each line be exact?** It adds up, so the change once she's back can show KSh 1 when nobody comes after the trip.
+5. **Should "enter your own days" clear the example?** It doesn't, so real customers are averaged with made-up ones unless those are removed. "Start a blank shop" clears them, but keeps the illustrative rates.
+6. **Should removed or half-entered work be kept longer?** Escape discards a logbook that hasn't been added. A removed day can't be brought back after a reload, or after a change in another tab.
+
 ## Using it
 
 A first visit shows a made-up shop. Its commission rates are only illustrative.
@@ -41,7 +50,7 @@ These hold for the functions in site/src/rules, for every call that returns.
 - The tariff gives an amount the rate of the band that it falls in. It keeps every band that it's given, and refuses them only if two start at the same amount.
 - There's a departure at the earliest time and every quarter of an hour after it, up to the latest, each with the entered length and fare.
 - Adding customers to a day, or correcting some, leaves its other customers as they were. Sending the change to the chosen day is only tested.
-- A pasted logbook gives as many customers and reported lines as it has lines, leaving out blank ones and a heading. What a line means is only tested.
+- A pasted logbook gives as many customers and reported lines as it has lines, leaving out blank ones and a heading. Any first line with no digit is taken for a heading. What a line means is only tested.
 
 **The advice**
 
@@ -50,7 +59,7 @@ These hold for the functions in site/src/rules, for every call that returns.
 - A target includes a trip only if that earns more than staying open does at every stop.
 - The card's commission is the target's average, to the nearest shilling, and its counts are those of the target's replays. Its fallback is a stop that earns the most without a trip. That never earns less than nothing, or more than the target.
 - The card's range is the whole unbroken run of stops round the target that earn within 2% of it, with the same trip. A split between two of those stops can earn much less, so the card gives the step.
-- A trip "pays" exactly when it earns more than staying open with the same split, and the days on which it pays are counted the same way. It would pay at every fare up to the highest that's given, and at none above.
+- A trip "pays" exactly when it earns more than staying open with the same split, and "loses" exactly when it earns less. The days on which it pays are counted the same way. It would pay at every fare up to the highest that's given, and at none above.
 - In a trip's breakdown, what's given up is the average that staying open would have earned in those minutes. The lines add up to the gain. To make them do so, the change once she's back takes up the rounding, and is less than a shilling and a half from its true average.
 
 ### Checked as the page runs
@@ -62,7 +71,9 @@ These hold for the functions in site/src/rules, for every call that returns.
 
 - All that the page shows, and that it gives the rules the chosen day, kind and plan. Page tests compare its figures, lists and drawings with a small shop that was worked out by hand. On 24 made-up shops, they also compare the card and the Plan screen with a slow model that tries every plan (site/src/model.tests).
 - Which of several equal splits or trips is the target, and the gains that are drawn as the trip's bars.
-- Reading times, sums and files, removing things, saving, Undo, and changes from a second tab. The browser has no lock on its storage, so if two tabs save in the same instant, one change may be lost.
+- Reading times, sums and files, the warning of times before 06:00, removing things, saving and Undo.
+- That an edit in a grid changes just its own cell, and that the cursor stays with a row that moves.
+- Changes from a second tab. The browser has no lock on its storage, so if two tabs save in the same instant, one change may be lost. An edit of a band that's still open is dropped if another tab gives that band a new start.
 - "Add a similar day".
 
 ## Choices that the brief left open
@@ -73,11 +84,12 @@ These hold for the functions in site/src/rules, for every call that returns.
 - Where splits tie, the target is the middle of their longest run. Where trips tie, it's the earliest, and so is the trip that the Plan screen suggests.
 - A day with no customers is left out. An amount below the first band earns nothing.
 - Figures "a day" are averages rounded to the shilling, but plans are compared by their exact totals.
-- Sums are whole shillings, up to 10,000,000.
-- The plan that's being tried, and Undo's history, last until the page is reloaded.
+- Sums are whole shillings, up to 10,000,000. The two grids take them only without commas.
+- All of a browser's tabs share one shop. Opening another agent's file in one changes the rest, even behind an open dialog.
+- The plan that's being tried, and Undo's history, last until the page is reloaded. A change in another tab also clears that history.
 
 ## The code
 
-In site/src, rules/ has plain functions and their claims, and state/ has what's saved and what's being tried. plan/, days/, shop/ and card/ are the four screens.
+In site/src, rules/ has plain functions and their claims, and state/ has what's saved and what's being tried. plan/, days/, shop/ and card/ are the four screens, and grids.stet has what their two grids share.
 
 The page uses Stet's look, tabs, dialogs, toasts, tooltips, icons, uploads, undo, and data table with its grid. It leaves out the two-thumbed range slider for the trip's hours, where two lists of times are easier to set exactly. The charts are drawn by hand, as this toolchain has no part for them.
