@@ -68,3 +68,8 @@ pub fn edit_cell(tab: BrowserTab, was: Str, now: Str) {
   tab.type(css("td input:focus"), now)
   tab.press("enter")
 }
+
+pub fn choose_file(tab: BrowserTab, text: Str) {
+  tab.add_file("shop.json", "application/json", text.bytes)
+  tab.type(css("input[type=file]"), "shop.json")
+}

@@ -1,12 +1,7 @@
-import test_tabs { BrowserTab, css, open_tab }
-import ../helpers { open_shop, small_shop }
+import test_tabs { css, open_tab }
+import ../helpers { choose_file, open_shop, small_shop }
 
 with test_tabs
-
-fn choose_file(tab: BrowserTab, text: Str) {
-  tab.add_file("shop.json", "application/json", text.bytes)
-  tab.type(css("input[type=file]"), "shop.json")
-}
 
 test "a file that's opened over the example takes its place" {
   tab = open_tab("/")
