@@ -1,4 +1,5 @@
 // The example's customers are never counted without a word.
+import random
 import test_tabs { BrowserTab, css, open_tab }
 import ./helpers { choose_file, enter }
 
@@ -51,4 +52,79 @@ test "a target that mixes her customers with the example's says so, after a relo
   expect_mixed_card(other)
   other.set_printing(true)
   expect other.is_visible("Includes 304 made-up customers from the example")
+}
+
+type Change = typed | pasted | crowd | corrected | removed | similar_day | blank_day | reloaded
+
+// The model of one day. Her own customers come after 08:00, and the example's first come earlier.
+data Count { made_up: Int = 0, own: Int = 0 }
+
+// Makes a change to the last of Market day's days, on the page and in the model.
+fn make(tab: BrowserTab, change: Change, edit days: List<Count>) {
+  tab.click(css(".day-list [role=tab]:last-child"))
+  last = days.size - 1
+  was = copy days[last]
+  if was == Count {} and change is :corrected | :removed | :similar_day { return }
+  match change {
+    :typed => {
+      tab.type("Arrives at", "12:00")
+      enter(tab, "Amount, in KSh", "500")
+      days[last].own += 1
+    }
+    :pasted => {
+      paste_own(tab)
+      days[last].own += 6
+    }
+    :crowd => {
+      tab.click("Add a crowd")
+      tab.type("Arriving from", "10:00")
+      tab.click("Add them")
+      days[last].own += 20
+    }
+    :corrected => {
+      tab.press_in(css("[role=grid]"), "ctrl+home")
+      for key in ["end", "7", "enter"] { tab.press(key) }
+    }
+    :removed => {
+      tab.click(css("#customers tbody tr[aria-rowindex='2'] input"))
+      tab.click("Remove ticked")
+      if was.made_up > 0 { days[last].made_up -= 1 } else { days[last].own -= 1 }
+    }
+    :similar_day => {
+      tab.click("Add a similar day")
+      days.push(was)
+    }
+    :blank_day => {
+      tab.click("Add a blank day")
+      days.push(Count {})
+    }
+    :reloaded => tab.reload()
+  }
+}
+
+test "whatever is done to the example, each screen says how many made-up customers it counts" {
+  set_time_limit(180s)
+  var rng = random.new(each(0..3)), changes = Change.all.list()
+  var days = List.filled(4, Count { made_up: 76 })
+  rng.shuffle(edit changes)
+  tab = open_tab("/")
+  tab.click("Days")
+  for change in changes {
+    make(tab, change, edit days)
+    made_up = days.sum(day => day.made_up)
+    notice: List<Text> = if made_up == 0 {
+      []
+    } else {
+      ["Includes {made_up} made-up customers from the example"]
+    }
+
+    tab.click("Plan")
+    expect tab.texts(css(".made-up")) == notice
+    tab.click("Morning card")
+    expect tab.texts(css(".paper section:first-of-type .made-up")) == notice
+    tab.click("Days")
+    expect tab.texts(css(".made-up")) == notice
+    expect tab.texts(css(".day-list small"))
+      == days.map(day => (day.made_up + day.own).with_noun("customer"))
+  }
 }
