@@ -15,7 +15,7 @@ It runs in the browser with no server, and keeps the shop in that browser's stor
 
 ## Using it
 
-A first visit shows a made-up shop. Its commission rates are only illustrative.
+A first visit shows a made-up shop. Its commission rates are only illustrative. While a kind of day has any of the example's customers, Plan, Days and the printed card say how many.
 
 - **Plan.** Pick a kind of day and slide the opening split. The slider is colored by the commission that each split earns. Under it each day is replayed, with a red dot and a row for each customer who wasn't served. Slide along the trip's bars to close the shop at that time.
 - **Days.** Enter typical days of each kind: describe a crowd, paste a logbook, or type customers one by one. "Add a similar day" varies one, so that a target doesn't hang on one day's luck.
@@ -52,6 +52,11 @@ These hold for the functions in site/src/rules, for every call that returns.
 - Adding customers to a day, or correcting some, leaves its other customers as they were. Sending the change to the chosen day is only tested.
 - A pasted logbook gives as many customers and reported lines as it has lines, leaving out blank ones and a heading. Any first line with no digit is taken for a heading. What a line means is only tested.
 
+**Made-up customers**
+
+- A correction never changes whether a customer is made up. Each customer of a similar day is made up just if the one that it copies is. A customer who is added to a day is never made up.
+- A kind's count of them is exact, over the days that its target is worked out from. Showing that count is only tested.
+
 **The advice**
 
 - The slider's stops are every multiple of its step, and all of the capital. The step is the smallest round sum that needs at most 101 stops, and is one shilling or under a twentieth of the capital. The total that colors a stop is what that stop earns.
@@ -74,7 +79,8 @@ These hold for the functions in site/src/rules, for every call that returns.
 - Reading times, sums and files, the warning of times before 06:00, removing things, saving and Undo.
 - That an edit in a grid changes just its own cell, and that the cursor stays with a row that moves.
 - Changes from a second tab. The browser has no lock on its storage, so if two tabs save in the same instant, one change may be lost. An edit of a band that's still open is dropped if another tab gives that band a new start.
-- "Add a similar day".
+- The times and sums of a similar day.
+- That all of the example's customers are marked as made up, and stay so through reloads and files. In a shop that was saved before they were marked, all are her own.
 
 ## Choices that the brief left open
 

@@ -86,7 +86,8 @@ fn make(tab: BrowserTab, change: Change, edit days: List<Count>) {
       for key in ["end", "7", "enter"] { tab.press(key) }
     }
     :removed => {
-      tab.click(css("#customers tbody tr[aria-rowindex='2'] input"))
+      tab.press_in(css("[role=grid]"), "ctrl+home")
+      tab.press("space")
       tab.click("Remove ticked")
       if was.made_up > 0 { days[last].made_up -= 1 } else { days[last].own -= 1 }
     }
@@ -127,4 +128,18 @@ test "whatever is done to the example, each screen says how many made-up custome
     expect tab.texts(css(".day-list small"))
       == days.map(day => (day.made_up + day.own).with_noun("customer"))
   }
+}
+
+test "in a shop that was saved before customers were marked, they're all her own" {
+  saved = `
+    {"shop":"Old","capital":1000,"tariff":{"bands":[]},
+    "terms":{"minutes":45,"fare":100,"earliest":480,"latest":1020},
+    "kinds":[{"id":1,"name":"Market day","days":[{"id":1,"name":"Week 1","entries":[
+      {"id":1,"customer":{"minute":424,"errand":"withdrawal","amount":400}}]}]}]}
+    `
+  tab = open_tab("/")
+  tab.store(:local, "book", saved)
+  tab.reload()
+  tab.click("Morning card")
+  expect tab.is_visible("Serves 1 of 1 customer over 1 day") and not tab.is_visible(css(".made-up"))
 }

@@ -29,6 +29,11 @@ fn made_up_shop(seed: Int) -> Book {
     days.push(day(id, "Day {id}", rows))
   }
 
+  // The model's figures take no notice of who is marked as the example's.
+  for edit it in days {
+    for edit entry in it.entries { entry.is_made_up = entry.id % 3 < seed % 4 }
+  }
+
   bands =
     [8, 30, 60].map(from => Band { from, withdrawal: rng.below(from), deposit: rng.below(from) })
   Book {
@@ -165,10 +170,14 @@ test "the card says what trying every plan finds" {
   tab.click("Morning card")
   expect tab.texts(css(".paper dd")) == ["{best.cash}", "{capital - best.cash}"]
   expect tab.texts(css(".paper li")) == orders
-  expect tab.texts(css(".paper section p")) == [
+  expect tab.texts(css(".paper section p:not(.made-up)")) == [
     "About KSh {earned} a day",
     "Serves {days.sum(it => walk(shop, it, best).served)} of {days.sum(it => it.entries.size)} customers over {days.size.with_noun("day", "days")}",
   ]
+
+  marked = days.sum(it => it.entries.count(entry => entry.is_made_up))
+  notice = "Includes {marked} made-up customer{if marked == 1 { "" } else { "s" }} from the example"
+  expect tab.texts(css(".paper .made-up")) == List.filled(min(marked, 1), notice)
 }
 
 fn money(sum: Int) -> Text {

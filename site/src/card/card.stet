@@ -1,5 +1,6 @@
 // The sheet that's printed and kept by the till.
 import icons { Icon }
+import ../made_up { MadeUpNotice }
 import ../rules/book { Kind }
 import ../rules/target { Target, leeway_percent }
 import ../rules/till { Till, step_for }
@@ -42,6 +43,7 @@ view KindTarget(kind: Kind) {
       some(it) => <Orders target={it}/>
       none => <p class="hint">"There's no target until some customers are entered."</p>
     }
+    <MadeUpNotice kind={kind}/>
   </section>
 }
 

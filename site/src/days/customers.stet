@@ -3,7 +3,7 @@ import fields
 import extra/data_table { FilterOption }
 import extra/data_table/grid
 import ../grids { edited }
-import ../rules/book { Entry }
+import ../rules/book { Correction, Entry }
 import ../rules/customer { Amount, Customer, Errand }
 import ../rules/logbook { read_time }
 import ../state/editing
@@ -20,18 +20,18 @@ fn to_row(entry: Entry) -> Row {
   Row { id: entry.id, time: clock(it.minute), errand: it.errand, amount: it.amount }
 }
 
-fn Row.entry(self) -> Entry {
+fn Row.correction(self) -> Correction {
   minute = read_time(@time) else panic("a row's time can always be read")
-  Entry { id: @id, customer: Customer { minute, errand: @errand, amount: @amount } }
+  Correction { id: @id, customer: Customer { minute, errand: @errand, amount: @amount } }
 }
 
 fn apply(edits: [grid.Edit<Row>]) {
-  entries = saved.day.entries.filter_map(entry => {
+  corrections = saved.day.entries.filter_map(entry => {
     change = try edits.first_where(it => it.before.id == entry.id)
-    edited(to_row(entry), change).entry()
+    edited(to_row(entry), change).correction()
   })
 
-  editing.change_day(day => day.correct(entries))
+  editing.change_day(day => day.correct(corrections))
 }
 
 pub view Customers() {

@@ -4,7 +4,7 @@ import random
 import widgets/tabs
 import widgets/toasts
 import ../kind_tabs { KindTabs }
-import ../rules/crowd
+import ../made_up { MadeUpNotice }
 import ../state/editing
 import ../state/saved
 import ../words { clock }
@@ -23,6 +23,7 @@ pub view DaysScreen() {
       <KindTabs/>
       <button on.click={editing.add_kind()}><Icon name={icons.plus}/>"Add a kind of day"</button>
     </div>
+    <MadeUpNotice kind={saved.kind}/>
     <tabs.Panel id="kinds" class="editor" key={saved.kind.id}>
       <KindPanel/>
       <tabs.Panel id="days" class="day" key={saved.day.id}><DayPanel/></tabs.Panel>
@@ -33,7 +34,7 @@ pub view DaysScreen() {
 view KindPanel() {
   fn add_similar() {
     var rng = random.new(Random.below(1_000_000_000))
-    editing.add_day(crowd.vary(saved.day.customers(), edit rng))
+    editing.add_day(saved.day.varied(edit rng))
   }
 
   fn remove() {

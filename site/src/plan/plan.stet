@@ -1,6 +1,7 @@
 // The main screen, where a plan is tried against one kind of day.
 import widgets/tabs
 import ../kind_tabs { KindTabs }
+import ../made_up { MadeUpNotice }
 import ../state/saved
 import ../state/screen
 import ../state/trial
@@ -25,6 +26,7 @@ pub view PlanScreen() {
         }
       </p>
     </div>
+    <MadeUpNotice kind={saved.kind}/>
     <tabs.Panel id="kinds" style.padding="0">
       if trial.shown is some(replay) and trial.best is some(target) {
         <div class="board">

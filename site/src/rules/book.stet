@@ -1,6 +1,8 @@
 // Everything that the supervisor has entered about one agent.
 import json { Json }
+import random { Rng }
 import ./counter { Visit }
+import ./crowd
 import ./customer { Amount, Customer, Minute, Shillings }
 import ./outlook { Outlook, net }
 import ./replay { Absence, Plan, Queue, TripMinutes }
@@ -10,7 +12,11 @@ import ./till { no_stop_is_missed }
 
 pub const minutes_between_departures = 15
 
-pub data Entry { key id: Int, customer: Customer }
+// A made-up customer came with the example, or is a copy of one who did. The rest are the
+// supervisor's own.
+pub data Entry { key id: Int, customer: Customer, is_made_up: Bool = false }
+pub Entry is Json { omits_defaults = true }
+
 pub data Day { key id: Int, name: Text, entries: List<Entry> = [] }
 pub data Kind { key id: Int, name: Text, days: List<Day> } where days.size > 0
 
@@ -70,6 +76,7 @@ pub fn Day.customers(self) -> List<Customer> { @entries.map(entry => entry.custo
 pub fn Day.add(edit self, customers: [Customer]) {
   claim @customers() == old @customers() + customers
   claim @id == old @id and @name == old @name and @entries[..old @entries.size] == old @entries
+  claim every entry in @entries[old @entries.size..] { not entry.is_made_up }
 
   // Customers are corrected and removed by id, so a newcomer never gets someone else's.
   claim every later in old @entries.size..@entries.size {
@@ -80,16 +87,37 @@ pub fn Day.add(edit self, customers: [Customer]) {
   for at, customer in customers { @entries.push(Entry { id: first_id + at, customer }) }
 }
 
-// Each of these takes the place of the entry that has its id.
-pub fn Day.correct(edit self, corrected: [Entry]) {
+pub data Correction { id: Int, customer: Customer }
+
+// Each of these changes the customer of the entry that has its id.
+pub fn Day.correct(edit self, corrections: [Correction]) {
   claim @entries.size == old @entries.size
   claim every at, was in old @entries {
     now = @entries[at]
     now.id == was.id
-      and if corrected.any(it => it.id == was.id) { corrected.has(now) } else { now == was }
+      and now.is_made_up == was.is_made_up
+      and if corrections.any(it => it.id == was.id) {
+        corrections.has(Correction { id: now.id, customer: now.customer })
+      } else {
+        now == was
+      }
   }
 
-  @entries = @entries.map(entry => corrected.first_where(it => it.id == entry.id) else entry)
+  @entries = @entries.map(entry => {
+    correction = corrections.first_where(it => it.id == entry.id) else return entry
+    Entry { ..entry, customer: correction.customer }
+  })
+}
+
+// The entries for another day of the same shape.
+pub fn Day.varied(self, edit rng: Rng) -> List<Entry> {
+  claim result.size == @entries.size
+  claim every at, was in @entries {
+    result[at].id == was.id and result[at].is_made_up == was.is_made_up
+  }
+
+  customers = crowd.vary(@customers(), edit rng)
+  List.filled_by(@entries.size, at => Entry { ..@entries[at], customer: customers[at] })
 }
 
 // The queue has just the customers who were entered for this day, each at the tariff's rate.
@@ -109,15 +137,23 @@ pub fn Day.queue(self, tariff: Tariff) -> Queue {
 // A day that has no customers hasn't been entered yet, so it's left out of every average.
 pub fn Kind.entered_days(self) -> List<Day> { @days.filter(day => not day.entries.is_empty()) }
 
-pub fn Kind.add_day(edit self, customers: [Customer]) {
+pub fn Kind.made_up_count(self) -> Int {
+  // This is how many of them the kind's target is worked out from, so 0 means that there are none.
+  claim result == @entered_days().sum(day => day.entries.count(entry => entry.is_made_up))
+  claim (result == 0) == every day in @days {
+    every entry in day.entries { not entry.is_made_up }
+  }
+
+  @days.sum(day => day.entries.count(entry => entry.is_made_up))
+}
+
+pub fn Kind.add_day(edit self, entries: [Entry]) {
   claim @days.size == old @days.size + 1 and @days[..@days.size - 1] == old @days
-  claim @days[@days.size - 1].customers() == customers
+  claim @days[@days.size - 1].entries == entries
   claim every day in old @days { day.id != @days[@days.size - 1].id }
 
   id = next_id(@days.map(day => day.id))
-  var day = Day { id, name: "Day {id}" }
-  day.add(customers)
-  @days.push(day)
+  @days.push(Day { id, name: "Day {id}", entries })
 }
 
 // A kind keeps its last day, and a book its last kind.

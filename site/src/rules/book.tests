@@ -43,6 +43,8 @@ test "a file whose ids clash is given new ones" {
   expect read(text) == example.shop()
 }
 
+fn marks(day: Day) -> List<Bool> { day.entries.map(entry => entry.is_made_up) }
+
 // Clashing ids would make one correction or removal hit several customers, days or kinds.
 test "any saved book opens with all that it held, and with ids that differ" (saved: Book) {
   opened = read(json.encode(saved)) else panic("a saved book can be read")
@@ -50,8 +52,8 @@ test "any saved book opens with all that it held, and with ids that differ" (sav
   expect opened.kinds.map(kind => kind.name) == saved.kinds.map(kind => kind.name)
   expect Set.of(opened.kinds.map(kind => kind.id)).size == saved.kinds.size
   for at, kind in opened.kinds {
-    expect kind.days.map(day => (day.name, day.customers()))
-      == saved.kinds[at].days.map(day => (day.name, day.customers()))
+    expect kind.days.map(day => (day.name, day.customers(), marks(day)))
+      == saved.kinds[at].days.map(day => (day.name, day.customers(), marks(day)))
     expect Set.of(kind.days.map(day => day.id)).size == kind.days.size
     for day in kind.days {
       expect Set.of(day.entries.map(entry => entry.id)).size == day.entries.size

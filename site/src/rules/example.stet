@@ -40,6 +40,7 @@ fn kind(id: Int, name: Str, day_names: [Str], crowds: [Crowd]) -> Kind {
   for at, day_name in day_names {
     var day = Day { id: at + 1, name: day_name }
     day.add(crowds.flat_map(it => it.customers(edit rng)).sorted_by(customer => customer.minute))
+    for edit entry in day.entries { entry.is_made_up = true }
     days.push(day)
   }
 

@@ -1,5 +1,5 @@
 // Changes to the chosen kind of day, and to its chosen day.
-import ../rules/book { Day, Kind }
+import ../rules/book { Day, Entry, Kind }
 import ../rules/customer { Customer }
 import ./saved
 import ./trial
@@ -37,8 +37,8 @@ pub fn remove_kind() {
   trial.leave_at(none)
 }
 
-pub fn add_day(customers: [Customer]) {
-  change_kind(kind => kind.add_day(customers))
+pub fn add_day(entries: [Entry]) {
+  change_kind(kind => kind.add_day(entries))
   saved.choose_day(saved.kind.days[saved.kind.days.size - 1].id)
 }
 
