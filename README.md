@@ -15,7 +15,7 @@ It runs in the browser with no server, and keeps the shop in that browser's stor
 
 ## Using it
 
-A first visit shows a made-up shop. Its commission rates are only illustrative. While a kind of day has any of the example's customers, Plan, Days and the printed card say how many.
+A first visit shows a made-up shop. Its commission rates are only illustrative. While a kind of day has any of the example's customers, Plan, Days and the printed card say how many. "Remove the made-up customers" on Days takes them out of every kind, and so does "enter your own days".
 
 - **Plan.** Pick a kind of day and slide the opening split. The slider is colored by the commission that each split earns. Under it each day is replayed, with a red dot and a row for each customer who wasn't served. Slide along the trip's bars to close the shop at that time.
 - **Days.** Enter typical days of each kind: describe a crowd, paste a logbook, or type customers one by one. "Add a similar day" varies one, so that a target doesn't hang on one day's luck.
@@ -56,6 +56,8 @@ These hold for the functions in site/src/rules, for every call that returns.
 
 - A correction never changes whether a customer is made up. Each customer of a similar day is made up just if the one that it copies is. A customer who is added to a day is never made up.
 - A kind's count of them is exact, over the days that its target is worked out from. Showing that count is only tested.
+- Removing them leaves none in any kind, and changes nothing else. Her own customers stay as they were and in order, and emptied days stay.
+- The same customers are queued alike, at the same rates, whether they're made up or not. Every figure is worked out from those queues.
 
 **The advice**
 

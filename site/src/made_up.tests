@@ -1,7 +1,9 @@
 // The example's customers are never counted without a word.
 import random
 import test_tabs { BrowserTab, css, open_tab }
-import ./helpers { choose_file, enter }
+import ./helpers { choose_file, enter, stored_book }
+import ./rules/book { Book }
+import ./rules/example
 
 with test_tabs
 
@@ -52,6 +54,70 @@ test "a target that mixes her customers with the example's says so, after a relo
   expect_mixed_card(other)
   other.set_printing(true)
   expect other.is_visible("Includes 304 made-up customers from the example")
+}
+
+fn day_sizes(tab: BrowserTab) -> List<Text> { tab.texts(css(".day-list small")) }
+
+fn emptied_example() -> Book {
+  var book = example.shop()
+  for edit kind in book.kinds {
+    for edit day in kind.days { day.entries.clear() }
+  }
+
+  book
+}
+
+test "removing the made-up customers leaves just her own, and one Undo brings them all back" {
+  set_time_limit(120s)
+  tab = open_tab("/")
+  tab.click("Days")
+  paste_own(tab)
+  expect day_sizes(tab)[0] == "82 customers"
+  tab.press_in(css("[role=grid]"), "ctrl+home")
+  for key in ["end", "1", "5", "0", "0", "enter"] { tab.press(key) }
+  mixed = stored_book(tab) else panic("the book is saved")
+  expect mixed.kinds[0].days[0].entries[0].customer.amount == 1500
+
+  tab.click("Remove the made-up customers")
+  var expected = emptied_example()
+  expected.kinds[0].days[0].entries = mixed.kinds[0].days[0].entries[76..]
+  expect stored_book(tab) == expected and not tab.is_visible("Remove the made-up customers")
+  tab.click("Morning card")
+  expect tab.texts(css(".paper dd")) == ["5,000", "95,000"]
+  expect tab.texts(css(".paper section:first-of-type p"))
+    == ["About KSh 283 a day", "Serves 6 of 6 customers over 1 day"]
+  expect not tab.has_text(css(".paper"), "made-up")
+
+  tab.click("Undo")
+  tab.click("Days")
+  expect stored_book(tab) == mixed and day_sizes(tab)[0] == "82 customers"
+  expect tab.is_visible("Includes 304 made-up customers from the example")
+}
+
+test "entering her own days removes the example's customers, and says so" {
+  set_time_limit(120s)
+  tab = open_tab("/")
+  tab.click("enter your own days")
+  expect tab.is_visible(
+    "Removed the made-up customers from every kind of day. Undo brings them back."
+  )
+  expect day_sizes(tab) == List.filled(4, "0 customers") and stored_book(tab) == emptied_example()
+
+  tab.click("Undo")
+  expect stored_book(tab) == example.shop()
+  tab.click("Add a similar day")
+  expect tab.texts(css(".made-up")) == ["Includes 380 made-up customers from the example"]
+}
+
+test "a kind that's all her own has no notice, but can still remove the other kinds' made-up" {
+  tab = open_tab("/")
+  tab.click("Days")
+  tab.click("Add a kind of day")
+  paste_own(tab)
+  expect not tab.is_visible(css(".made-up"))
+  tab.click("Remove the made-up customers")
+  expect stored_book(tab)?.kinds[..3] == emptied_example().kinds[..]
+  expect day_sizes(tab) == ["6 customers"]
 }
 
 type Change = typed | pasted | crowd | corrected | removed | similar_day | blank_day | reloaded
@@ -125,9 +191,12 @@ test "whatever is done to the example, each screen says how many made-up custome
     expect tab.texts(css(".paper section:first-of-type .made-up")) == notice
     tab.click("Days")
     expect tab.texts(css(".made-up")) == notice
-    expect tab.texts(css(".day-list small"))
-      == days.map(day => (day.made_up + day.own).with_noun("customer"))
+    expect day_sizes(tab) == days.map(day => (day.made_up + day.own).with_noun("customer"))
   }
+
+  tab.click("Remove the made-up customers")
+  expect day_sizes(tab) == days.map(day => day.own.with_noun("customer"))
+  expect not tab.is_visible(css(".made-up"))
 }
 
 test "in a shop that was saved before customers were marked, they're all her own" {

@@ -4,7 +4,7 @@ import random
 import widgets/tabs
 import widgets/toasts
 import ../kind_tabs { KindTabs }
-import ../made_up { MadeUpNotice }
+import ../made_up { MadeUpNotice, remove_made_up }
 import ../state/editing
 import ../state/saved
 import ../words { clock }
@@ -23,7 +23,12 @@ pub view DaysScreen() {
       <KindTabs/>
       <button on.click={editing.add_kind()}><Icon name={icons.plus}/>"Add a kind of day"</button>
     </div>
-    <MadeUpNotice kind={saved.kind}/>
+    if saved.book.kinds.any(kind => kind.made_up_count() > 0) {
+      <div class="bar">
+        <MadeUpNotice kind={saved.kind}/>
+        <button on.click={remove_made_up()}>"Remove the made-up customers"</button>
+      </div>
+    }
     <tabs.Panel id="kinds" class="editor" key={saved.kind.id}>
       <KindPanel/>
       <tabs.Panel id="days" class="day" key={saved.day.id}><DayPanel/></tabs.Panel>

@@ -1,7 +1,7 @@
 // The main screen, where a plan is tried against one kind of day.
 import widgets/tabs
 import ../kind_tabs { KindTabs }
-import ../made_up { MadeUpNotice }
+import ../made_up { MadeUpNotice, remove_made_up }
 import ../state/saved
 import ../state/screen
 import ../state/trial
@@ -12,6 +12,11 @@ import ./replay { Replay }
 import ./trip { TripPanel }
 import ./unserved { Unserved }
 
+fn enter_own_days() {
+  remove_made_up()
+  screen.show(:days)
+}
+
 pub view PlanScreen() {
   <div class="screen">
     <div class="bar">
@@ -21,8 +26,8 @@ pub view PlanScreen() {
         <b>"Slide to divide the {shillings(saved.book.capital)} at {saved.book.shop}."</b>
         if saved.is_example {
           " It's a made-up shop, so "
-          <button class="link" on.click={screen.show(:days)}>"enter your own days"</button>
-          "."
+          <button class="link" on.click={enter_own_days()}>"enter your own days"</button>
+          " in place of its customers."
         }
       </p>
     </div>

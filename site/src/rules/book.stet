@@ -134,6 +134,11 @@ pub fn Day.queue(self, tariff: Tariff) -> Queue {
   Queue(@customers().map(customer => Visit { customer, commission: tariff.commission(customer) }))
 }
 
+// Every figure comes from the days' queues, so none depends on who is made up.
+pub proof fn same_customers_queue_alike(one: Day, other: Day, tariff: Tariff) {
+  claim if one.customers() == other.customers() { one.queue(tariff) == other.queue(tariff) }
+}
+
 // A day that has no customers hasn't been entered yet, so it's left out of every average.
 pub fn Kind.entered_days(self) -> List<Day> { @days.filter(day => not day.entries.is_empty()) }
 
@@ -235,6 +240,34 @@ pub fn Book.target(self, kind: Kind) -> Target? {
   }
 
   target.find(outlook, absences)
+}
+
+fn Day.without_made_up(self) -> Day {
+  Day { ..self, entries: @entries.filter(entry => not entry.is_made_up) }
+}
+
+pub fn Book.remove_made_up(edit self) {
+  // Every kind and day stays, with just her own customers, as they were and in the same order.
+  claim identical(self, Book { ..old self, kinds: @kinds }) and @kinds.size == old @kinds.size
+  claim every at, was in old @kinds {
+    now = @kinds[at]
+    (now.id, now.name, now.days.size) == (was.id, was.name, was.days.size)
+      and every day_at, day in was.days {
+        now.days[day_at] == Day { ..day, entries: day.entries.filter(it => not it.is_made_up) }
+      }
+  }
+
+  // No target is swayed by the example afterward, and none of her own customers is lost.
+  claim every kind in @kinds { kind.made_up_count() == 0 }
+  claim every kind_at, kind in old @kinds {
+    every day_at, day in kind.days {
+      every entry in day.entries {
+        entry.is_made_up or @kinds[kind_at].days[day_at].entries.has(entry)
+      }
+    }
+  }
+
+  @kinds = @kinds.map(kind => Kind { ..kind, days: kind.days.map(day => day.without_made_up()) })
 }
 
 // A book for another agent, with the same settings and kinds of day, but no customers.
