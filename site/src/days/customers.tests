@@ -79,3 +79,10 @@ test "a cell that was left open doesn't undo another tab's correction" {
   expect cells(second)
     == "09:00 Withdrawal KSh 6,000 10:00 Deposit KSh 2,000 11:40 Withdrawal KSh 3,500"
 }
+
+test "a double click opens the cell that's under it, when the grid runs off the screen" {
+  tab = open_tab("/")
+  tab.click("Days")
+  tab.double_click(css("td", text: "07:04"))
+  expect tab.value(css("td input:focus")) == "07:04"
+}
