@@ -96,3 +96,22 @@ test "an edit changes just its own cell, whatever another tab has done to the ro
     expect stored_book(tab) == sheet.changed(2, [(theirs, 680), (mine, 700)])
   }
 }
+
+// A cell of the small shop's grid. Column 0 has the ticks.
+fn cell(row: Int, column: Int) -> Text {
+  css("tbody tr[aria-rowindex='{row + 2}'] td:nth-child({column + 1})")
+}
+
+test "no press moves a grid that runs off the screen, whatever had the focus" {
+  set_time_limit(120s)
+  (sheet, is_finger) = (each(Sheet.all), each(false, true))
+  tab = open_sheet(sheet)
+  second_row = tab.bounding_box(cell(1, 1))
+  tab.resize(1280, (second_row.y + second_row.height).to_int() else panic("it's on the page"))
+  place = tab.bounding_box(css("[role=grid]"))
+  for (is_editing, column) in [(false, 0), (false, 1), (true, 0), (true, 1)] {
+    if is_editing { tab.double_click(cell(0, 3)) } else { tab.focus(sheet.screen) }
+    if is_finger { tab.tap(cell(1, column)) } else { tab.click(cell(1, column)) }
+    expect tab.bounding_box(css("[role=grid]")) == place
+  }
+}
