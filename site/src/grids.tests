@@ -106,8 +106,8 @@ test "no press moves a grid that runs off the screen, whatever had the focus" {
   set_time_limit(120s)
   (sheet, is_finger) = (each(Sheet.all), each(false, true))
   tab = open_sheet(sheet)
-  second_row = tab.bounding_box(cell(1, 1))
-  tab.resize(1280, (second_row.y + second_row.height).to_int() else panic("it's on the page"))
+  last_row = tab.bounding_box(cell(2, 1))
+  tab.resize(1280, (last_row.y + last_row.height / 2.0).to_int() else panic("it's on the page"))
   place = tab.bounding_box(css("[role=grid]"))
   for (is_editing, column) in [(false, 0), (false, 1), (true, 0), (true, 1)] {
     if is_editing { tab.double_click(cell(0, 3)) } else { tab.focus(sheet.screen) }
