@@ -86,3 +86,12 @@ test "a double click opens the cell that's under it, when the grid runs off the 
   tab.double_click(css("td", text: "07:04"))
   expect tab.value(css("td input:focus")) == "07:04"
 }
+
+test "an amount can be typed with its comma, but not with one in the wrong place" {
+  tab = open_days()
+  edit_cell(tab, "KSh 2,000", "6,000")
+  edit_cell(tab, "KSh 3,000", "25,00")
+  tab.press("escape")
+  expect cells(tab)
+    == "09:00 Withdrawal KSh 6,000 10:00 Deposit KSh 6,000 11:00 Withdrawal KSh 3,000"
+}

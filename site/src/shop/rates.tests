@@ -1,4 +1,4 @@
-import test_tabs { BrowserTab, css }
+import test_tabs { BrowserTab, css, open_tab }
 import ../helpers { edit_cell, open_shop }
 
 with test_tabs
@@ -47,4 +47,13 @@ test "a tick stays with a band that moves, and not with a new band at its old st
   tab.click("Add a band")
   tab.click("Remove ticked")
   expect cells(tab) == ["1", "20", "10", "5,000", "100", "60"]
+}
+
+test "a tariff can be pasted with its commas" {
+  tab = open_tab("/")
+  tab.click("Shop")
+  tab.click(css("td", text: "1,001"))
+  tab.paste(css("[role=grid]"), "1,001\t22\t11\n1,601\t33\t12")
+  expect cells(tab)[6..18]
+    == ["501", "10", "9", "1,001", "22", "11", "1,601", "33", "12", "2,501", "20", "12"]
 }
