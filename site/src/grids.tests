@@ -4,7 +4,7 @@ import test_tabs { BrowserTab, css }
 import ./helpers { open_book, small_shop, stored_book }
 import ./rules/book { Book }
 import ./rules/tariff { Band, Tariff }
-import ./words { clock }
+import ./words { clock, shillings }
 
 with test_tabs
 
@@ -94,6 +94,30 @@ test "an edit changes just its own cell, whatever another tab has done to the ro
     expect stored_book(tab) == sheet.changed(2, [(theirs, 680)])
   } else {
     expect stored_book(tab) == sheet.changed(2, [(theirs, 680), (mine, 700)])
+  }
+}
+
+fn put(tab: BrowserTab, text: Str, is_pasted: Bool) {
+  if is_pasted { return tab.paste(css("[role=grid]"), text) }
+  begin_edit(tab, text)
+  for key in ["enter", "escape"] { tab.press(key) }
+}
+
+test "every cell for a sum takes it as the page writes it, and guesses at no other" {
+  set_time_limit(120s)
+  (sheet, column) = each((Sheet.customers, 2), (Sheet.bands, 0), (Sheet.bands, 1), (Sheet.bands, 2))
+  is_pasted = each(false, true)
+  tab = open_sheet(sheet)
+  go_to(tab, 2, column)
+  for text in ["25,00", "12.50", "2500,300", "1,0000", ",700", "700,", "-1,000", "10,000,001"] {
+    put(tab, text, is_pasted)
+    expect stored_book(tab) == shop()
+  }
+
+  for (sum, text) in [700, 1001, 987_654, 10_000_000].map(sum => (sum, sum.with_commas()))
+      + [(23_456, shillings(23_456)), (1234, "1234")] {
+    put(tab, text, is_pasted)
+    expect stored_book(tab) == sheet.changed(2, [(column, sum)])
   }
 }
 
