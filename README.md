@@ -92,7 +92,7 @@ These hold for the functions in site/src/rules, for every call that returns.
 - Where splits tie, the target is the middle of their longest run. Where trips tie, it's the earliest, and so is the trip that the Plan screen suggests.
 - A day with no customers is left out. An amount below the first band earns nothing.
 - Figures "a day" are averages rounded to the shilling, but plans are compared by their exact totals.
-- Sums are whole shillings, up to 10,000,000. The two grids take them only without commas.
+- Sums are whole shillings, up to 10,000,000. The two grids take them with or without commas between groups of three digits, and with or without "KSh " in front.
 - All of a browser's tabs share one shop. Opening another agent's file in one changes the rest, even behind an open dialog.
 - The plan that's being tried, and Undo's history, last until the page is reloaded. A change in another tab also clears that history.
 

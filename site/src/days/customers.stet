@@ -2,9 +2,9 @@
 import fields
 import extra/data_table { FilterOption }
 import extra/data_table/grid
-import ../grids { edited }
+import ../grids { AmountText, edited, sum_in }
 import ../rules/book { Correction, Entry }
-import ../rules/customer { Amount, Customer, Errand }
+import ../rules/customer { Customer, Errand }
 import ../rules/logbook { read_time }
 import ../state/editing
 import ../state/saved
@@ -12,17 +12,17 @@ import ../words { clock, shillings }
 
 type TimeText = Text where read_time(it) is not none, "Enter a time such as 09:30 or 2:30 pm."
 
-data Row { id: Int, time: TimeText, errand: Errand, amount: Amount }
+data Row { id: Int, time: TimeText, errand: Errand, amount: AmountText }
 Row is fields.Fields
 
 fn to_row(entry: Entry) -> Row {
   it = entry.customer
-  Row { id: entry.id, time: clock(it.minute), errand: it.errand, amount: it.amount }
+  Row { id: entry.id, time: clock(it.minute), errand: it.errand, amount: "{it.amount}" }
 }
 
 fn Row.correction(self) -> Correction {
   minute = read_time(@time) else panic("a row's time can always be read")
-  Correction { id: @id, customer: Customer { minute, errand: @errand, amount: @amount } }
+  Correction { id: @id, customer: Customer { minute, errand: @errand, amount: sum_in(@amount) } }
 }
 
 fn apply(edits: [grid.Edit<Row>]) {
@@ -39,7 +39,7 @@ pub view Customers() {
   live columns = [
     data_table.column("time", "Time", width: 80),
     data_table.column("errand", "Wants", options: @errands, width: 104),
-    data_table.column("amount", "Amount", width: 104),
+    data_table.column("amount", "Amount", width: 104, numeric: true),
   ]
   live table = data_table.table(
     saved.day.entries.map(to_row),
@@ -71,7 +71,11 @@ pub view Customers() {
     style.max-height="24rem"
   >
     view cell(row, field) {
-      if field == "amount" { "{shillings(row.amount)}" } else { "{@table.cell_text(row, field)}" }
+      if field == "amount" {
+        "{shillings(sum_in(row.amount))}"
+      } else {
+        "{@table.cell_text(row, field)}"
+      }
     }
   </grid.Grid>
 }

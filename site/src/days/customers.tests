@@ -95,3 +95,12 @@ test "an amount can be typed with its comma, but not with one in the wrong place
   expect cells(tab)
     == "09:00 Withdrawal KSh 6,000 10:00 Deposit KSh 6,000 11:00 Withdrawal KSh 3,000"
 }
+
+test "amounts are sorted by their size, and not by their first digits" {
+  tab = open_days()
+  edit_cell(tab, "KSh 2,000", "10,000")
+  edit_cell(tab, "KSh 3,000", "900")
+  tab.click("Amount")
+  expect cells(tab)
+    == "11:00 Withdrawal KSh 900 09:00 Withdrawal KSh 6,000 10:00 Deposit KSh 10,000"
+}

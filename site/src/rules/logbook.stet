@@ -21,13 +21,24 @@ pub fn read_time(typed: Str) -> Minute? {
   if hour < 24 { Minute.of(hour * 60 + minute) } else { none }
 }
 
+// Any commas have to be between groups of three digits.
+fn read_digits(word: Str) -> Int? {
+  groups = word.split(',').list()
+  is_grouped = 1 <= groups[0].size <= 3 and groups[1..].all(group => group.size == 3)
+  if groups.size > 1 and not is_grouped { return none }
+  groups.join("").parse_digits(10)
+}
+
+// Reads a grid's cell, which may be written as the page shows it: "2500", "2,500" or "KSh 2,500".
+pub fn read_sum(typed: Str) -> Int? {
+  number = typed.trim().trim_prefix("KSh ")
+  number.to_int() else read_digits(number)
+}
+
 // Reads "2500", "2,500", "2500.00" or "2500/=". Cents are refused, and never rounded.
 fn read_amount(word: Str) -> Amount? {
   whole = word.strip_suffix("/=") else word.strip_suffix(".00") else word
-  groups = whole.split(',').list()
-  is_grouped = 1 <= groups[0].size <= 3 and groups[1..].all(group => group.size == 3)
-  if groups.size > 1 and not is_grouped { return none }
-  Amount.of(try groups.join("").parse_digits(10))
+  Amount.of(try read_digits(whole))
 }
 
 table read_errand(word: Str) -> Errand? {

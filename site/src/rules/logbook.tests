@@ -73,3 +73,12 @@ test "a logbook keeps its customers in order, repeats and all, and names each ba
   expect reading.unread
     == List.filled_by(twice.size, at => at + 1).filter(number => twice[number - 1] is none)
 }
+
+test "a cell's sum reads back with its commas, and not with one anywhere else" (sum: Amount) {
+  (bare, written) = ("{sum}", sum.with_commas())
+  expect read_sum(bare) == sum and read_sum(written) == sum and read_sum(" KSh {written} ") == sum
+  for at in 0..=bare.size {
+    moved = "{bare.first_bytes(at)},{bare.last_bytes(bare.size - at)}"
+    expect moved == written or read_sum(moved) is none
+  }
+}

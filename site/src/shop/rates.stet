@@ -4,8 +4,8 @@ import icons { Icon }
 import extra/data_table
 import extra/data_table/grid
 import widgets/toasts
-import ../grids { edited }
-import ../rules/customer { Amount, Shillings, max_shillings }
+import ../grids { AmountText, ShillingsText, edited, sum_in }
+import ../rules/customer { Amount, max_shillings }
 import ../rules/tariff { Band, Tariff }
 import ../state/saved
 
@@ -16,17 +16,17 @@ live bands = saved.book.tariff.bands
 var row_ids = Map<Amount, Text>()
 var edit_count = 0
 
-data Row { id: Text, from: Amount, withdrawal: Shillings, deposit: Shillings }
+data Row { id: Text, from: AmountText, withdrawal: ShillingsText, deposit: ShillingsText }
 Row is fields.Fields
 
 live rows = @bands.map(band => {
   // The count stops a band that has appeared since then from getting an id that's in use.
   id: Text = @row_ids.get(band.from) else "{@edit_count}-{band.from}"
-  Row { id, from: band.from, withdrawal: band.withdrawal, deposit: band.deposit }
+  Row { id, from: "{band.from}", withdrawal: "{band.withdrawal}", deposit: "{band.deposit}" }
 })
 
 fn Row.band(self) -> Band {
-  Band { from: @from, withdrawal: @withdrawal, deposit: @deposit }
+  Band { from: sum_in(@from), withdrawal: sum_in(@withdrawal), deposit: sum_in(@deposit) }
 }
 
 // Returns false if the bands are refused.
@@ -47,7 +47,7 @@ fn apply(edits: [grid.Edit<Row>]) {
   })
 
   if not save(changed.map(row => row.band())) { return }
-  @row_ids = Map.of(changed, row => (row.from, row.id))
+  @row_ids = Map.of(changed, row => (row.band().from, row.id))
   @edit_count += 1
 }
 
@@ -63,15 +63,15 @@ fn add_band() {
 
 pub view Rates() {
   live columns = [
-    data_table.column("from", "From", sortable: false, width: 100),
-    data_table.column("withdrawal", "Withdrawal", sortable: false, width: 108),
-    data_table.column("deposit", "Deposit", sortable: false, width: 84),
+    data_table.column("from", "From", sortable: false, width: 100, numeric: true),
+    data_table.column("withdrawal", "Withdrawal", sortable: false, width: 108, numeric: true),
+    data_table.column("deposit", "Deposit", sortable: false, width: 84, numeric: true),
   ]
   live table = data_table.table(@rows, row => row.id, @columns, is_paged: false, selectable: true)
   live cursor = grid.cursor(@table, can_edit: (_, _) => true, on.edit: apply(value))
 
   fn remove_ticked() {
-    ticked = @table.selected_rows().map(row => row.from)
+    ticked = @table.selected_rows().map(row => row.band().from)
     save(@bands.filter(band => not ticked.has(band.from)))
     @table.clear_selection()
   }
@@ -101,7 +101,11 @@ pub view Rates() {
       style.max-height="42rem"
     >
       view cell(row, field) {
-        if field == "from" { "{row.from.with_commas()}" } else { "{@table.cell_text(row, field)}" }
+        if field == "from" {
+          "{row.band().from.with_commas()}"
+        } else {
+          "{@table.cell_text(row, field)}"
+        }
       }
     </grid.Grid>
   </section>

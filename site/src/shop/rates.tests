@@ -57,3 +57,12 @@ test "a tariff can be pasted with its commas" {
   expect cells(tab)[6..18]
     == ["501", "10", "9", "1,001", "22", "11", "1,601", "33", "12", "2,501", "20", "12"]
 }
+
+test "a rate may be 0, but a band can't start there" {
+  tab = open_rates()
+  edit_cell(tab, "60", "0")
+  edit_cell(tab, "5,000", "0")
+  expect tab.is_visible("From: Enter whole shillings, from 1 to 10,000,000.")
+  tab.press("escape")
+  expect cells(tab) == ["1", "20", "10", "5,000", "100", "0"]
+}
