@@ -1,8 +1,9 @@
 // Rules that hold for each of the page's grids: the customers, and the commission bands.
 import json
-import test_tabs { BrowserTab, css }
+import test_tabs { BrowserTab, css, open_blank_tab }
 import ./helpers { open_book, small_shop, stored_book }
 import ./rules/book { Book }
+import ./rules/example
 import ./rules/tariff { Band, Tariff }
 import ./words { clock, shillings }
 
@@ -121,7 +122,7 @@ test "every cell for a sum takes it as the page writes it, and guesses at no oth
   }
 }
 
-// A cell of the small shop's grid. Column 0 has the ticks.
+// Here column 0 has the ticks.
 fn cell(row: Int, column: Int) -> Text {
   css("tbody tr[aria-rowindex='{row + 2}'] td:nth-child({column + 1})")
 }
@@ -138,4 +139,34 @@ test "no press moves a grid that runs off the screen, whatever had the focus" {
     if is_finger { tab.tap(cell(1, column)) } else { tab.click(cell(1, column)) }
     expect tab.bounding_box(css("[role=grid]")) == place
   }
+}
+
+fn open_phone() -> BrowserTab {
+  tab = open_blank_tab()
+  tab.add_touch_screen()
+  tab.resize(390, 800)
+  tab.visit("/")
+  tab
+}
+
+// A phone shows its keys only while a field has the focus.
+fn tap_and_type(tab: BrowserTab, target: Str, text: Str) {
+  tab.tap(target)
+  tab.type(css("td :focus"), text)
+}
+
+test "a phone can change a rate and an amount by single taps" {
+  tab = open_phone()
+  tab.tap("Shop")
+  tap_and_type(tab, cell(1, 2), "9")
+  tab.press("enter")
+  tab.tap("Days")
+  tap_and_type(tab, cell(0, 3), "700")
+  tab.press("enter")
+
+  var expected = example.shop(), bands = copy expected.tariff.bands
+  bands[1] = Band { from: 101, withdrawal: 9, deposit: 8 }
+  expected.tariff = Tariff.of(bands) else panic("the bands differ")
+  expected.kinds[0].days[0].entries[0].customer.amount = 700
+  expect stored_book(tab) == expected
 }
