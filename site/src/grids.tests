@@ -170,3 +170,31 @@ test "a phone can change a rate and an amount by single taps" {
   expected.kinds[0].days[0].entries[0].customer.amount = 700
   expect stored_book(tab) == expected
 }
+
+// A phone's number pad may have no Enter, so each edit here ends with a tap somewhere else.
+test "taps alone change any cell and tick any row, as each grid's hint says" {
+  set_time_limit(120s)
+  sheet = each(Sheet.all)
+  tab = open_phone()
+  tab.store(:local, "book", json.encode(shop()))
+  tab.tap(sheet.screen)
+  for column in 0..3 {
+    text: Text = if sheet is :customers and column == 1 {
+      "Deposit"
+    } else {
+      sheet.text(column, 700)
+    }
+
+    tap_and_type(tab, cell(2, column + 1), text)
+  }
+
+  tab.tap(css("tbody tr[aria-rowindex='2'] input"))
+  expect stored_book(tab) == sheet.changed(2, [(0, 700), (1, 700), (2, 700)])
+  expect tab.is_enabled("Remove ticked")
+
+  // Neither a tick nor a heading opens the cell that the cursor is on.
+  expect tab.count(css("td :is(select, input:not([type=checkbox]))")) == 0
+  tab.tap(css("thead th:nth-child(2)"))
+  expect tab.count(css("td :is(select, input:not([type=checkbox]))")) == 0
+  expect tab.texts(css(".hint")).any(hint => hint.contains("Tap or double-click a cell"))
+}
