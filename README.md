@@ -22,6 +22,8 @@ A first visit shows a made-up shop. Its commission rates are only illustrative. 
 - **Shop.** Set the capital, the commission bands, and the trip's length, fare and hours. Save a file for each agent.
 - **Morning card.** Print a target for each kind of day.
 
+In the grids of customers and bands, one tap or a double click opens a cell. Enter, or a tap somewhere else, keeps the change.
+
 ```sh
 stet run --watch    # Serves it at http://127.0.0.1:8080, and needs Node 22.15 or later.
 stet test           # Some of the tests need Chromium.
@@ -79,7 +81,7 @@ These hold for the functions in site/src/rules, for every call that returns.
 - All that the page shows, and that it gives the rules the chosen day, kind and plan. Page tests compare its figures, lists and drawings with a small shop that was worked out by hand. On 24 made-up shops, they also compare the card and the Plan screen with a slow model that tries every plan (site/src/model.tests).
 - Which of several equal splits or trips is the target, and the gains that are drawn as the trip's bars.
 - Reading times, sums and files, the warning of times before 06:00, removing things, saving and Undo.
-- That an edit in a grid changes just its own cell, and that the cursor stays with a row that moves.
+- That an edit in a grid changes just its own cell, and that the cursor stays with a row that moves. Taps are tested on a simulated touch screen, and not on a real phone.
 - Changes from a second tab. The browser has no lock on its storage, so if two tabs save in the same instant, one change may be lost. An edit of a band that's still open is dropped if another tab gives that band a new start.
 - The times and sums of a similar day.
 - That all of the example's customers are marked as made up, and stay so through reloads and files. In a shop that was saved before they were marked, all are her own.

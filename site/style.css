@@ -81,8 +81,9 @@ main { padding: 1rem max(1rem, 50vw - 40rem) 3rem; }
 .hint { margin: 0; color: var(--muted-foreground); font-size: 0.85rem; }
 
 /* A press gives a grid the focus, and a browser then scrolls to show it, which would move another
-   row under the pointer. With this margin it already fills the window, so nothing scrolls. */
-[role="grid"]:active { scroll-margin: 100vh; }
+   row under the pointer. With this margin it already fills the window, so nothing scrolls.
+   A quick tap doesn't always make it :active, but does make it :hover. */
+[role="grid"]:hover { scroll-margin: 100vh; }
 
 /* The kinds of day are tabs that look like pills. */
 .pills[role="tablist"] { display: flex; flex-wrap: wrap; gap: 0.4rem; border: 0; box-shadow: none; overflow: visible; }

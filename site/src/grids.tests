@@ -198,3 +198,13 @@ test "taps alone change any cell and tick any row, as each grid's hint says" {
   expect tab.count(css("td :is(select, input:not([type=checkbox]))")) == 0
   expect tab.texts(css(".hint")).any(hint => hint.contains("Tap or double-click a cell"))
 }
+
+test "a tap that leaves a refused sum either goes back to it, or says that it wasn't kept" {
+  tab = open_phone()
+  tab.tap("Shop")
+  tap_and_type(tab, cell(1, 2), "25,00")
+  tab.tap(cell(1, 1))
+  expect tab.value(css("td :focus")) == "25,00"
+  tab.tap(cell(0, 2))
+  expect tab.is_visible("“25,00” wasn't kept.") and tab.value(css("td :focus")) == "5"
+}

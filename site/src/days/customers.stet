@@ -2,7 +2,7 @@
 import fields
 import extra/data_table { FilterOption }
 import extra/data_table/grid
-import ../grids { AmountText, edited, sum_in }
+import ../grids { AmountText, TapToEdit, edited, sum_in }
 import ../rules/book { Correction, Entry }
 import ../rules/customer { Customer, Errand }
 import ../rules/logbook { read_time }
@@ -58,24 +58,26 @@ pub view Customers() {
   }
 
   <div class="bar">
-    <p class="hint">"Double-click a cell to change it."</p>
+    <p class="hint">"Tap or double-click a cell to change it."</p>
     <button class="small" disabled={@table.selected_rows().is_empty()} on.click={remove_ticked()}>
       "Remove ticked"
     </button>
   </div>
-  <grid.Grid
-    table={@table}
-    cursor={@cursor}
-    label="Customers"
-    id="customers"
-    style.max-height="24rem"
-  >
-    view cell(row, field) {
-      if field == "amount" {
-        "{shillings(sum_in(row.amount))}"
-      } else {
-        "{@table.cell_text(row, field)}"
+  <TapToEdit cursor={@cursor}>
+    <grid.Grid
+      table={@table}
+      cursor={@cursor}
+      label="Customers"
+      id="customers"
+      style.max-height="24rem"
+    >
+      view cell(row, field) {
+        if field == "amount" {
+          "{shillings(sum_in(row.amount))}"
+        } else {
+          "{@table.cell_text(row, field)}"
+        }
       }
-    }
-  </grid.Grid>
+    </grid.Grid>
+  </TapToEdit>
 }
