@@ -82,3 +82,19 @@ test "a cell's sum reads back with its commas, and not with one anywhere else" (
     expect moved == written or read_sum(moved) is none
   }
 }
+
+test "a fourth column doesn't join the amount" {
+  for line in ["09:15,deposit,500,101", "09:15,deposit,2,500"] {
+    expect read(line) == Reading { customers: [], unread: [1] }
+  }
+
+  for line in [
+    `09:15,deposit,"2,500"`,
+    "09:15,deposit,2500",
+    "09:15, deposit, 2,500",
+    "09:15;deposit;2,500",
+    "09:15 deposit 2,500",
+  ] {
+    expect read(line).customers == [Customer { minute: 555, errand: :deposit, amount: 2500 }]
+  }
+}
