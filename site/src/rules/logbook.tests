@@ -98,3 +98,26 @@ test "a fourth column doesn't join the amount" {
     expect read(line).customers == [Customer { minute: 555, errand: :deposit, amount: 2500 }]
   }
 }
+
+type Extra = Int where 0 <= it <= 9999
+
+test "no later column of a CSV line changes its amount" (amount: Amount, extras: List<Extra>) {
+  (currency, digits) = (each("", "KSh", "KSh ", "kes "), each(0, 3))
+  columns = extras.map(extra => ",{extra.zero_pad(digits)}").join("")
+  for sum in [amount, amount % 999 + 1] {
+    reading = read("09:15,deposit,{currency}{sum}{columns}")
+    expect reading.customers.all(customer => customer.amount == sum)
+    expect reading.unread.is_empty() == extras.is_empty()
+  }
+}
+
+test "an amount's commas need quotes after a bare comma, and after nothing else" (amount: Amount) {
+  (gap, quote) = (each(",", ",,", ", ", ",\t", ";", " ", "\t"), each("", `"`))
+  (before, after) = each(("", ""), ("KSh ", ""), ("", ".00"), ("", "/="), ("", " KES"))
+  line = "09:15{gap}w{gap}{quote}{before}{amount.with_commas()}{after}{quote}"
+  if amount >= 1000 and gap.ends_with(",") and quote == "" {
+    expect read(line).unread == [1]
+  } else {
+    expect read(line).customers == [Customer { minute: 555, errand: :withdrawal, amount }]
+  }
+}
