@@ -29,6 +29,9 @@ pub view PasteDialog(on.close) {
           style.max-height="50vh"
         ></textarea>
       </label>
+      <p class="hint">
+        "Straight after a comma, an amount with commas needs quotes: 09:15,deposit,\"2,500\""
+      </p>
       if @reading.unread.first() is some(number) {
         <p class="danger" role="alert">
           "Line {number} can't be read: “{@text.lines()[number - 1].trim().first_bytes(60)}”."

@@ -57,11 +57,20 @@ fn spaced(line: Str) -> Text {
   bytes.utf8_lossy()
 }
 
+// After a bare comma, as in "09:15,deposit,500,101", the amount's own commas may be between
+// columns.
+fn may_span_columns(line: Str, amount: Str) -> Bool {
+  text = line.lower_ascii().replace("kes", "ksh")
+  (before, _) = text.cut_text(amount)
+  amount.has(',') and (before.trim_end().strip_suffix("ksh") else before).ends_with(",")
+}
+
 fn read_line(line: Str) -> Customer? {
   text = spaced(line).lower_ascii().replace("ksh", " ").replace("kes", " ")
   words = text.words().list()
   if words.size < 3 { return none }
   (time, errand, amount) = (words[..words.size - 2], words[words.size - 2], words[words.size - 1])
+  if may_span_columns(line, amount) { return none }
   Customer {
     minute: try read_time(time.join(" ")),
     errand: try read_errand(errand),

@@ -40,7 +40,9 @@ test "headings and blank lines are skipped, and other lines are reported" {
 
 test "any customer who is written out reads back" (written: Customer) {
   time = "{written.minute / 60}:{(written.minute % 60).zero_pad(2)}"
-  expect read("{time},{written.errand.label},{written.amount.with_commas()}").customers == [written]
+  for amount in ["{written.amount}", "\"{written.amount.with_commas()}\""] {
+    expect read("{time},{written.errand.label},{amount}").customers == [written]
+  }
 }
 
 test "no text makes it panic" (text: Text) {
