@@ -35,3 +35,15 @@ test "a logbook whose afternoon has no pm is warned about" {
     "This day has 2 customers before 06:00. If you meant the afternoon, write their times as 2:30 pm or 14:30.",
   ]
 }
+
+const two_lines = "08:30 deposit 1,000\n12:00 deposit 50"
+
+test "a logbook is still there after Escape" {
+  tab = open_days()
+  tab.click("Paste a logbook")
+  tab.type(css("#logbook"), two_lines)
+  tab.press("escape")
+  expect not tab.is_visible(css("#logbook"))
+  tab.click("Paste a logbook")
+  expect tab.value(css("#logbook")) == two_lines
+}
