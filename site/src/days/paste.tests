@@ -47,3 +47,38 @@ test "a logbook is still there after Escape" {
   tab.click("Paste a logbook")
   expect tab.value(css("#logbook")) == two_lines
 }
+
+table Exit     | keeps_text: Bool {
+  escape       | true
+  other_day    | true
+  other_screen | true
+  added        | false
+  canceled     | false
+  reloaded     | false
+}
+
+test "a logbook's text lasts until it's added or canceled, or the page is reloaded" {
+  set_time_limit(120s)
+  exit = each(Exit.all)
+  tab = open_days()
+  tab.click("Paste a logbook")
+  tab.type(css("#logbook"), two_lines)
+  match exit {
+    :escape => tab.press("escape")
+    :other_day => {
+      tab.press("escape")
+      tab.click("Payday")
+    }
+    :other_screen => {
+      tab.press("escape")
+      tab.click("Shop")
+    }
+    :added => tab.click("Add 2 customers")
+    :canceled => tab.click("Cancel")
+    :reloaded => tab.reload()
+  }
+
+  tab.click("Days")
+  tab.click("Paste a logbook")
+  expect tab.value(css("#logbook")) == if exit.keeps_text { two_lines } else { "" }
+}
