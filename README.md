@@ -97,6 +97,7 @@ These hold for the functions in site/src/rules, for every call that returns.
 - Sums are whole shillings, up to 10,000,000. The two grids take them with or without commas between groups of three digits, and with or without "KSh " in front.
 - In a logbook, an amount with commas needs quotes if it comes straight after a comma, since `09:15,deposit,500,101` may have a fourth column. A "KSh" or "KES" in front counts as part of the amount.
 - All of a browser's tabs share one shop. Opening another agent's file in one changes the rest, even behind an open dialog.
+- A logbook's text is kept after Escape, until it's added, Cancel is pressed or the page is reloaded.
 - The plan that's being tried, and Undo's history, last until the page is reloaded. A change in another tab also clears that history.
 
 ## The code

@@ -3,16 +3,22 @@ import widgets/dialog
 import ../rules/logbook
 import ../state/editing
 
-pub view PasteDialog(on.close) {
-  var text = ""
+// This outlasts the dialog, so that a stray Escape loses nothing.
+var text = ""
 
+pub view PasteDialog(on.close) {
   live reading = logbook.read(@text)
   live is_ready = @reading.unread.is_empty() and not @reading.customers.is_empty()
+
+  fn finish() {
+    @text = ""
+    on.close()
+  }
 
   fn add() {
     if not @is_ready { return }
     editing.add_customers(@reading.customers)
-    on.close()
+    finish()
   }
 
   <dialog.AlertDialog aria-label="Paste a logbook" on.close={on.close()}>
@@ -39,7 +45,7 @@ pub view PasteDialog(on.close) {
         </p>
       }
       <footer>
-        <button type="button" on.click={on.close()}>"Cancel"</button>
+        <button type="button" on.click={finish()}>"Cancel"</button>
         <button class="primary" disabled={not @is_ready}>
           "Add {@reading.customers.size.with_noun("customer", "customers")}"
         </button>
