@@ -1,5 +1,8 @@
-import test_tabs { css }
-import ../helpers { open_days }
+import json
+import test_tabs { css, open_tab }
+import ../helpers { choose_file, open_days }
+import ../rules/book { Book }
+import ../rules/example
 
 with test_tabs
 
@@ -81,4 +84,19 @@ test "a logbook's text lasts until it's added or canceled, or the page is reload
   tab.click("Days")
   tab.click("Paste a logbook")
   expect tab.value(css("#logbook")) == if exit.keeps_text { two_lines } else { "" }
+}
+
+test "the logbook's dialog names another agent whose file is opened in a second tab" {
+  tab = open_tab("/")
+  tab.click("Days")
+  tab.click("Paste a logbook")
+  tab.type(css("#logbook"), two_lines)
+  expect tab.texts(css("dialog .destination"))
+    == ["Adding to Wanjiku's kiosk · Market day · Week 1"]
+
+  second = open_tab("/")
+  second.click("Shop")
+  choose_file(second, json.encode(Book { ..example.shop().blanked(), shop: "Otieno" }))
+  expect tab.texts(css("dialog .destination")) == ["Adding to Otieno · Market day · Day 1"]
+  expect tab.value(css("#logbook")) == two_lines
 }
