@@ -1,5 +1,7 @@
+import json
 import test_tabs { BrowserTab, css, role, wait }
-import ../helpers { edit_cell, enter, open_days }
+import ../helpers { edit_cell, enter, open_days, small_shop, stored_book }
+import ../rules/book { Book }
 
 with test_tabs
 
@@ -88,4 +90,44 @@ test "however a time is entered, a day that starts before dawn has a warning, an
     tab.click("Undo")
     expect tab.count(css(".day .alert")) == 0
   }
+}
+
+// What another tab might save while Payday's June is chosen here, and where customers then go.
+fn outside_changes() -> List<(Book, Size, Size)> {
+  var renamed = small_shop(), without_day = small_shop(), without_kind = small_shop()
+  renamed.shop = "Otieno"
+  renamed.kinds[1].name = "Harvest"
+  renamed.kinds[1].days[1].name = "July"
+  without_day.kinds[1].days.truncate(1)
+  without_kind.kinds.truncate(1)
+  [(renamed, 1, 1), (without_day, 1, 0), (without_kind.blanked(), 0, 0)]
+}
+
+test "however customers are added, they go to the shop, kind and day that their form names" {
+  set_time_limit(120s)
+  (way, (book, kind_at, day_at)) = (each(Way.typed, Way.pasted, Way.crowd), each(outside_changes()))
+  tab = open_days()
+  tab.click("Payday")
+  tab.click(css("b", text: "June"))
+  if way is :pasted { tab.click("Paste a logbook") }
+  if way is :crowd { tab.click("Add a crowd") }
+  named = css(if way is :typed { ".day form .destination" } else { "dialog .destination" })
+  expect tab.texts(named) == ["Adding to Test shop · Payday · June"]
+
+  tab.store(:local, "book", json.encode(book))
+  kind = book.kinds[kind_at]
+  expect tab.texts(named) == ["Adding to {book.shop} · {kind.name} · {kind.days[day_at].name}"]
+  if way is :typed {
+    enter_arrival(tab, way, "9:00")
+  } else {
+    if way is :pasted { tab.type(css("#logbook"), "9:00 d 500") }
+    tab.click(css("dialog .primary"))
+  }
+
+  var now = stored_book(tab) else panic("the book is saved")
+  edit entries = now.kinds[kind_at].days[day_at].entries
+  before = kind.days[day_at].entries.size
+  expect entries.size == before + if way is :crowd { 20 } else { 1 }
+  entries.truncate(before)
+  expect now == book
 }
