@@ -96,7 +96,7 @@ These hold for the functions in site/src/rules, for every call that returns.
 - Figures "a day" are averages rounded to the shilling, but plans are compared by their exact totals.
 - Sums are whole shillings, up to 10,000,000. The two grids take them with or without commas between groups of three digits, and with or without "KSh " in front.
 - In a logbook, an amount with commas needs quotes if it comes straight after a comma, since `09:15,deposit,500,101` may have a fourth column. A "KSh" or "KES" in front counts as part of the amount.
-- All of a browser's tabs share one shop. Opening another agent's file in one changes the rest, even behind an open dialog.
+- All of a browser's tabs share one shop. Opening another agent's file in one changes the rest, even behind an open dialog. So each form that adds customers names the shop, kind and day that they'll go to.
 - A logbook's text is kept after Escape, until it's added, Cancel is pressed or the page is reloaded.
 - The plan that's being tried, and Undo's history, last until the page is reloaded. A change in another tab also clears that history.
 

@@ -5,6 +5,7 @@ import ../rules/crowd { Crowd, Headcount }
 import ../rules/customer { Amount, Errand }
 import ../rules/logbook { read_time }
 import ../state/editing
+import ./destination { Destination }
 import ./one_customer { ErrandChoice }
 
 pub view CrowdDialog(on.close) {
@@ -45,6 +46,7 @@ pub view CrowdDialog(on.close) {
   <dialog.AlertDialog aria-label="Add a crowd" on.close={on.close()}>
     <form on.submit={add()} on.input={@problem = ""}>
       <h2>"Add a crowd"</h2>
+      <Destination/>
       <p class="hint">
         "Describe a rush, and its customers are made up at random. Small sums come more often than large ones."
       </p>

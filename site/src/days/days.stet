@@ -18,6 +18,10 @@ import ./paste { PasteDialog }
 const dawn = 6 * 60
 
 pub view DaysScreen() {
+  // The dialogs are outside the day's panel, so they stay open if another tab takes that day away.
+  var is_pasting = false
+  var is_adding_crowd = false
+
   <div class="screen">
     <div class="bar">
       <KindTabs/>
@@ -31,9 +35,13 @@ pub view DaysScreen() {
     }
     <tabs.Panel id="kinds" class="editor" key={saved.kind.id}>
       <KindPanel/>
-      <tabs.Panel id="days" class="day" key={saved.day.id}><DayPanel/></tabs.Panel>
+      <tabs.Panel id="days" class="day" key={saved.day.id}>
+        <DayPanel on.add_crowd={@is_adding_crowd = true} on.paste_logbook={@is_pasting = true}/>
+      </tabs.Panel>
     </tabs.Panel>
   </div>
+  if @is_adding_crowd { <CrowdDialog on.close={@is_adding_crowd = false}/> }
+  if @is_pasting { <PasteDialog on.close={@is_pasting = false}/> }
 }
 
 view KindPanel() {
@@ -79,10 +87,7 @@ view KindPanel() {
   </section>
 }
 
-view DayPanel() {
-  var is_pasting = false
-  var is_adding_crowd = false
-
+view DayPanel(on.add_crowd, on.paste_logbook) {
   live before_dawn = saved.day.customers().count(customer => customer.minute < dawn)
 
   fn remove() {
@@ -112,13 +117,11 @@ view DayPanel() {
       </p>
     }
     <div class="row">
-      <button on.click={@is_adding_crowd = true}><Icon name={icons.users}/>"Add a crowd"</button>
-      <button on.click={@is_pasting = true}>
+      <button on.click={on.add_crowd()}><Icon name={icons.users}/>"Add a crowd"</button>
+      <button on.click={on.paste_logbook()}>
         <Icon name={icons.clipboard_paste}/>"Paste a logbook"
       </button>
     </div>
-    if @is_adding_crowd { <CrowdDialog on.close={@is_adding_crowd = false}/> }
-    if @is_pasting { <PasteDialog on.close={@is_pasting = false}/> }
   </section>
   <section class="panel">
     <h2>"Customers"</h2>

@@ -111,7 +111,7 @@ test "however customers are added, they go to the shop, kind and day that their 
   tab.click(css("b", text: "June"))
   if way is :pasted { tab.click("Paste a logbook") }
   if way is :crowd { tab.click("Add a crowd") }
-  named = css(if way is :typed { ".day form .destination" } else { "dialog .destination" })
+  named = css(if way is :typed { ".day .destination" } else { "dialog .destination" })
   expect tab.texts(named) == ["Adding to Test shop · Payday · June"]
 
   tab.store(:local, "book", json.encode(book))

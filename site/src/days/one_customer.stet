@@ -3,6 +3,7 @@ import ../rules/customer { Amount, Customer, Errand }
 import ../rules/logbook { read_time }
 import ../state/editing
 import ../words { clock, shillings }
+import ./destination { Destination }
 
 pub view OneCustomer() {
   var time = ""
@@ -22,6 +23,7 @@ pub view OneCustomer() {
     Window.focus("arrival")
   }
 
+  <Destination/>
   <form on.submit={add()}>
     <label>
       "Arrives at" <input id="arrival" placeholder="09:30" autocomplete="off" value={edit @time}/>

@@ -2,6 +2,7 @@
 import widgets/dialog
 import ../rules/logbook
 import ../state/editing
+import ./destination { Destination }
 
 // This outlasts the dialog, so that a stray Escape loses nothing.
 var text = ""
@@ -24,6 +25,7 @@ pub view PasteDialog(on.close) {
   <dialog.AlertDialog aria-label="Paste a logbook" on.close={on.close()}>
     <form on.submit={add()}>
       <h2>"Paste a logbook"</h2>
+      <Destination/>
       <label>
         "One customer to a line: time, withdrawal or deposit, and amount"
         <textarea

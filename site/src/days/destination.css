@@ -1,0 +1,1 @@
+.destination { margin: 0; overflow-wrap: anywhere; }
