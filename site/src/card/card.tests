@@ -1,5 +1,6 @@
 import test_tabs { css }
 import ../helpers { day, open_book, open_shop, small_shop }
+import ../rules/customer { Errand }
 
 with test_tabs
 
@@ -44,4 +45,13 @@ test "the fallback is the best split for staying open, and not the trip's" {
   expect tab.is_visible(
     "If you can't leave, open with 1,500 cash and 8,500 phone. That gives up KSh 30."
   )
+}
+
+test "both of the card's counts have their commas" {
+  var book = small_shop().blanked()
+  errands = [Errand.deposit, :withdrawal]
+  book.kinds[0].days = [day(1, "Busy", List.filled_by(1200, at => (540, errands[at % 2], 100)))]
+  tab = open_book(book)
+  tab.click("Morning card")
+  expect tab.is_visible("Serves 1,200 of 1,200 customers over 1 day")
 }
