@@ -1,6 +1,7 @@
 import test_tabs { BrowserTab, css, open_tab }
 import ./helpers { day, open_book, open_shop, small_shop }
 import ./rules/customer { Amount, Errand, Minute }
+import ./rules/tariff { Band, Tariff }
 
 with test_tabs
 
@@ -70,6 +71,37 @@ test "the replay's clock tells all that the marks' tooltips do, even of those wh
   }
 
   expect told == [tips[..3].join(" "), tips[3]]
+}
+
+fn numbers_without_commas(tab: BrowserTab) -> List<Text> {
+  text = tab.texts(css("main :is(p, small, td, dd, li, button)")).join(" ")
+  words = text.replace(". ", " ").replace(", ", " ").words().list()
+  words.filter(word => word.size > 3 and word.parse_digits(10) is not none).map(word => "{word}")
+}
+
+// A thousand customers are served, and a thousand want more than the capital.
+test "every count and sum in the thousands has its commas, on every screen" {
+  set_time_limit(120s)
+  var book = small_shop()
+  book.tariff =
+    Tariff.of([Band { from: 1, withdrawal: 1000, deposit: 2000 }]) else panic("one band")
+  rows: List<(Minute, Errand, Amount)> = [
+    (540, :deposit, 1000), (540, :withdrawal, 1000), (550, :deposit, 20_000),
+    (550, :deposit, 30_000),
+  ]
+  book.kinds[0].days = [day(1, "Busy", List.filled_by(2000, at => rows[at % 4]))]
+  tab = open_book(book)
+  var found = List<Text>()
+  for item in Screen.all {
+    tab.click(item.label)
+    found += numbers_without_commas(tab)
+  }
+
+  tab.click("Days")
+  tab.click("Paste a logbook")
+  tab.paste(css("#logbook"), "1\n9:00 d 5\n".repeat(1001))
+  expect tab.is_visible("Add 1,001 customers")
+  expect found + numbers_without_commas(tab) == []
 }
 
 test "every screen fits a phone" {
