@@ -35,7 +35,7 @@ view KindTarget(kind: Kind) {
       if @found is some(it) {
         <p class="expected">"About {shillings(it.commission)} a day"</p>
         <p class="hint">
-          "Serves {it.served} of {it.customers.with_noun("customer", "customers")} over {kind.entered_days().size.with_noun("day", "days")}"
+          "Serves {it.served.with_commas()} of {it.customers.with_noun("customer", "customers")} over {kind.entered_days().size.with_noun("day", "days")}"
         </p>
       }
     </div>

@@ -27,7 +27,7 @@ pub view DayTabs(hours: Hours) {
         if summary.unserved() == 0 {
           <small>"All served"</small>
         } else {
-          <small class="unserved">"{summary.unserved()} not served"</small>
+          <small class="unserved">"{summary.unserved().with_commas()} not served"</small>
         }
       </span>
     }

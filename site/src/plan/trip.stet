@@ -68,7 +68,7 @@ view Sums(trip: Trip, verdict: Verdict) {
     <dd class="total">{signed(verdict.gain)}</dd>
   </dl>
   <p class="hint odds">
-    "It pays on {verdict.days_that_pay} of {trial.outlook.days.size.with_noun("day", "days")}. "
+    "It pays on {verdict.days_that_pay.with_commas()} of {trial.outlook.days.size.with_noun("day", "days")}. "
     match verdict.highest_fare {
       some(fare) => "On average it's worth a fare of up to {shillings(fare)}."
       none => "On average it wouldn't pay even if it were free."

@@ -48,7 +48,7 @@ pub view Unserved(day_name: Str, steps: [Step]) {
     <header>
       <h2>"Who wasn't served: {day_name}"</h2>
       <p class="hint">
-        "{@summary.unserved()} of {@summary.customers().with_noun("customer", "customers")}, worth {shillings(@summary.missed)} in commission"
+        "{@summary.unserved().with_commas()} of {@summary.customers().with_noun("customer", "customers")}, worth {shillings(@summary.missed)} in commission"
       </p>
     </header>
     if @summary.unserved() == 0 {

@@ -101,13 +101,7 @@ pub view Rates() {
         empty="There are no bands, so nothing earns any commission."
         style.max-height="42rem"
       >
-        view cell(row, field) {
-          if field == "from" {
-            "{row.band().from.with_commas()}"
-          } else {
-            "{@table.cell_text(row, field)}"
-          }
-        }
+        view cell(row, field) { "{sum_in(@table.cell_text(row, field)).with_commas()}" }
       </grid.Grid>
     </TapToEdit>
   </section>
