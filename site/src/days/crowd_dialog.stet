@@ -48,7 +48,7 @@ pub view CrowdDialog(on.close) {
       <h2>"Add a crowd"</h2>
       <Destination/>
       <p class="hint">
-        "Describe a rush, and its customers are made up at random. Small sums come more often than large ones."
+        "Describe a rush, and its customers are drawn at random, and count as your own. Small sums come more often than large ones."
       </p>
       <div class="pair">
         <label>"How many" <input inputmode="numeric" value={edit @count}/></label>
