@@ -1,8 +1,10 @@
 // The example's customers are never counted without a word.
+import json
 import random
 import test_tabs { BrowserTab, css, open_tab }
 import ./helpers { choose_file, enter, stored_book }
 import ./rules/book { Book }
+import ./rules/customer { Customer }
 import ./rules/example
 
 with test_tabs
@@ -118,6 +120,19 @@ test "a kind that's all her own has no notice, but can still remove the other ki
   tab.click("Remove the made-up customers")
   expect stored_book(tab)?.kinds[..3] == emptied_example().kinds[..]
   expect day_sizes(tab) == ["6 customers"]
+}
+
+test "the removal keeps a customer that another tab has added, even before this one hears of it" {
+  tab = open_tab("/")
+  tab.click("Days")
+  var theirs = example.shop()
+  theirs.kinds[1].days[2].add([Customer { minute: 600, errand: :deposit, amount: 777 }])
+  tab.store(:local, "book", json.encode(theirs), is_heard: false)
+  tab.click("Remove the made-up customers")
+
+  var expected = emptied_example()
+  expected.kinds[1].days[2].entries = theirs.kinds[1].days[2].entries[108..]
+  expect stored_book(tab) == expected and expected.kinds[1].days[2].entries.size == 1
 }
 
 type Change = typed | pasted | crowd | corrected | removed | similar_day | blank_day | reloaded
