@@ -4,15 +4,6 @@ A mobile money agent needs banknotes for withdrawals and phone balance for depos
 
 It runs in the browser with no server, and keeps the shop in that browser's storage. It's written in Stet, whose pages are experimental. It has been tried only in Chromium.
 
-## Open questions for the owner
-
-1. **Should a time with no am or pm be refused?** "2:30" is read as 02:30. The Days screen warns of customers before 06:00, but an evening's "6:30" passes for the morning's. Refusing would mean retyping most notebooks.
-2. **Should a comma-separated line need quotes round "2,500"?** Without them, `09:15,deposit,2,500` is read as 2,500. But so a fourth column of three digits joins the amount, and `09:15,deposit,500,101` is read as 500,101.
-3. **Are round splits and quarter hours fine enough?** On the example's days, finer ones gained under 1%. With very few customers, a split between two stops can earn twice the target, or make its trip needless. A finer search would give sums that are harder to count out.
-4. **Should a trip's breakdown add up, or each line be exact?** It adds up, so the change once she's back can show KSh 1 when nobody comes after the trip.
-5. **Should "enter your own days" clear the example?** It doesn't, so real customers are averaged with made-up ones unless those are removed. "Start a blank shop" clears them, but keeps the illustrative rates.
-6. **Should removed or half-entered work be kept longer?** Escape discards a logbook that hasn't been added. A removed day can't be brought back after a reload, or after a change in another tab.
-
 ## Using it
 
 A first visit shows a made-up shop. Its commission rates are only illustrative. While a kind of day has any of the example's customers, Plan, Days and the printed card say how many. "Remove the made-up customers" on Days takes them out of every kind, and so does "enter your own days".
@@ -78,11 +69,11 @@ These hold for the functions in site/src/rules, for every call that returns.
 
 ### Only tested
 
-- All that the page shows, and that it gives the rules the chosen day, kind and plan. Page tests compare its figures, lists and drawings with a small shop that was worked out by hand. On 24 made-up shops, they also compare the card and the Plan screen with a slow model that tries every plan (site/src/model.tests).
+- All that the page shows, and that it gives the rules the chosen day, kind and plan. Page tests compare its figures, lists and drawings with a small shop that was worked out by hand. On 24 random shops, they also compare the card and the Plan screen with a slow model that tries every plan (site/src/model.tests).
 - Which of several equal splits or trips is the target, and the gains that are drawn as the trip's bars.
-- Reading times, sums and files, the warning of times before 06:00, removing things, saving and Undo.
+- Reading times, sums and files, the warning of times before 06:00, removing days, kinds and ticked rows, saving and Undo.
 - That an edit in a grid changes just its own cell, and that the cursor stays with a row that moves. Taps are tested on a simulated touch screen, and not on a real phone.
-- Changes from a second tab. The browser has no lock on its storage, so if two tabs save in the same instant, one change may be lost. An edit of a band that's still open is dropped if another tab gives that band a new start.
+- Changes from a second tab. The browser has no lock on its storage, so if two tabs save in the same instant, one change may be lost, or go to the shop that the other has just opened. An edit of a band that's still open is dropped if another tab gives that band a new start.
 - The times and sums of a similar day.
 - That all of the example's customers are marked as made up, and stay so through reloads and files. In a shop that was saved before they were marked, all are her own.
 
@@ -90,18 +81,21 @@ These hold for the functions in site/src/rules, for every call that returns.
 
 - One plan serves every day of a kind, since in the morning she knows only what kind of day it is. Each day starts afresh from the opening split, including each day of a school fee week.
 - A customer who is turned away or lost doesn't come back. Serving takes no time, and customers in the same minute are taken in the order that they were entered.
-- A trip can bring back any split. Departures are a quarter of an hour apart, and the slider has at most 101 stops, at round sums.
+- A trip can bring back any split. Departures are a quarter of an hour apart, and the slider has at most 101 stops, at round sums that are easy to count out. On the example's days, finer ones gained under 1%. With very few customers, a split between two stops can earn twice the target, or make its trip needless.
 - Where splits tie, the target is the middle of their longest run. Where trips tie, it's the earliest, and so is the trip that the Plan screen suggests.
+- One of the example's customers stays made up however much it's corrected. Any that she types, pastes as a logbook or describes as a crowd are her own. Removing the made-up customers keeps the example's name, capital, rates and trip.
 - A day with no customers is left out. An amount below the first band earns nothing.
 - Figures "a day" are averages rounded to the shilling, but plans are compared by their exact totals.
+- A trip's breakdown adds up, so the change once she's back can show KSh 1 when nobody comes after the trip.
+- A time with no am or pm is on the 24-hour clock, so "2:30" is 02:30. The Days screen warns of customers before 06:00, but an evening's "6:30" passes for the morning's.
 - Sums are whole shillings, up to 10,000,000. The two grids take them with or without commas between groups of three digits, and with or without "KSh " in front.
 - In a logbook, an amount with commas needs quotes if it comes straight after a comma, since `09:15,deposit,500,101` may have a fourth column. A "KSh" or "KES" in front counts as part of the amount.
 - All of a browser's tabs share one shop. Opening another agent's file in one changes the rest, even behind an open dialog. So each form that adds customers names the shop, kind and day that they'll go to.
 - A logbook's text is kept after Escape, until it's added, Cancel is pressed or the page is reloaded.
-- The plan that's being tried, and Undo's history, last until the page is reloaded. A change in another tab also clears that history.
+- The plan that's being tried, and Undo's history, last until the page is reloaded. A change in another tab also clears that history. A removed day, or the removed made-up customers, can be brought back only while it lasts.
 
 ## The code
 
-In site/src, rules/ has plain functions and their claims, and state/ has what's saved and what's being tried. plan/, days/, shop/ and card/ are the four screens, and grids.stet has what their two grids share.
+In site/src, rules/ has plain functions and their claims, and state/ has what's saved and what's being tried. plan/, days/, shop/ and card/ are the four screens, and grids.stet has what their two grids share. made_up.stet tells of the example's customers on three of them.
 
 The page uses Stet's look, tabs, dialogs, toasts, tooltips, icons, uploads, undo, and data table with its grid. It leaves out the two-thumbed range slider for the trip's hours, where two lists of times are easier to set exactly. The charts are drawn by hand, as this toolchain has no part for them.
