@@ -43,7 +43,9 @@ pub view PasteDialog(on.close) {
       if @reading.unread.first() is some(number) {
         <p class="danger" role="alert">
           "Line {number} can't be read: “{@text.lines()[number - 1].trim().first_bytes(60)}”."
-          if @reading.unread.size > 1 { " Nor can {(@reading.unread.size - 1).with_commas()} more." }
+          if @reading.unread.size > 1 {
+            " Nor can {(@reading.unread.size - 1).with_commas()} more."
+          }
         </p>
       }
       <footer>
