@@ -24,6 +24,17 @@ stet release        # Writes the site to site/dist.
 
 ## The rules
 
+### The swap and the week
+
+- Before opening, she can swap to the target's split. That loses no customer, and its fare comes out of commission.
+- The card says to open with what she closed with over the whole unbroken run of stops round the target at which a swap would gain no more than its fare, on that kind's average day. That goes by exact totals, with the target's trip. The card's other figures are before any swap's fare.
+- A week has at most 14 rows, each of which is an entered day. The first morning's cash is from 0 to the capital, and falls if the capital falls below it.
+- Each day opens with exactly the last close, unless a swap is shown and its fare paid. Cash plus phone is the capital all week.
+- Following the card, she swaps exactly when her cash is outside its range and the bank is open. She makes the target's trip, and closes with the refill if nobody comes after it.
+- With the bank shut there's no swap and no trip. A day with no customers costs nothing, and passes the till on.
+- A row keeps meaning the same day, and goes when that day or its kind is removed.
+- A blank shop has an empty week. So does one that was saved before there were weeks, whose swap fare starts as its trip's, and whose first morning is half the capital, rounded down.
+
 ### Proved
 
 These hold for the functions in site/src/rules, for every call that returns.
