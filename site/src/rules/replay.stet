@@ -31,7 +31,10 @@ pub fn Queue.count_before(self, minute: Int) -> Size {
   @visits.partition_point(visit => visit.customer.minute < minute)
 }
 
-pub type TripMinutes = Int where 5 <= it <= 480, "Enter from 5 to 480 minutes."
+pub const shortest_trip = 5
+pub const longest_trip = 480
+
+pub type TripMinutes = Int where shortest_trip <= it <= longest_trip, "Enter from 5 to 480 minutes."
 
 // The shop is closed from the minute that she leaves, and is open again in the minute that she's
 // back. The fare comes out of her commission, and never out of the capital.

@@ -1,7 +1,9 @@
 // The facts about the shop that hold on every kind of day.
 import ../rules/book { minutes_between_departures }
-import ../rules/customer { Minute, minutes_a_day }
+import ../rules/customer { Minute, max_shillings, minutes_a_day }
+import ../rules/replay { longest_trip, shortest_trip }
 import ../state/saved
+import ../whole_field { WholeField }
 import ../words { clock }
 import ./files { ShopFiles }
 import ./rates { Rates }
@@ -27,14 +29,13 @@ view Agent() {
         on.change={if not value.is_blank() { saved.change(it => it.shop = value.trim()) }}
       />
     </label>
-    <label>
-      "Working capital, in KSh"
-      <input
-        inputmode="numeric"
-        value={saved.book.capital}
-        on.change={saved.change(it => it.capital = value)}
-      />
-    </label>
+    <WholeField
+      label="Working capital, in KSh"
+      number={saved.book.capital}
+      least={1}
+      most={max_shillings}
+      on.enter={saved.change(it => it.capital = value)}
+    />
     <p class="hint">"That's her cash and her phone balance together, without any commission."</p>
   </section>
 }
@@ -45,22 +46,21 @@ view TripTerms() {
   <section class="panel">
     <h2>"A refill trip"</h2>
     <div class="pair">
-      <label>
-        "Minutes closed"
-        <input
-          inputmode="numeric"
-          value={@terms.minutes}
-          on.change={saved.change(it => it.terms.minutes = value)}
-        />
-      </label>
-      <label>
-        "Return fare, in KSh"
-        <input
-          inputmode="numeric"
-          value={@terms.fare}
-          on.change={saved.change(it => it.terms.fare = value)}
-        />
-      </label>
+      <WholeField
+        label="Minutes closed"
+        number={@terms.minutes}
+        least={shortest_trip}
+        most={longest_trip}
+        unit="minutes"
+        on.enter={saved.change(it => it.terms.minutes = value)}
+      />
+      <WholeField
+        label="Return fare, in KSh"
+        number={@terms.fare}
+        least={0}
+        most={max_shillings}
+        on.enter={saved.change(it => it.terms.fare = value)}
+      />
       <Departure
         label="Earliest time to leave"
         minute={@terms.earliest}

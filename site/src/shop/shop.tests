@@ -1,4 +1,4 @@
-import test_tabs { BrowserTab, css, open_tab }
+import test_tabs { BrowserTab, css, open_tab, wait }
 import ../helpers { enter, open_shop }
 
 with test_tabs
@@ -55,6 +55,37 @@ test "a capital that makes no sense isn't kept" {
   }
 
   expect figures(tab)[..2] == ["KSh 5,000", "KSh 5,000"]
+}
+
+test "a number that's refused says what's allowed, and both ends of that are taken" {
+  (field, allowed, refused, ends) = each(
+    (
+      "Working capital, in KSh",
+      "shillings, from 1 to 10,000,000",
+      ["0", "10000001"],
+      ["1", "10000000"],
+    ),
+    ("Minutes closed", "minutes, from 5 to 480", ["4", "481"], ["5", "480"]),
+    (
+      "Return fare, in KSh",
+      "shillings, from 0 to 10,000,000",
+      ["-1", "10000001"],
+      ["0", "10000000"],
+    ),
+  )
+  tab = open_settings()
+  for typed in [refused[0], refused[1], "", "lots", "12.5"] {
+    enter(tab, field, typed)
+    expect tab.is_visible("{field}: Enter whole {allowed}.") and tab.is_disabled("Undo")
+    expect not tab.has_text(css("body"), "isn't valid")
+    wait(11s)
+    expect tab.count(css(".toast")) == 0
+  }
+
+  for typed in ends {
+    enter(tab, field, typed)
+    expect tab.value(field) == typed and tab.count(css(".toast")) == 0
+  }
 }
 
 test "the trip's terms change the advice" {

@@ -1,0 +1,21 @@
+// A field for a whole number, which says what's allowed when it refuses one.
+import widgets/toasts
+import ./rules/logbook { read_sum }
+
+// It holds text, since all that a number's field can say is "This isn't valid."
+pub view WholeField(
+  label: Str,
+  number: Int,
+  least: Int,
+  most: Int,
+  unit: Str = "shillings",
+  on.enter: Int,
+) {
+  fn enter(typed: Str) {
+    if read_sum(typed) is some(entered) and least <= entered <= most { return on.enter(entered) }
+    allowed = "whole {unit}, from {least.with_commas()} to {most.with_commas()}"
+    toasts.show("{label}: Enter {allowed}.", kind: :error, duration: 10s)
+  }
+
+  <label>{label} <input inputmode="numeric" value="{number}" on.change={enter(value)}/></label>
+}
