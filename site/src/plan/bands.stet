@@ -14,3 +14,9 @@ pub view Bands(steps: [Step], plan: Plan, hours: Hours) {
     <path class="border" d={@border}/>
   </svg>
 }
+
+// These go outside the drawing, since the till's line can run anywhere in it.
+pub view BandNames() {
+  <span class="name phone">"Phone balance"</span>
+  <span class="name cash">"Cash"</span>
+}

@@ -1,3 +1,5 @@
+figcaption { display: flex; gap: 0.4rem; margin-top: 0.4rem; }
+
 .plot { position: relative; height: 11rem; margin: 1.4rem 0; }
 
 .closed {
@@ -7,7 +9,7 @@
   border-inline: 1px solid var(--muted-foreground);
 }
 
-.closed span { position: absolute; bottom: 100%; left: 50%; translate: -50%; font-size: 0.75rem; font-weight: 700; }
+.closed span { position: absolute; bottom: calc(100% + 3px); left: 50%; translate: -50%; font-size: 0.75rem; font-weight: 700; }
 
 .veil {
   position: absolute;
@@ -16,10 +18,6 @@
   background: color-mix(in srgb, var(--card) 82%, transparent);
   border-left: 2px solid var(--foreground);
 }
-
-.name { position: absolute; left: 0.3rem; padding: 0 0.35rem; border-radius: 4px; font-size: 0.75rem; font-weight: 700; }
-.name.phone { top: 0.3rem; background: var(--phone-soft); }
-.name.cash { bottom: 0.3rem; background: var(--cash-soft); }
 
 .mark {
   --size: clamp(8px, var(--share) * 56px, 20px);

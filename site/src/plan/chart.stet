@@ -2,12 +2,13 @@
 import ../rules/counter { Step }
 import ../rules/replay { Plan }
 import ../words { clock, story }
-import ./bands { Bands }
+import ./bands { BandNames, Bands }
 import ./geometry { Hours, y }
 
 // Whatever comes after `now` is veiled.
 pub view Chart(steps: [Step], plan: Plan, hours: Hours, now: Int) {
   <figure class="chart">
+    <figcaption><BandNames/></figcaption>
     <div class="plot" role="img" aria-label="Cash and phone balance through the day">
       <Bands steps={steps} plan={plan} hours={hours}/>
       if plan.trip is some(trip) {
@@ -17,8 +18,6 @@ pub view Chart(steps: [Step], plan: Plan, hours: Hours, now: Int) {
         </div>
       }
       if now < hours.end { <div class="veil" style.left="{hours.x(now)}%"></div> }
-      <span class="name phone">"Phone balance"</span>
-      <span class="name cash">"Cash"</span>
       for at, step in steps key at {
         if step.visit.customer.minute <= now { <Mark step={step} hours={hours}/> }
       }

@@ -42,3 +42,17 @@ test "each day's thumbnail is its own, and a served customer's dot is where they
     "left: 33.33%; --y: 30%;"
   )
 }
+
+// The line can reach the plot's edge, and a served customer's dot sticks out by half its 5 pixels.
+test "the chart's labels are out of the line's reach, on a desk and on a phone" {
+  tab = open_shop()
+  tab.resize(each(1280, 360), 800)
+  tab.click("Make the trip")
+  plot = tab.bounding_box(css(".plot"))
+  for label in [".name.phone", ".name.cash", ".closed span"] {
+    box = tab.bounding_box(css(".chart {label}"))
+    expect box.height > 0.0 and box.y + box.height <= plot.y - 2.5
+  }
+
+  expect tab.bounding_box(css(".ticks")).y >= plot.y + plot.height + 2.5
+}
