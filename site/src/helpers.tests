@@ -12,7 +12,8 @@ pub fn day(id: Int, name: Str, rows: [(Minute, Errand, Amount)]) -> Day {
 }
 
 // The capital is 10,000, so the slider moves in hundreds. Below 5,000 a withdrawal earns 20 and a
-// deposit 10, and from there up they earn 100 and 60. A trip takes 30 minutes and costs 30.
+// deposit 10, and from there up they earn 100 and 60. A trip takes 30 minutes and costs 30, and a
+// swap costs 25.
 pub fn small_shop() -> Book {
   bands = [
     Band { from: 1, withdrawal: 20, deposit: 10 },
@@ -31,6 +32,7 @@ pub fn small_shop() -> Book {
     capital: 10_000,
     tariff: Tariff.of(bands) else panic("the bands differ"),
     terms: Terms { minutes: 30, fare: 30, earliest: 600, latest: 660 },
+    swap_fare: 25,
     kinds: [
       Kind { id: 1, name: "Market", days: market },
       Kind { id: 2, name: "Payday", days: payday },

@@ -46,6 +46,7 @@ fn made_up_shop(seed: Int) -> Book {
       earliest: 600,
       latest: 640,
     },
+    swap_fare: rng.below(12),
     kinds: [Kind { id: 1, name: "Market", days }],
   }
 }
@@ -138,6 +139,25 @@ fn range_round(book: Book, choice: Choice) -> (Int, Int) {
   (near[0], near[near.size - 1])
 }
 
+// The same for the stops at which a swap would gain no more than its fare, on the average day.
+fn no_swap_range(book: Book, choice: Choice) -> (Int, Int) {
+  paying = stops.filter(cash => {
+    gain = total(book, choice) - total(book, Choice { ..choice, cash })
+    F64(gain) / F64(days_of(book).size) > F64(book.swap_fare)
+  })
+
+  kept = stops.filter(
+    cash => paying.all(it => it < min(cash, choice.cash) or it > max(cash, choice.cash))
+  )
+  (kept[0], kept[kept.size - 1])
+}
+
+fn swap_line(least: Int, most: Int) -> Text {
+  if (least, most) == (0, capital) { return "Open with what you have. A swap doesn't pay." }
+  range = if least == most { "exactly {most}" } else { "{least} to {most}" }
+  "If you closed with {range} in cash, open with that. Otherwise swap to the target first."
+}
+
 test "the made-up shops have every sort of target, and every number of days" {
   set_time_limit(120s)
   shops = List.filled_by(shop_count, seed => made_up_shop(seed))
@@ -166,7 +186,11 @@ test "the card says what trying every plan finds" {
     orders.push("{subject} from {least} to {most}, in steps of 5, earns within 2% of the target.")
   }
 
+  kept = no_swap_range(shop, best)
+  orders.insert(0, swap_line(kept.0, kept.1))
+
   tab = open_book(shop)
+  expect tab.texts(css("#advice .swap")) == orders[..1]
   tab.click("Morning card")
   expect tab.texts(css(".paper dd")) == ["{best.cash}", "{capital - best.cash}"]
   expect tab.texts(css(".paper li")) == orders

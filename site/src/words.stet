@@ -1,5 +1,6 @@
 // How sums, times and customers are written.
 import ./rules/counter { Step }
+import ./rules/target { Target }
 
 pub fn shillings(sum: Int) -> Text {
   if sum < 0 { "−KSh {(-sum).with_commas()}" } else { "KSh {sum.with_commas()}" }
@@ -37,6 +38,14 @@ pub fn shortage(step: Step) -> Text {
     :withdrawal => "{shillings(step.before.cash)} in cash"
     :deposit => "{shillings(step.before.phone)} on the phone"
   }
+}
+
+// What to do with last night's till.
+pub fn swap_advice(target: Target) -> Text {
+  (least, most) = target.no_swap
+  if least.cash == 0 and most.phone == 0 { return "Open with what you have. A swap doesn't pay." }
+  start = if least == most { "exactly" } else { "{least.cash.with_commas()} to" }
+  "If you closed with {start} {most.cash.with_commas()} in cash, open with that. Otherwise swap to the target first."
 }
 
 expect shillings(1_234_567) == "KSh 1,234,567" and shillings(-50) == "−KSh 50"

@@ -5,7 +5,7 @@ import ../rules/book { Kind }
 import ../rules/target { Target, leeway_percent }
 import ../rules/till { Till, step_for }
 import ../state/saved
-import ../words { clock, margin, shillings }
+import ../words { clock, margin, shillings, swap_advice }
 
 pub view CardScreen() {
   <div class="screen card-screen">
@@ -20,7 +20,7 @@ pub view CardScreen() {
       </header>
       for kind in saved.book.kinds { <KindTarget kind={kind}/> }
       <footer>
-        "Cash and phone should always add up to {shillings(saved.book.capital)}. Count commission separately, and pay any fare out of it."
+        "Cash and phone should always add up to {shillings(saved.book.capital)}. Count commission separately, and pay any fare out of it. The figures on this card are before any swap's fare."
       </footer>
     </article>
   </div>
@@ -51,6 +51,7 @@ view Orders(target: Target) {
   <div class="orders">
     <Split till={target.plan.opening}/>
     <ul>
+      <li class="swap">{swap_advice(target)}</li>
       match target.plan.trip {
         some(trip) => {
           <li>

@@ -1,11 +1,12 @@
-import test_tabs { css }
-import ../helpers { day, open_book, open_shop, small_shop }
+import test_tabs { css, open_tab }
+import ../helpers { day, enter, open_book, open_shop, small_shop }
 import ../rules/customer { Errand }
 
 with test_tabs
 
 // Market days earn most, 110 and 90, with exactly 6,000 in cash. Paydays earn 180 and 90 with a
-// trip at 10:15, or 110 and 120 without one, from any opening of 9,000 to 10,000.
+// trip at 10:15, or 110 and 120 without one, from any opening of 9,000 to 10,000. A swap
+// gains only 20 from a market day's 7,000, but 30 from 6,100, which breaks the run.
 test "the card has a target for each kind of day" {
   tab = open_shop()
   tab.click("Morning card")
@@ -17,7 +18,9 @@ test "the card has a target for each kind of day" {
   expect tab.texts(css(".paper dd")) == ["6,000", "4,000", "9,500", "500"]
   expect tab.attribute(css(".paper section:first-of-type .share i"), "style") == "width: 60%;"
   expect tab.texts(css(".paper li")) == [
+    "If you closed with exactly 6,000 in cash, open with that. Otherwise swap to the target first.",
     "Stay open all day. A refill trip doesn't pay.",
+    "If you closed with 9,000 to 10,000 in cash, open with that. Otherwise swap to the target first.",
     "Leave at 10:15 and be back by 10:45 with 9,000 cash and 1,000 phone.",
     "If you can't leave, open with 9,500 cash and 500 phone. That gives up KSh 20.",
     "With the trip, opening cash from 9,000 to 10,000, in steps of 100, earns within 2% of the target.",
@@ -54,4 +57,32 @@ test "both of the card's counts have their commas" {
   tab = open_book(book)
   tab.click("Morning card")
   expect tab.is_visible("Serves 1,200 of 1,200 customers over 1 day")
+}
+
+fn keep(range: Str) -> Text {
+  "If you closed with {range} in cash, open with that. Otherwise swap to the target first."
+}
+
+test "the swap's fare moves the range on the card and on Plan, and no other figure" {
+  set_time_limit(120s)
+  tab = open_tab("/")
+  tab.click("Morning card")
+  expect tab.texts(css(".paper .swap"))
+    == ["54,000 to 100,000", "67,000 to 100,000", "0 to 67,000"].map(keep)
+  expect tab.texts(css(".paper .cash dd")) == ["75,000", "93,000", "16,000"]
+  expect tab.has_text(css(".paper footer"), "The figures on this card are before any swap's fare.")
+
+  others = css(".paper :is(p, dd, li:not(.swap))")
+  (figures, no_gain) = (tab.texts(others), "Open with what you have. A swap doesn't pay.")
+  for (fare, lines) in [
+    ("0", [keep("74,000 to 76,000"), keep("88,000 to 98,000"), keep("4,000 to 28,000")]),
+    ("500", [no_gain, keep("11,000 to 100,000"), no_gain]),
+  ] {
+    tab.click("Shop")
+    enter(tab, "Fare for a morning swap", fare)
+    tab.click("Plan")
+    expect tab.texts(css("#advice .swap")) == [lines[0]]
+    tab.click("Morning card")
+    expect tab.texts(css(".paper .swap")) == lines and tab.texts(others) == figures
+  }
 }

@@ -2,7 +2,7 @@
 import icons { Icon }
 import ../rules/target { Target }
 import ../state/trial
-import ../words { clock, margin }
+import ../words { clock, margin, swap_advice }
 
 pub view Advice(target: Target) {
   live best = trial.outlook.total(target.plan)
@@ -18,6 +18,7 @@ pub view Advice(target: Target) {
         none => ", and stay open all day."
       }
     </p>
+    <p class="swap">{swap_advice(target)}</p>
     <div class="compare">
       <p>
         if @tried < @best {

@@ -7,6 +7,7 @@ test "trying the target moves the slider there" {
   tab = open_shop()
   expect tab.texts(css("#advice p")) == [
     "Open with 6,000 cash and 4,000 phone, and stay open all day.",
+    "If you closed with exactly 6,000 in cash, open with that. Otherwise swap to the target first.",
     "That earns KSh 40 a day more than this plan.",
   ]
   tab.click("Make the trip")

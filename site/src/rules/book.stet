@@ -24,10 +24,35 @@ pub data Kind { key id: Int, name: Text, days: List<Day> } where days.size > 0
 pub data Terms { minutes: TripMinutes, fare: Shillings, earliest: Minute, latest: Minute }
   where earliest <= latest
 
-pub data Book { shop: Text, capital: Amount, tariff: Tariff, terms: Terms, kinds: List<Kind> }
+pub data Book {
+  shop: Text,
+  capital: Amount,
+  tariff: Tariff,
+  terms: Terms,
+  swap_fare: Shillings,
+  kinds: List<Kind>,
+} where kinds.size > 0
+
+pub Book is Json {
+  is_saved = true
+  version = 2
+  fn upgrade(take old: BookV1) -> Book {
+    Book {
+      shop: old.shop,
+      capital: old.capital,
+      tariff: old.tariff,
+      terms: old.terms,
+      swap_fare: old.terms.fare,
+      kinds: old.kinds,
+    }
+  }
+}
+
+// A book as it was saved before there were swaps.
+data BookV1 { shop: Text, capital: Amount, tariff: Tariff, terms: Terms, kinds: List<Kind> }
   where kinds.size > 0
 
-pub Book is Json
+pub BookV1 is Json
 
 pub fn Terms.leaving_at(self, leaves: Minute) -> Absence {
   Absence { leaves, minutes: @minutes, fare: @fare }
@@ -210,6 +235,7 @@ spec fn Book.allows(self, plan: Plan) -> Bool {
 pub fn Book.target(self, kind: Kind) -> Target? {
   claim (result is none) == kind.days.all(day => day.entries.is_empty())
   claim if result is some(found) { found.has_true_figures(@outlook(kind)) }
+  claim if result is some(found) { found.has_true_swap_range(@outlook(kind), @swap_fare) }
 
   // From what was entered to what's advised: she can follow the target, and can't do better.
   claim if result is some(found) { @allows(found.plan) }
@@ -239,7 +265,7 @@ pub fn Book.target(self, kind: Kind) -> Target? {
     }
   }
 
-  target.find(outlook, absences)
+  target.find(outlook, absences, @swap_fare)
 }
 
 fn Day.without_made_up(self) -> Day {

@@ -91,6 +91,7 @@ test "a blank book keeps the capital, the tariff, the terms and the kinds, but n
 ) {
   blank = book.blanked()
   expect (blank.capital, blank.tariff, blank.terms) == (book.capital, book.tariff, book.terms)
+  expect blank.swap_fare == book.swap_fare
   expect blank.kinds.map(kind => kind.name) == book.kinds.map(kind => kind.name)
   expect blank.kinds.all(kind => blank.target(kind) is none)
 }

@@ -53,6 +53,7 @@ pub fn shop() -> Book {
     capital: 100_000,
     tariff: tariff.example(),
     terms: Terms { minutes: 45, fare: 100, earliest: 8 * 60, latest: 17 * 60 },
+    swap_fare: 100,
     kinds: [
       kind(1, "Market day", ["Week 1", "Week 2", "Week 3", "Week 4"], market_day),
       kind(2, "Payday", ["March", "April", "May", "June"], payday),

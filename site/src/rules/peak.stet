@@ -42,7 +42,18 @@ pub fn near_peak(totals: [Int], top: Size, percent: Size) -> (Size, Size) {
   claim result.0 == 0 or not is_within(totals[result.0 - 1], totals[top], percent)
   claim result.1 == totals.size - 1 or not is_within(totals[result.1 + 1], totals[top], percent)
 
-  least = totals[top] - totals[top].abs() * percent / 100
+  run_round(totals, top, totals[top].abs() * percent / 100)
+}
+
+// The same for the run that falls short of `top` by no more than `slack`.
+pub fn run_round(totals: [Int], top: Size, slack: Int) -> (Size, Size) {
+  require top < totals.size and slack >= 0
+  claim result.0 <= top <= result.1 < totals.size
+  claim every at in result.0..=result.1 { totals[top] - totals[at] <= slack }
+  claim result.0 == 0 or totals[top] - totals[result.0 - 1] > slack
+  claim result.1 == totals.size - 1 or totals[top] - totals[result.1 + 1] > slack
+
+  least = totals[top] - slack
   first = totals[..top].find_last_where(total => total < least).map(at => at + 1) else 0
   length = totals[top..].find_where(total => total < least) else (totals.size - top)
   (first, top + length - 1)

@@ -1,6 +1,7 @@
 // The advice for one kind of day.
+import ./customer { Shillings }
 import ./outlook { Outlook, net }
-import ./peak { is_within, near_peak }
+import ./peak { is_within, near_peak, run_round }
 import ./replay { Absence, Plan, Queue }
 import ./tally { tally }
 import ./till { Till }
@@ -16,6 +17,8 @@ pub data Target {
   // Every stop from one of these to the other earns within `leeway_percent` of the plan. A split
   // between two stops may not, as it can serve one large customer in place of several small ones.
   leeway: (Till, Till),
+  // If she closed with cash from one of these to the other, she opens with it, and otherwise swaps.
+  no_swap: (Till, Till),
   // The best that she can do if she can't leave the shop.
   fallback: Till,
   fallback_commission: Int,
@@ -53,6 +56,47 @@ fn leeway(outlook: Outlook, plan: Plan) -> (Till, Till) {
   (outlook.stops[least], outlook.stops[most])
 }
 
+// Swapping from this split to the plan's would gain more than its fare, on an average day.
+pub spec fn swap_pays(days: [Queue], plan: Plan, closing: Till, fare: Int) -> Bool {
+  require closing.capital == plan.opening.capital
+
+  net(days, plan) - fare * days.size > net(days, Plan { ..plan, opening: closing })
+}
+
+// The range is a run of stops round the plan's own, at none of which a swap pays. It takes in every
+// stop that it can, so a swap does pay at the next one on either side.
+spec fn is_no_swap(outlook: Outlook, plan: Plan, fare: Int, least: Till, most: Till) -> Bool {
+  require plan.opening.capital == outlook.capital
+
+  stops = outlook.stops
+  stops.has(least)
+    and stops.has(most)
+    and least.cash <= plan.opening.cash <= most.cash
+    and every at, closing in stops {
+      is_next =
+        (at > 0 and stops[at - 1] == most) or (at < stops.size - 1 and stops[at + 1] == least)
+      if least.cash <= closing.cash <= most.cash {
+        not swap_pays(outlook.days, plan, closing, fare)
+      } else {
+        not is_next or swap_pays(outlook.days, plan, closing, fare)
+      }
+    }
+}
+
+fn no_swap(outlook: Outlook, plan: Plan, fare: Shillings) -> (Till, Till) {
+  require outlook.stops.has(plan.opening)
+  claim is_no_swap(outlook, plan, fare, result.0, result.1)
+
+  top = outlook.stops.find(plan.opening) else panic("the plan opens at a stop")
+  (least, most) = run_round(outlook.opening_totals(plan.trip), top, fare * outlook.days.size)
+  (outlook.stops[least], outlook.stops[most])
+}
+
+pub spec fn Target.has_true_swap_range(self, outlook: Outlook, fare: Int) -> Bool {
+  @plan.opening.capital == outlook.capital
+    and is_no_swap(outlook, @plan, fare, @no_swap.0, @no_swap.1)
+}
+
 spec fn served_on(days: [Queue], plan: Plan) -> Int {
   days.sum(day => day.replay(plan).count(step => step.outcome is :served))
 }
@@ -86,10 +130,11 @@ pub spec fn Target.has_true_figures(self, outlook: Outlook) -> Bool {
 }
 
 // This is none if no customers have been entered.
-pub fn find(outlook: Outlook, absences: [Absence]) -> Target? {
+pub fn find(outlook: Outlook, absences: [Absence], swap_fare: Shillings) -> Target? {
   claim (result is none) == outlook.days.is_empty()
   claim if result is some(found) { found.plan == outlook.best(absences) }
   claim if result is some(found) { found.has_true_figures(outlook) }
+  claim if result is some(found) { found.has_true_swap_range(outlook, swap_fare) }
   claim if result is some(found) {
     outlook.offers(found.plan, absences) and every plan: Plan {
       not outlook.offers(plan, absences) or net(outlook.days, plan) <= net(outlook.days, found.plan)
@@ -111,6 +156,7 @@ pub fn find(outlook: Outlook, absences: [Absence]) -> Target? {
     served,
     customers,
     leeway: leeway(outlook, plan),
+    no_swap: no_swap(outlook, plan, swap_fare),
     fallback: fallback.opening,
     fallback_commission: outlook.per_day(outlook.total(fallback)),
   }

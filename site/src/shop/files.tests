@@ -1,5 +1,5 @@
 import test_tabs { css, open_tab }
-import ../helpers { choose_file, open_shop, small_shop }
+import ../helpers { choose_file, enter, open_shop, small_shop }
 
 with test_tabs
 
@@ -41,4 +41,34 @@ test "another shop starts with none of the plan that was being tried" {
   tab.click("Plan")
   expect tab.texts(css("#opening dd")) == ["KSh 5,000", "KSh 5,000", "KSh 60"]
   expect not tab.is_checked("Make the trip")
+}
+
+// Both are served with 6,000 to 11,345 in cash, and the slider moves in steps of 200.
+const older_shop = `
+  {"shop":"Old","capital":12345,"tariff":{"bands":[{"from":1,"withdrawal":100,"deposit":60}]},
+  "terms":{"minutes":45,"fare":30,"earliest":480,"latest":1020},
+  "kinds":[{"id":1,"name":"Market day","days":[{"id":1,"name":"Week 1","entries":[
+    {"id":1,"customer":{"minute":540,"errand":"withdrawal","amount":6000}},
+    {"id":2,"customer":{"minute":541,"errand":"deposit","amount":7000}}]}]}]}
+  `
+
+test "a shop from before there were swaps keeps its target, and starts with the trip's fare" {
+  tab = open_tab("/")
+  tab.click("Shop")
+  if each(true, false) {
+    choose_file(tab, older_shop)
+  } else {
+    tab.store(:local, "book", older_shop)
+  }
+
+  expect tab.value("Fare for a morning swap") == "30"
+  tab.click("Morning card")
+  expect tab.texts(css(".paper dd")) == ["8,600", "3,745"]
+
+  // From then on the two fares are separate.
+  tab.click("Shop")
+  enter(tab, "Return fare, in KSh", "70")
+  tab.reload()
+  tab.click("Shop")
+  expect tab.value("Fare for a morning swap") == "30" and tab.value("Return fare, in KSh") == "70"
 }

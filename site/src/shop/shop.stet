@@ -13,6 +13,7 @@ pub view ShopScreen() {
     <div class="pile">
       <Agent/>
       <TripTerms/>
+      <SwapTerms/>
       <ShopFiles/>
     </div>
     <Rates/>
@@ -73,6 +74,22 @@ view TripTerms() {
       />
     </div>
     <p class="hint">"Keep to the hours when the bank or the super agent will be open."</p>
+  </section>
+}
+
+view SwapTerms() {
+  <section class="panel">
+    <h2>"A morning swap"</h2>
+    <WholeField
+      label="Fare for a morning swap"
+      number={saved.book.swap_fare}
+      least={0}
+      most={max_shillings}
+      on.enter={saved.change(it => it.swap_fare = value)}
+    />
+    <p class="hint">
+      "That's in KSh, and comes out of commission. She swaps to the target's split before opening, so no customer is lost."
+    </p>
   </section>
 }
 

@@ -72,6 +72,12 @@ test "a number that's refused says what's allowed, and both ends of that are tak
       ["-1", "10000001"],
       ["0", "10000000"],
     ),
+    (
+      "Fare for a morning swap",
+      "shillings, from 0 to 10,000,000",
+      ["-1", "10000001"],
+      ["0", "10000000"],
+    ),
   )
   tab = open_settings()
   for typed in [refused[0], refused[1], "", "lots", "12.5"] {
