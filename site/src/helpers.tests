@@ -4,6 +4,7 @@ import test_tabs { BrowserTab, css, open_tab }
 import ./rules/book { Book, Day, Kind, Terms }
 import ./rules/customer { Amount, Customer, Errand, Minute }
 import ./rules/tariff { Band, Tariff }
+import ./rules/week { Week }
 
 pub fn day(id: Int, name: Str, rows: [(Minute, Errand, Amount)]) -> Day {
   var made = Day { id, name }
@@ -37,6 +38,7 @@ pub fn small_shop() -> Book {
       Kind { id: 1, name: "Market", days: market },
       Kind { id: 2, name: "Payday", days: payday },
     ],
+    week: Week { first_cash: 5000 },
   }
 }
 

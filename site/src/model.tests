@@ -6,6 +6,7 @@ import ./helpers { day, open_book }
 import ./rules/book { Book, Day, Kind, Terms }
 import ./rules/customer { Amount, Customer, Errand, Minute }
 import ./rules/tariff { Band, Tariff }
+import ./rules/week { Week }
 
 with test_tabs
 
@@ -48,6 +49,7 @@ fn made_up_shop(seed: Int) -> Book {
     },
     swap_fare: rng.below(12),
     kinds: [Kind { id: 1, name: "Market", days }],
+    week: Week { first_cash: 0 },
   }
 }
 

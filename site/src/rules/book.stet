@@ -9,6 +9,7 @@ import ./replay { Absence, Plan, Queue, TripMinutes }
 import ./target { Target }
 import ./tariff { Tariff }
 import ./till { no_stop_is_missed }
+import ./week { Row, Week }
 
 pub const minutes_between_departures = 15
 
@@ -31,7 +32,8 @@ pub data Book {
   terms: Terms,
   swap_fare: Shillings,
   kinds: List<Kind>,
-} where kinds.size > 0
+  week: Week,
+} where kinds.size > 0 and week.first_cash <= capital and week.rows.all(row => has_day(kinds, row))
 
 pub Book is Json {
   is_saved = true
@@ -44,15 +46,61 @@ pub Book is Json {
       terms: old.terms,
       swap_fare: old.terms.fare,
       kinds: old.kinds,
+      week: Week.empty(old.capital),
     }
   }
 }
 
-// A book as it was saved before there were swaps.
+// A book as it was saved before there were swaps and weeks.
 data BookV1 { shop: Text, capital: Amount, tariff: Tariff, terms: Terms, kinds: List<Kind> }
   where kinds.size > 0
 
 pub BookV1 is Json
+
+// The positions of a row's kind, and of its day in that kind.
+fn place_of(kinds: [Kind], row: Row) -> (Size, Size)? {
+  kind_at = try kinds.find_where(kind => kind.id == row.kind_id)
+  (kind_at, try kinds[kind_at].days.find_where(day => day.id == row.day_id))
+}
+
+fn has_day(kinds: [Kind], row: Row) -> Bool { place_of(kinds, row) is not none }
+
+pub fn Book.place_of(self, row: Row) -> (Size, Size) {
+  claim @kinds[result.0].id == row.kind_id and @kinds[result.0].days[result.1].id == row.day_id
+
+  place_of(@kinds, row) else panic("each row of the week has its day")
+}
+
+pub fn Book.day_of(self, row: Row) -> read Day {
+  (kind_at, day_at) = @place_of(row)
+  @kinds[kind_at].days[day_at]
+}
+
+pub fn Book.set_capital(edit self, capital: Amount) {
+  // The first morning's cash falls only if it has to, and nothing else changes.
+  claim @week == Week { ..old @week, first_cash: min(old @week.first_cash, capital) }
+  claim identical(self, Book { ..old self, capital, week: @week })
+
+  @week.first_cash = min(@week.first_cash, capital)
+  @capital = capital
+}
+
+// Another tab may have just lowered the capital, and then this changes nothing.
+pub fn Book.set_first_cash(edit self, cash: Shillings) {
+  if cash <= @capital { @week.first_cash = cash }
+}
+
+// Nor does this, if another tab has just filled the week or removed the day.
+pub fn Book.add_row(edit self, kind_id: Int, day_id: Int) {
+  claim @week.rows[..old @week.rows.size] == old @week.rows
+  claim every added in @week.rows[old @week.rows.size..] {
+    (added.kind_id, added.day_id, added.is_bank_shut) == (kind_id, day_id, false)
+      and every row in old @week.rows { row.id != added.id }
+  }
+
+  row = Row { id: next_id(@week.rows.map(it => it.id)), kind_id, day_id }
+  if has_day(@kinds, row) and not @week.is_full() { @week.rows.push(row) }
+}
 
 pub fn Terms.leaving_at(self, leaves: Minute) -> Absence {
   Absence { leaves, minutes: @minutes, fare: @fare }
@@ -187,14 +235,34 @@ pub fn Kind.add_day(edit self, entries: [Entry]) {
 }
 
 // A kind keeps its last day, and a book its last kind.
-pub fn Kind.remove_day(edit self, id: Int) {
+fn Kind.without_day(self, id: Int) -> Kind {
   others = @days.filter(day => day.id != id)
-  if not others.is_empty() { @days = others }
+  if others.is_empty() { self } else { Kind { ..self, days: others } }
+}
+
+pub fn Book.remove_day(edit self, kind_id: Int, day_id: Int) {
+  // The day's rows go with it, and the rest stay in order, each with the day that it had.
+  claim @week.rows == old @week.rows.filter(row => {
+    (row.kind_id, row.day_id) != (kind_id, day_id) or has_day(@kinds, row)
+  })
+
+  claim every row in @week.rows { @day_of(row) == (old self).day_of(row) }
+
+  @keep_only(@kinds.map(kind => if kind.id == kind_id { kind.without_day(day_id) } else { kind }))
 }
 
 pub fn Book.remove_kind(edit self, id: Int) {
+  claim identical(self, old self) or @week.rows == old @week.rows.filter(row => row.kind_id != id)
+  claim every row in @week.rows { @day_of(row) == (old self).day_of(row) }
+
   others = @kinds.filter(kind => kind.id != id)
-  if not others.is_empty() { @kinds = others }
+  if not others.is_empty() { @keep_only(others) }
+}
+
+// The rows go first, so that none is ever without its day.
+fn Book.keep_only(edit self, take kinds: List<Kind>) {
+  @week.rows.retain(row => has_day(kinds, row))
+  @kinds = kinds
 }
 
 fn blank_kind(id: Int, name: Str) -> Kind {
@@ -296,15 +364,17 @@ pub fn Book.remove_made_up(edit self) {
   @kinds = @kinds.map(kind => Kind { ..kind, days: kind.days.map(day => day.without_made_up()) })
 }
 
-// A book for another agent, with the same settings and kinds of day, but no customers.
+// A book for another agent, with the same settings and kinds of day, but no customers or week.
 pub fn Book.blanked(self) -> Book {
-  Book { ..self, shop: "New shop", kinds: @kinds.map(kind => blank_kind(kind.id, kind.name)) }
+  kinds = @kinds.map(kind => blank_kind(kind.id, kind.name))
+  Book { ..self, shop: "New shop", kinds, week: Week.empty(@capital) }
 }
 
 // Reads a saved file. It may have been edited by hand, so its ids are given out afresh.
 pub fn read(text: Str) -> Book? {
-  var found = try json.try_decode<Book>(text)
-  for kind_at, edit kind in found.kinds {
+  found = try json.try_decode<Book>(text)
+  var kinds = copy found.kinds, renumbered = copy found.week
+  for kind_at, edit kind in kinds {
     kind.id = kind_at + 1
     for day_at, edit day in kind.days {
       day.id = day_at + 1
@@ -312,5 +382,11 @@ pub fn read(text: Str) -> Book? {
     }
   }
 
-  found
+  // Each row follows its day to the new ids.
+  for at, edit row in renumbered.rows {
+    (kind_at, day_at) = found.place_of(row)
+    row = Row { ..row, id: at + 1, kind_id: kind_at + 1, day_id: day_at + 1 }
+  }
+
+  Book { ..found, kinds, week: renumbered }
 }

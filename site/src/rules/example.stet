@@ -4,6 +4,7 @@ import ./book { Book, Day, Kind, Terms }
 import ./crowd { Crowd, Headcount }
 import ./customer { Amount, Errand }
 import ./tariff
+import ./week { Row, Week }
 
 type Hour = Int where 0 <= it < 24
 
@@ -47,6 +48,12 @@ fn kind(id: Int, name: Str, day_names: [Str], crowds: [Crowd]) -> Kind {
   Kind { id, name, days }
 }
 
+// School fee week's five days, then Payday's March, then Market day's Week 1.
+fn rows() -> List<Row> {
+  days = [(3, 1), (3, 2), (3, 3), (3, 4), (3, 5), (2, 1), (1, 1)]
+  List.filled_by(days.size, at => Row { id: at + 1, kind_id: days[at].0, day_id: days[at].1 })
+}
+
 pub fn shop() -> Book {
   Book {
     shop: "Wanjiku's kiosk",
@@ -59,6 +66,7 @@ pub fn shop() -> Book {
       kind(2, "Payday", ["March", "April", "May", "June"], payday),
       kind(3, "School fee week", ["Monday", "Tuesday", "Wednesday", "Thursday", "Friday"], fee_day),
     ],
+    week: Week { first_cash: 50_000, rows: rows() },
   }
 }
 

@@ -35,7 +35,7 @@ view Agent() {
       number={saved.book.capital}
       least={1}
       most={max_shillings}
-      on.enter={saved.change(it => it.capital = value)}
+      on.enter={saved.change(it => it.set_capital(value))}
     />
     <p class="hint">"That's her cash and her phone balance together, without any commission."</p>
   </section>

@@ -47,8 +47,8 @@ pub fn rename_day(name: Str) {
 }
 
 pub fn remove_day() {
-  id = saved.day.id
-  change_kind(kind => kind.remove_day(id))
+  (kind_id, day_id) = (saved.kind.id, saved.day.id)
+  saved.change(book => book.remove_day(kind_id, day_id))
 }
 
 pub fn add_customers(customers: [Customer]) { change_day(day => day.add(customers)) }
