@@ -1,6 +1,7 @@
 // Everything that the supervisor has entered about one agent.
 import json { Json }
 import random { Rng }
+import ./carry { Lineup, Workday }
 import ./counter { Visit }
 import ./crowd
 import ./customer { Amount, Customer, Minute, Shillings }
@@ -8,7 +9,7 @@ import ./outlook { Outlook, net }
 import ./replay { Absence, Plan, Queue, TripMinutes }
 import ./target { Target }
 import ./tariff { Tariff }
-import ./till { no_stop_is_missed }
+import ./till { Till, no_stop_is_missed }
 import ./week { Row, Week }
 
 pub const minutes_between_departures = 15
@@ -65,11 +66,13 @@ fn place_of(kinds: [Kind], row: Row) -> (Size, Size)? {
 
 fn has_day(kinds: [Kind], row: Row) -> Bool { place_of(kinds, row) is not none }
 
-pub fn Book.place_of(self, row: Row) -> (Size, Size) {
+fn Book.place_of(self, row: Row) -> (Size, Size) {
   claim @kinds[result.0].id == row.kind_id and @kinds[result.0].days[result.1].id == row.day_id
 
   place_of(@kinds, row) else panic("each row of the week has its day")
 }
+
+pub fn Book.kind_of(self, row: Row) -> read Kind { @kinds[@place_of(row).0] }
 
 pub fn Book.day_of(self, row: Row) -> read Day {
   (kind_at, day_at) = @place_of(row)
@@ -334,6 +337,29 @@ pub fn Book.target(self, kind: Kind) -> Target? {
   }
 
   target.find(outlook, absences, @swap_fare)
+}
+
+// The week, ready to be run.
+pub fn Book.lineup(self) -> Lineup {
+  claim result.first.capital == @capital and result.first.cash == @week.first_cash
+  claim result.swap_fare == @swap_fare and result.days.size == @week.rows.size
+
+  // Each row has its own day's customers, and the target that's on its own kind's card.
+  claim every at, row in @week.rows {
+    @day_of(row).is_queued_as(result.days[at].queue, @tariff)
+      and result.days[at].target == @target(@kind_of(row))
+      and result.days[at].is_bank_shut == row.is_bank_shut
+  }
+
+  // A target is slow to find, so it's found once for each kind that the week uses.
+  targets = @kinds.map(kind => if @week.has_kind(kind.id) { @target(kind) } else { none })
+  days = @week.rows.map(row => Workday {
+    queue: @day_of(row).queue(@tariff),
+    target: targets[@place_of(row).0],
+    is_bank_shut: row.is_bank_shut,
+  })
+
+  Lineup(Till(@capital, @week.first_cash), @swap_fare, days)
 }
 
 fn Day.without_made_up(self) -> Day {

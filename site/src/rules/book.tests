@@ -1,3 +1,4 @@
+import ./carry { Habit, add_up }
 import ./example
 
 test "trips are tried every quarter of an hour, up to and including the latest" {
@@ -59,9 +60,9 @@ test "a file is refused if its week has a missing day, too many rows or too much
   }
 }
 
-fn lineup(book: Book) -> List<(Text, Text, Bool)> {
+fn row_names(book: Book) -> List<(Text, Text, Bool)> {
   book.week.rows.map(row => {
-    (book.kinds[book.place_of(row).0].name, book.day_of(row).name, row.is_bank_shut)
+    (book.kind_of(row).name, book.day_of(row).name, row.is_bank_shut)
   })
 }
 
@@ -81,7 +82,7 @@ type Change =
 test "a row keeps its day, whatever is added, removed or read from a file" (changes: List<Change>) {
   var book = example.shop()
   book.remove_made_up()
-  var expected = lineup(book)
+  var expected = row_names(book)
   for at, change in changes {
     kinds = copy book.kinds
     match change {
@@ -124,7 +125,7 @@ test "a row keeps its day, whatever is added, removed or read from a file" (chan
       :reopen => book = read(json.encode(book)) else panic("a saved book can be read")
     }
 
-    expect lineup(book) == expected
+    expect row_names(book) == expected
   }
 }
 
@@ -143,7 +144,7 @@ fn marks(day: Day) -> List<Bool> { day.entries.map(entry => entry.is_made_up) }
 test "any saved book opens with all that it held, and with ids that differ" (saved: Book) {
   opened = read(json.encode(saved)) else panic("a saved book can be read")
   expect Book { ..opened, kinds: saved.kinds, week: saved.week } == saved
-  expect opened.week.first_cash == saved.week.first_cash and lineup(opened) == lineup(saved)
+  expect opened.week.first_cash == saved.week.first_cash and row_names(opened) == row_names(saved)
   expect opened.kinds.map(kind => kind.name) == saved.kinds.map(kind => kind.name)
   expect Set.of(opened.kinds.map(kind => kind.id)).size == saved.kinds.size
   for at, kind in opened.kinds {
@@ -188,4 +189,10 @@ test "a blank book keeps the capital, the tariff, the terms and the kinds, but n
   expect blank.swap_fare == book.swap_fare and blank.week == Week { first_cash: book.capital / 2 }
   expect blank.kinds.map(kind => kind.name) == book.kinds.map(kind => kind.name)
   expect blank.kinds.all(kind => blank.target(kind) is none)
+}
+
+test "the example's week earns most by following the card, and serves most by always swapping" {
+  lineup = example.shop().lineup()
+  expect Habit.all.map(habit => add_up(lineup.run(habit))).map(it => (it.earned, it.unserved))
+    == [(6840, 15), (6664, 7), (6261, 62)]
 }

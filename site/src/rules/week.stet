@@ -14,6 +14,8 @@ pub fn Week.empty(capital: Amount) -> Week { Week { first_cash: capital / 2 } }
 
 pub fn Week.is_full(self) -> Bool { @rows.size == most_rows }
 
+pub fn Week.has_kind(self, id: Int) -> Bool { @rows.any(row => row.kind_id == id) }
+
 pub fn Week.remove(edit self, id: Int) { @rows.retain(row => row.id != id) }
 
 pub fn Week.set_bank_shut(edit self, id: Int, is_shut: Bool) {

@@ -1,0 +1,165 @@
+// Carries the till through a week, from each day's close to the next day's opening.
+import ./counter { Step }
+import ./customer { Shillings, minutes_a_day }
+import ./replay { Plan, Queue }
+import ./tally { tally, till_at }
+import ./target { Target }
+import ./till { Till }
+
+pub table Habit | label: Str {
+  follows_card  | "Following the card"
+  always_swaps  | "Swapping whenever she isn't at the target"
+  never_swaps   | "Never swapping"
+}
+
+// One row of the week, with its kind's target. That's none if the whole kind has no customers.
+pub data Workday { queue: Queue, target: Target?, is_bank_shut: Bool }
+
+// How one day went. `found` is the till before any swap, and `plan` has what she opened with.
+pub data Shift {
+  found: Till,
+  is_swapped: Bool,
+  plan: Plan,
+  steps: List<Step>,
+  closing: Till,
+  fares: Int,
+}
+
+// The week's commission after fares, and how many weren't served.
+pub data Totals { earned: Int, unserved: Int }
+
+spec fn Workday.is_for(self, capital: Int) -> Bool {
+  (@target?.plan.opening.capital else capital) == capital
+}
+
+// She goes to the bank only if it's open and somebody is coming to the shop.
+spec fn Workday.can_bank(self) -> Bool { not @is_bank_shut and @queue.visits.size > 0 }
+
+spec fn Workday.calls_for_swap(self, found: Till, habit: Habit) -> Bool {
+  card = @target else return false
+  @can_bank() and match habit {
+    :follows_card => found.cash < card.no_swap.0.cash or found.cash > card.no_swap.1.cash
+    :always_swaps => found.cash != card.plan.opening.cash
+    :never_swaps => false
+  }
+}
+
+// She closes with the refill if nobody comes after the trip, and otherwise with what's been left.
+spec fn Shift.has_true_close(self) -> Bool {
+  if @plan.trip is some(trip)
+      and @steps.all(step => step.visit.customer.minute < trip.absence.returns()) {
+    return @closing == trip.refill
+  }
+
+  @closing == (@steps.last()?.after else @plan.opening)
+}
+
+pub spec fn Shift.follows(self, day: Workday, habit: Habit, swap_fare: Int) -> Bool {
+  @is_swapped == day.calls_for_swap(@found, habit)
+    and (if @is_swapped {
+      day.target?.plan.opening == @plan.opening
+    } else {
+      @plan.opening == @found
+    })
+    and (if day.can_bank() { @plan.trip == day.target?.plan.trip } else { @plan.trip is none })
+    and @steps == day.queue.replay(@plan)
+    and @has_true_close()
+    and @fares == @plan.fare() + if @is_swapped { swap_fare } else { 0 }
+}
+
+spec fn Shift.keeps(self, capital: Int) -> Bool {
+  @plan.opening.cash + @plan.opening.phone == capital
+    and @closing.cash + @closing.phone == capital
+    and every step in @steps { step.after.cash + step.after.phone == capital }
+}
+
+fn Habit.wants_swap(self, found: Till, target: Target) -> Bool {
+  match self {
+    :follows_card => not (target.no_swap.0.cash <= found.cash <= target.no_swap.1.cash)
+    :always_swaps => found != target.plan.opening
+    :never_swaps => false
+  }
+}
+
+fn Workday.work(self, found: Till, habit: Habit, swap_fare: Shillings) -> Shift {
+  proved require @is_for(found.capital)
+  claim result.found == found and result.follows(self, habit, swap_fare)
+  claim result.keeps(found.capital)
+
+  var plan = Plan { opening: found }, is_swapped = false
+  if @target is some(target) and not @is_bank_shut and not @queue.visits.is_empty() {
+    is_swapped = habit.wants_swap(found, target)
+    plan = if is_swapped { target.plan } else { Plan { ..target.plan, opening: found } }
+  }
+
+  // A late trip can end after midnight.
+  steps = @queue.replay(plan)
+  closing = till_at(steps, plan, 2 * minutes_a_day)
+  fares = plan.fare() + if is_swapped { swap_fare } else { 0 }
+  Shift { found, is_swapped, plan, steps, closing, fares }
+}
+
+pub type Lineup {
+  pub readonly first: Till,
+  pub readonly swap_fare: Shillings,
+  pub readonly days: List<Workday>,
+}
+  claim every day in @days { day.is_for(@first.capital) }
+
+pub fn Lineup.new(first: Till, swap_fare: Shillings, take days: List<Workday>) -> Lineup {
+  proved require every day in days { day.is_for(first.capital) }
+  claim result.first == first and result.swap_fare == swap_fare and result.days == days
+
+  Lineup { first, swap_fare, days }
+}
+
+pub fn Lineup.run(self, habit: Habit) -> List<Shift> {
+  claim result.size == @days.size
+  claim every at, shift in result {
+    shift.found == (if at == 0 { @first } else { result[at - 1].closing })
+      and shift.follows(@days[at], habit, @swap_fare)
+  }
+
+  // No money moves overnight for free, and no shilling of the capital is gained or lost.
+  claim every at, shift in result {
+    shift.plan.opening == (if at == 0 { @first } else { result[at - 1].closing })
+      or (shift.is_swapped and shift.fares >= @swap_fare)
+  }
+
+  claim every shift in result { shift.keeps(@first.capital) }
+
+  // She pays nothing when she can't go, or has no reason to.
+  claim every at, shift in result {
+    if @days[at].is_bank_shut {
+      shift.fares == 0 and shift.plan == Plan { opening: shift.found }
+    }
+  }
+
+  claim every at, shift in result {
+    if @days[at].queue.visits.is_empty() { shift.fares == 0 and shift.closing == shift.found }
+  }
+
+  var till = @first, shifts = List<Shift>()
+  for day in @days {
+    shift = day.work(till, habit, @swap_fare)
+    till = shift.closing
+    shifts.push(shift)
+  }
+
+  shifts
+}
+
+pub fn add_up(shifts: [Shift]) -> Totals {
+  claim result.earned == shifts.sum(shift => {
+    shift.steps.filter(step => step.outcome is :served).sum(step => step.visit.commission)
+      - shift.fares
+  })
+
+  claim result.unserved
+    == shifts.sum(shift => shift.steps.count(step => step.outcome is not :served))
+
+  Totals {
+    earned: shifts.sum(shift => tally(shift.steps).commission - shift.fares),
+    unserved: shifts.sum(shift => tally(shift.steps).unserved()),
+  }
+}
