@@ -9,6 +9,7 @@ import ./plan/plan { PlanScreen }
 import ./shop/shop { ShopScreen }
 import ./state/saved
 import ./state/screen { Screen }
+import ./week/week { WeekScreen }
 
 view Page() {
   <header class="top">
@@ -55,6 +56,7 @@ view Page() {
         :days => <DaysScreen/>
         :shop => <ShopScreen/>
         :card => <CardScreen/>
+        :week => <WeekScreen/>
       }
     </tabs.Panel>
   </main>

@@ -77,3 +77,29 @@ pub fn choose_file(tab: BrowserTab, text: Str) {
   tab.add_file("shop.json", "application/json", text.bytes)
   tab.type(css("input[type=file]"), "shop.json")
 }
+
+pub fn open_week() -> BrowserTab {
+  tab = open_tab("/")
+  tab.click("Week")
+  tab
+}
+
+// Each row of the week: its name, opening, close, commission, fares, unserved and notes.
+pub fn row_figures(tab: BrowserTab) -> List<Text> {
+  List.filled_by(tab.count(css(".day-row")), at => {
+    tab.texts(css(".days > li:nth-child({at + 1}) .face :is(.choose b, dd, .notes p)")).join(" | ")
+  })
+}
+
+pub const example_rows: List<Text> = [
+  "1. Monday | 50,000 cash | 50,000 phone | 68,250 cash | 31,750 phone | 921 | 0 | 2",
+  "2. Tuesday | 16,000 cash | 84,000 phone | 39,250 cash | 60,750 phone | 889 | 100 | 0 | Swap: Turn 52,250 cash into phone balance",
+  "3. Wednesday | 39,250 cash | 60,750 phone | 64,050 cash | 35,950 phone | 948 | 0 | 1",
+  "4. Thursday | 64,050 cash | 35,950 phone | 45,200 cash | 54,800 phone | 910 | 0 | 5",
+  "5. Friday | 45,200 cash | 54,800 phone | 41,550 cash | 58,450 phone | 942 | 0 | 0",
+  "6. March | 93,000 cash | 7,000 phone | 700 cash | 99,300 phone | 1,530 | 200 | 7 | Swap: Turn 51,450 phone balance into cash | Trip at 13:15: Turn 76,800 phone balance into cash",
+  "7. Week 1 | 75,000 cash | 25,000 phone | 91,100 cash | 8,900 phone | 1,100 | 100 | 0 | Swap: Turn 74,300 phone balance into cash",
+]
+
+// What following the card, always swapping and never swapping earn.
+pub fn habits(tab: BrowserTab) -> List<Text> { tab.texts(css("#habits .earned")) }

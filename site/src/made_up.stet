@@ -9,10 +9,13 @@ pub fn remove_made_up() {
 }
 
 // This goes wherever a kind's days or its target are shown.
-pub view MadeUpNotice(kind: Kind) {
+pub view MadeUpNotice(kind: Kind, is_named: Bool = false) {
   live count = kind.made_up_count()
 
   if @count > 0 {
-    <p class="made-up">"Includes {@count.with_noun("made-up customer")} from the example"</p>
+    <p class="made-up">
+      if is_named { "{kind.name} · " }
+      <span>"Includes {@count.with_noun("made-up customer")} from the example"</span>
+    </p>
   }
 }

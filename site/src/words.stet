@@ -1,6 +1,7 @@
 // How sums, times and customers are written.
 import ./rules/counter { Step }
 import ./rules/target { Target }
+import ./rules/till { Till }
 
 pub fn shillings(sum: Int) -> Text {
   if sum < 0 { "−KSh {(-sum).with_commas()}" } else { "KSh {sum.with_commas()}" }
@@ -48,5 +49,14 @@ pub fn swap_advice(target: Target) -> Text {
   "If you closed with {start} {most.cash.with_commas()} in cash, open with that. Otherwise swap to the target first."
 }
 
+// What to carry on a swap or a trip.
+pub fn turning(before: Till, after: Till) -> Text {
+  gain = after.cash - before.cash
+  if gain == 0 { return "Nothing to turn, as she already has that split" }
+  direction = if gain > 0 { "phone balance into cash" } else { "cash into phone balance" }
+  "Turn {gain.abs().with_commas()} {direction}"
+}
+
+expect turning(Till(9, 4), Till(9, 4)) == "Nothing to turn, as she already has that split"
 expect shillings(1_234_567) == "KSh 1,234,567" and shillings(-50) == "−KSh 50"
 expect clock(545) == "09:05" and clock(1450) == "00:10"

@@ -1,0 +1,28 @@
+.days { display: grid; grid-template-columns: minmax(0, 1fr); margin: 0; padding: 0; list-style: none; }
+.days > :global(li) { margin: 0; padding: 0.6rem 0; border-top: 1px solid var(--border); }
+
+.day-row { flex: 1; min-width: 0; }
+.face { display: grid; grid-template-columns: 11rem minmax(0, 1fr) auto; align-items: start; gap: 0 1rem; cursor: pointer; }
+
+.choose { display: grid; grid-template-columns: auto minmax(0, 1fr); align-items: center; gap: 0 0.25rem; text-align: start; white-space: normal; overflow-wrap: anywhere; }
+.choose[aria-expanded="true"] :global(svg) { rotate: 90deg; }
+.choose small { grid-column: 2; color: var(--muted-foreground); }
+
+dl { display: grid; grid-template-columns: 3fr 3fr 2fr 2fr 2fr; gap: 0.25rem 0.75rem; font-variant-numeric: tabular-nums; }
+dt { color: var(--muted-foreground); font-size: 0.75rem; font-weight: 400; }
+dd { font-weight: 600; line-height: 1.3; }
+.refused { color: var(--refused); }
+
+.notes { grid-column: 2 / -1; font-size: 0.9rem; }
+.details { margin-top: 0.6rem; }
+
+@media screen and (width < 60rem) {
+  .face { grid-template-columns: minmax(0, 1fr) auto; row-gap: 0.25rem; }
+  dl, .notes { grid-column: 1 / -1; }
+}
+
+@media screen and (width < 40rem) {
+  dl { grid-template-columns: repeat(6, minmax(0, 1fr)); }
+  dl > div { grid-column: span 2; }
+  dl > .till { grid-column: span 3; }
+}

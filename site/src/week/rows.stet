@@ -1,0 +1,95 @@
+// The week's days, one under another.
+import icons { Icon }
+import ../plan/unserved { Unserved }
+import ../rules/book { Book }
+import ../rules/carry { Shift }
+import ../rules/tally { tally, till_at }
+import ../rules/till { Till }
+import ../rules/week { Row }
+import ../words { clock, turning }
+
+pub data Line { row: Row, number: Int, day_name: Text, kind_name: Text, shift: Shift }
+
+// The same day can be in the week twice, so its number is part of its name.
+pub fn Line.name(self) -> Text { "{@number}. {@day_name}" }
+
+pub fn lines_of(book: Book, shifts: [Shift]) -> List<Line> {
+  List.filled_by(shifts.size, at => {
+    row = book.week.rows[at]
+    (day_name, kind_name) = (book.day_of(row).name, book.kind_of(row).name)
+    Line { row, number: at + 1, day_name, kind_name, shift: shifts[at] }
+  })
+}
+
+pub view Rows(lines: [Line]) {
+  var chosen_id: Int? = none
+
+  if lines.is_empty() {
+    <p class="empty">"The week has no days yet."</p>
+  } else {
+    <ul class="days">
+      for line in lines key line.row.id {
+        is_chosen = @chosen_id == line.row.id
+        <li>
+          <DayRow
+            line={line}
+            is_chosen={is_chosen}
+            on.choose={@chosen_id = if is_chosen { none } else { line.row.id }}
+          />
+        </li>
+      }
+    </ul>
+  }
+}
+
+view DayRow(line: Line, is_chosen: Bool, on.choose) {
+  live summary = tally(line.shift.steps)
+
+  <div class="day-row">
+    // A press anywhere on the row chooses it, and the button is there for the keyboard.
+    <div class="face" role="presentation" on.click={on.choose()}>
+      <button class="plain choose" aria-expanded={is_chosen}>
+        <Icon name={icons.chevron_right}/>
+        <b>{line.name()}</b>
+        <small>{line.kind_name}</small>
+      </button>
+      <dl>
+        <Split label="Opens with" till={line.shift.plan.opening}/>
+        <Split label="Closes with" till={line.shift.closing}/>
+        <div><dt>"Commission"</dt><dd>{@summary.commission.with_commas()}</dd></div>
+        <div><dt>"Fares"</dt><dd>{line.shift.fares.with_commas()}</dd></div>
+        <div>
+          <dt>"Not served"</dt>
+          <dd class.refused={@summary.unserved() > 0}>{@summary.unserved().with_commas()}</dd>
+        </div>
+      </dl>
+      <Notes shift={line.shift}/>
+    </div>
+    if is_chosen and not line.shift.steps.is_empty() {
+      <div class="details"><Unserved day_name={line.day_name} steps={line.shift.steps}/></div>
+    }
+  </div>
+}
+
+view Split(label: Str, till: Till) {
+  <div class="till">
+    <dt>{label}</dt>
+    <dd class="cash">"{till.cash.with_commas()} cash"</dd>
+    <dd class="phone">"{till.phone.with_commas()} phone"</dd>
+  </div>
+}
+
+view Notes(shift: Shift) {
+  <div class="notes">
+    if shift.steps.is_empty() { <p>"This day has no customers."</p> }
+    if shift.is_swapped {
+      <p><b>"Swap: "</b> <span>{turning(shift.found, shift.plan.opening)}</span></p>
+    }
+    if shift.plan.trip is some(trip) {
+      carried = till_at(shift.steps, shift.plan, trip.absence.leaves)
+      <p>
+        <b>"Trip at {clock(trip.absence.leaves)}: "</b> <span>{turning(carried, trip.refill)}</span>
+      </p>
+    }
+  </div>
+}

@@ -1,0 +1,12 @@
+.week { max-width: 68rem; margin-inline: auto; }
+hgroup, hgroup > * { margin: 0; overflow-wrap: anywhere; }
+
+.notices { display: flex; flex-wrap: wrap; gap: 0.4rem; }
+.notices:empty { display: none; }
+
+dl { display: grid; grid-template-columns: repeat(auto-fit, minmax(11rem, 1fr)); gap: 0.75rem 1.5rem; }
+dl > div { display: grid; grid-row: span 3; grid-template-rows: subgrid; gap: 0; }
+dt { color: inherit; font-weight: 600; }
+.earned { color: var(--rich); font-size: 1.6rem; font-weight: 700; line-height: 1.2; }
+
+.first { display: grid; gap: 0.25rem; }

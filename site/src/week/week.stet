@@ -1,0 +1,77 @@
+// The screen where days are lined up, and the till is carried from each to the next.
+import ../made_up { MadeUpNotice }
+import ../rules/carry { Habit, Lineup, add_up }
+import ../state/saved
+import ../whole_field { WholeField }
+import ../words { shillings }
+import ./rows { Rows, lines_of }
+
+pub view WeekScreen() {
+  live lineup = saved.book.lineup()
+  live lines = lines_of(saved.book, @lineup.run(:follows_card))
+
+  <div class="screen week">
+    <header>
+      <hgroup>
+        <h2>"The week"</h2>
+        <p>"{saved.book.shop} · Working capital {shillings(saved.book.capital)}"</p>
+      </hgroup>
+    </header>
+    <Notices/>
+    <Habits lineup={@lineup}/>
+    <section class="panel" id="week-days">
+      <header>
+        <h2>"Day by day, following the card"</h2>
+        <FirstMorning lineup={@lineup}/>
+      </header>
+      <Rows lines={@lines}/>
+    </section>
+  </div>
+}
+
+// There's one for each kind, in the order that the week first comes to them.
+view Notices() {
+  live rows = saved.book.week.rows
+
+  <div class="notices">
+    for at, row in @rows {
+      if @rows[..at].all(earlier => earlier.kind_id != row.kind_id) {
+        <MadeUpNotice kind={saved.book.kind_of(row)} is_named={true}/>
+      }
+    }
+  </div>
+}
+
+view Habits(lineup: Lineup) {
+  <section class="panel" id="habits">
+    <h2>"The week's commission, after fares"</h2>
+    <dl>
+      for habit in Habit.all {
+        totals = add_up(lineup.run(habit))
+        <div>
+          <dt>{habit.label}</dt>
+          <dd class="earned">{shillings(totals.earned)}</dd>
+          <dd>"{totals.unserved.with_commas()} not served"</dd>
+        </div>
+      }
+    </dl>
+    <p class="hint">
+      "Trips and shut banks apply to all three. The card goes by an average day, so in a given week another habit may earn more."
+    </p>
+  </section>
+}
+
+view FirstMorning(lineup: Lineup) {
+  <div class="first">
+    <WholeField
+      label="Cash on the first morning, in KSh"
+      number={lineup.first.cash}
+      least={0}
+      most={lineup.first.capital}
+      on.enter={saved.change(it => it.set_first_cash(value))}
+    />
+    <p class="hint">
+      "She starts with {lineup.first.cash.with_commas()} in cash and {lineup.first.phone.with_commas()} on the phone."
+    </p>
+  </div>
+}
