@@ -52,7 +52,7 @@ const older_shop = `
     {"id":2,"customer":{"minute":541,"errand":"deposit","amount":7000}}]}]}]}
   `
 
-test "a shop from before there were swaps keeps its target, and starts with the trip's fare" {
+test "a shop from before there were swaps keeps its target, and has the trip's fare and no week" {
   tab = open_tab("/")
   tab.click("Shop")
   if each(true, false) {
@@ -64,6 +64,9 @@ test "a shop from before there were swaps keeps its target, and starts with the 
   expect tab.value("Fare for a morning swap") == "30"
   tab.click("Morning card")
   expect tab.texts(css(".paper dd")) == ["8,600", "3,745"]
+  tab.click("Week")
+  expect tab.is_visible("The week has no days yet.")
+  expect tab.is_visible("She starts with 6,172 in cash and 6,173 on the phone.")
 
   // From then on the two fares are separate.
   tab.click("Shop")

@@ -4,6 +4,7 @@ import ../rules/carry { Habit, Lineup, add_up }
 import ../state/saved
 import ../whole_field { WholeField }
 import ../words { shillings }
+import ./add_row { AddRow }
 import ./rows { Rows, lines_of }
 
 pub view WeekScreen() {
@@ -25,6 +26,7 @@ pub view WeekScreen() {
         <FirstMorning lineup={@lineup}/>
       </header>
       <Rows lines={@lines}/>
+      <AddRow/>
     </section>
   </div>
 }
