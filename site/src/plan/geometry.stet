@@ -9,9 +9,16 @@ pub data Hours { start: Int, end: Int }
 
 // Every day of one kind is drawn on the same hours, so that they can be compared.
 pub fn hours_for(outlook: Outlook, plan: Plan) -> Hours {
-  var minutes: List<Int> =
-    outlook.days.flat_map(day => day.visits.map(visit => Int(visit.customer.minute)))
-  if plan.trip is some(trip) { minutes += [trip.absence.leaves, trip.absence.returns()] }
+  arrivals = outlook.days.flat_map(day => day.visits.map(visit => Int(visit.customer.minute)))
+  hours_round(arrivals + trip_minutes(plan))
+}
+
+pub fn trip_minutes(plan: Plan) -> List<Int> {
+  trip = plan.trip else return []
+  [trip.absence.leaves, trip.absence.returns()]
+}
+
+pub fn hours_round(minutes: [Int]) -> Hours {
   (first, last) = (minutes.min() else 0, minutes.max() else 0)
   Hours { start: first / 60 * 60, end: last / 60 * 60 + 60 }
 }

@@ -5,6 +5,7 @@ import ../state/saved
 import ../whole_field { WholeField }
 import ../words { shillings }
 import ./add_row { AddRow }
+import ./chart { WeekChart }
 import ./rows { Rows, lines_of }
 
 pub view WeekScreen() {
@@ -20,6 +21,7 @@ pub view WeekScreen() {
     </header>
     <Notices/>
     <Habits lineup={@lineup}/>
+    if not @lines.is_empty() { <WeekChart lines={@lines}/> }
     <section class="panel" id="week-days">
       <header>
         <h2>"Day by day, following the card"</h2>
