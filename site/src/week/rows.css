@@ -28,3 +28,12 @@ dd { font-weight: 600; line-height: 1.3; }
   dl > div { grid-column: span 2; }
   dl > .till { grid-column: span 3; }
 }
+
+/* The list of those who weren't served comes in pages, so it's left off the paper. */
+@media print {
+  .hint, .controls, .details, .choose :global(svg), .days > :global(li) > :global(button) { display: none; }
+  .days > :global(li) { padding-inline: 0.6rem; break-inside: avoid; }
+  .face { grid-template-columns: 9rem minmax(0, 1fr); }
+  .choose { display: grid; grid-template-columns: minmax(0, 1fr); }
+  .choose small { grid-column: 1; }
+}

@@ -86,7 +86,7 @@ view DayRow(line: Line, is_chosen: Bool, on.choose, on.remove) {
         </div>
       </dl>
       <Controls line={line} on.remove={on.remove()}/>
-      <Notes shift={line.shift}/>
+      <Notes shift={line.shift} is_bank_shut={line.row.is_bank_shut}/>
     </div>
     if is_chosen and not line.shift.steps.is_empty() {
       <div class="details"><Unserved day_name={line.day_name} steps={line.shift.steps}/></div>
@@ -146,9 +146,10 @@ view Split(label: Str, till: Till) {
   </div>
 }
 
-view Notes(shift: Shift) {
+view Notes(shift: Shift, is_bank_shut: Bool) {
   <div class="notes">
     if shift.steps.is_empty() { <p>"This day has no customers."</p> }
+    if is_bank_shut { <p>"The bank is shut."</p> }
     if shift.is_swapped {
       <p><b>"Swap: "</b> <span>{turning(shift.found, shift.plan.opening)}</span></p>
     }

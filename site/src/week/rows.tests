@@ -20,7 +20,7 @@ test "with the bank shut there's no swap, trip or fare, and the next day starts 
   tab.click("Bank shut on 6. March")
   expect row_figures(tab)
     == example_rows[..5] + [
-      "6. March | 41,550 cash | 58,450 phone | 650 cash | 99,350 phone | 655 | 0 | 58",
+      "6. March | 41,550 cash | 58,450 phone | 650 cash | 99,350 phone | 655 | 0 | 58 | The bank is shut.",
       "7. Week 1 | 75,000 cash | 25,000 phone | 91,100 cash | 8,900 phone | 1,100 | 100 | 0 | Swap: Turn 74,350 phone balance into cash",
     ]
   expect habits(tab) == ["KSh 6,165", "KSh 5,815", "KSh 5,752"]

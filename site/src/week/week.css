@@ -10,3 +10,9 @@ dt { color: inherit; font-weight: 600; }
 .earned { color: var(--rich); font-size: 1.6rem; font-weight: 700; line-height: 1.2; }
 
 .first { display: grid; gap: 0.25rem; }
+
+@media print {
+  .week { gap: 0.75rem; color: var(--foreground); background: white; color-scheme: light; font-size: 0.85rem; }
+  .week :global(.panel) { gap: 0.4rem; padding: 0; border: 0; }
+  button, .first :global(label) { display: none; }
+}

@@ -1,4 +1,5 @@
 // The screen where days are lined up, and the till is carried from each to the next.
+import icons { Icon }
 import ../made_up { MadeUpNotice }
 import ../rules/carry { Habit, Lineup, add_up }
 import ../state/saved
@@ -13,11 +14,12 @@ pub view WeekScreen() {
   live lines = lines_of(saved.book, @lineup.run(:follows_card))
 
   <div class="screen week">
-    <header>
+    <header class="bar">
       <hgroup>
         <h2>"The week"</h2>
         <p>"{saved.book.shop} · Working capital {shillings(saved.book.capital)}"</p>
       </hgroup>
+      <button class="primary" on.click={Window.print()}><Icon name={icons.printer}/>"Print"</button>
     </header>
     <Notices/>
     <Habits lineup={@lineup}/>

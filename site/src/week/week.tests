@@ -66,7 +66,7 @@ fn open_two_days() -> BrowserTab {
 test "choosing a row lists who wasn't served on that day, and why" {
   tab = open_two_days()
   expect row_figures(tab) == [
-    "1. Tuesday | 5,000 cash | 5,000 phone | 4,000 cash | 6,000 phone | 30 | 0 | 1",
+    "1. Tuesday | 5,000 cash | 5,000 phone | 4,000 cash | 6,000 phone | 30 | 0 | 1 | The bank is shut.",
     "2. May | 9,500 cash | 500 phone | 1,000 cash | 9,000 phone | 210 | 55 | 0 | Swap: Turn 5,500 phone balance into cash | Trip at 10:15: Turn 8,000 phone balance into cash",
   ]
   expect not tab.is_visible(css("#unserved"))
@@ -77,4 +77,30 @@ test "choosing a row lists who wasn't served on that day, and why" {
   expect tab.is_visible("Who wasn't served: May") and tab.is_visible("Everyone was served in full.")
   tab.click(css(".choose b", text: "2. May"))
   expect not tab.is_visible(css("#unserved"))
+}
+
+test "the printed week has its figures, chart, notices and shut banks, and none of the controls" {
+  tab = open_week()
+  tab.click("Bank shut on 3. Wednesday")
+  tab.click(css(".choose b", text: "1. Monday"))
+  controls = [
+    "Print",
+    "Plan",
+    first_morning,
+    "Add to the week",
+    "Move 2. Tuesday",
+    "Remove 2. Tuesday",
+    "Bank shut on 2. Tuesday",
+    "Who wasn't served: Monday",
+  ]
+  figures = row_figures(tab)
+  expect controls.all(it => tab.is_visible(it))
+
+  tab.set_printing(true)
+  expect controls.filter(it => tab.is_visible(it)) == []
+  expect row_figures(tab) == figures and tab.is_visible("The bank is shut.")
+  expect habits(tab)[0] == "KSh 6,840" and tab.is_visible(css(".strip"))
+  for count in [330, 432, 304] {
+    expect tab.is_visible("Includes {count} made-up customers from the example")
+  }
 }
