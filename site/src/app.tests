@@ -90,6 +90,7 @@ test "every count and sum in the thousands has its commas, on every screen" {
     (550, :deposit, 30_000),
   ]
   book.kinds[0].days = [day(1, "Busy", List.filled_by(2000, at => rows[at % 4]))]
+  book.add_row(1, 1)
   tab = open_book(book)
   var found = List<Text>()
   for item in Screen.all {

@@ -2,11 +2,11 @@
 // shares no code with the rules, so it also covers the state and the views that no claim reaches.
 import random
 import test_tabs { BrowserTab, css }
-import ./helpers { day, open_book }
+import ./helpers { day, habits, open_book, row_figures }
 import ./rules/book { Book, Day, Kind, Terms }
 import ./rules/customer { Amount, Customer, Errand, Minute }
 import ./rules/tariff { Band, Tariff }
-import ./rules/week { Week }
+import ./rules/week { Row, Week }
 
 with test_tabs
 
@@ -296,4 +296,86 @@ test "wherever the sliders are put, the plan's figures are the model's" {
   ]
   expect tab.texts(css(".legend"))
     == scales.map(scale => "{money(scale.min() else 0)} {scale.max() else 0} a day")
+}
+
+// A second kind comes from another made-up shop. Rows repeat, and some are blank days.
+fn shop_with_week(seed: Int) -> Book {
+  var book = made_up_shop(seed), rng = random.new(2 * shop_count + seed)
+  book.kinds.insert(0, Kind { ..made_up_shop(shop_count + seed).kinds[0], id: 2, name: "Other" })
+  book.week.first_cash = rng.between(0, capital)
+  for id in 1..=rng.between(4, 14) {
+    (kind_id, day_id) = (rng.between(1, 2), rng.between(1, 3))
+    book.week.rows.push(Row { id, kind_id, day_id, is_bank_shut: rng.below(5) == 0 })
+  }
+
+  book
+}
+
+data Card { kind: Kind, best: Choice, least: Int, most: Int }
+data Diary { rows: List<Text> = [], earned: Int = 0, unserved: Int = 0 }
+type Way = by_card | at_every_chance | not_at_all
+
+fn card_for(book: Book, kind: Kind) -> Card {
+  alone = Book { ..book, kinds: [kind], week: Week { first_cash: 0 } }
+  best = best_choice(alone, departures)
+  (least, most) = no_swap_range(alone, best)
+  Card { kind, best, least, most }
+}
+
+fn errand(from: Int, to: Int) -> Text {
+  if to > from { return "Turn {to - from} phone balance into cash" }
+  if to < from { return "Turn {from - to} cash into phone balance" }
+  "Nothing to turn, as she already has that split"
+}
+
+fn live_through(book: Book, cards: [Card], way: Way) -> Diary {
+  var diary = Diary {}, cash: Int = book.week.first_cash
+  for at, row in book.week.rows {
+    card = cards.first_where(it => it.kind.id == row.kind_id) else panic("each kind has a card")
+    entered = card.kind.days[row.day_id - 1]
+    var choice = Choice { cash }, fares = 0, notes = ""
+    if entered.entries.is_empty() { notes.add(" | This day has no customers.") }
+    if row.is_bank_shut { notes.add(" | The bank is shut.") }
+    if notes == "" {
+      choice = Choice { ..card.best, cash }
+      is_outside = cash < card.least or cash > card.most
+      if (way is :by_card and is_outside) or (way is :at_every_chance and cash != card.best.cash) {
+        (choice.cash, fares) = (card.best.cash, book.swap_fare)
+        notes.add(" | Swap: {errand(cash, choice.cash)}")
+      }
+    }
+
+    if choice.leaves is some(leaves) {
+      fares += book.terms.fare
+      carried = walk(book, entered, choice, until: leaves - 1).cash
+      notes.add(" | Trip at {time(leaves)}: {errand(carried, choice.refill)}")
+    }
+
+    ledger = walk(book, entered, choice)
+    cash = ledger.cash
+    unserved = entered.entries.size - ledger.served
+    tills = [choice.cash, cash].map(it => "{it} cash | {capital - it} phone").join(" | ")
+    diary.rows.push(
+      "{at + 1}. {entered.name} | {tills} | {ledger.earned} | {fares} | {unserved}{notes}"
+    )
+    diary.earned += ledger.earned - fares
+    diary.unserved += unserved
+  }
+
+  diary
+}
+
+test "the week's rows and habits are those of a day-by-day walk" {
+  set_time_limit(120s)
+  shop = shop_with_week(each(0..shop_count))
+  cards = shop.kinds.map(kind => card_for(shop, kind))
+  diaries = Way.all.map(way => live_through(shop, cards, way))
+
+  tab = open_book(shop)
+  tab.click("Week")
+  expect row_figures(tab) == diaries[0].rows
+  expect habits(tab).map(it => it.replace(",", "")) == diaries.map(it => money(it.earned))
+  expect tab.texts(css("#habits dd:not(.earned)")) == diaries.map(it => "{it.unserved} not served")
+  expect tab.count(css(".strip .swap")) == diaries[0].rows.count(it => it.contains("Swap"))
+  expect tab.count(css(".strip .trip")) == diaries[0].rows.count(it => it.contains("Trip"))
 }
