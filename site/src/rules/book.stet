@@ -245,13 +245,27 @@ fn Kind.without_day(self, id: Int) -> Kind {
 
 pub fn Book.remove_day(edit self, kind_id: Int, day_id: Int) {
   // The day's rows go with it, and the rest stay in order, each with the day that it had.
-  claim @week.rows == old @week.rows.filter(row => {
+  claim @week.rows == (old @week).rows.filter(row => {
     (row.kind_id, row.day_id) != (kind_id, day_id) or has_day(@kinds, row)
   })
 
   claim every row in @week.rows { @day_of(row) == (old self).day_of(row) }
 
-  @keep_only(@kinds.map(kind => if kind.id == kind_id { kind.without_day(day_id) } else { kind }))
+  kinds = @kinds.map(kind => if kind.id == kind_id { kind.without_day(day_id) } else { kind })
+  prove every row in @week.rows {
+    day_in(kinds, row) == day_in(@kinds, row)
+      or ((row.kind_id, row.day_id) == (kind_id, day_id) and not has_day(kinds, row))
+  } by {
+    at = @place_of(row).0
+    prove kinds.find_where(kind => kind.id == row.kind_id) == at
+    other_days_stay(@kinds[at].days, day_id, row.day_id)
+  }
+
+  prove @week.rows.filter(row => has_day(kinds, row)) == @week.rows.filter(row => {
+    (row.kind_id, row.day_id) != (kind_id, day_id) or has_day(kinds, row)
+  })
+
+  @keep_only(kinds)
 }
 
 pub fn Book.remove_kind(edit self, id: Int) {
@@ -259,11 +273,41 @@ pub fn Book.remove_kind(edit self, id: Int) {
   claim every row in @week.rows { @day_of(row) == (old self).day_of(row) }
 
   others = @kinds.filter(kind => kind.id != id)
+  prove every row in @week.rows {
+    day_in(others, row) == if row.kind_id == id { none } else { day_in(@kinds, row) }
+  } by {
+    other_kinds_stay(@kinds, id, row.kind_id)
+  }
+
   if not others.is_empty() { @keep_only(others) }
+}
+
+spec fn day_in(kinds: [Kind], row: Row) -> Day? {
+  claim (result is not none) == has_day(kinds, row)
+  claim if place_of(kinds, row) is some(place) { result == kinds[place.0].days[place.1] }
+
+  kind = try kinds.first_where(it => it.id == row.kind_id)
+  kind.days.first_where(it => it.id == row.day_id)
+}
+
+proof fn other_days_stay(days: [Day], gone: Int, id: Int) {
+  claim days.filter(day => day.id != gone).first_where(day => day.id == id)
+    == if id == gone { none } else { days.first_where(day => day.id == id) }
+
+  if days.size > 0 { other_days_stay(days[..days.size - 1], gone, id) }
+}
+
+proof fn other_kinds_stay(kinds: [Kind], gone: Int, id: Int) {
+  claim kinds.filter(kind => kind.id != gone).first_where(kind => kind.id == id)
+    == if id == gone { none } else { kinds.first_where(kind => kind.id == id) }
+
+  if kinds.size > 0 { other_kinds_stay(kinds[..kinds.size - 1], gone, id) }
 }
 
 // The rows go first, so that none is ever without its day.
 fn Book.keep_only(edit self, take kinds: List<Kind>) {
+  claim @kinds == kinds and @week.rows == old @week.rows.filter(row => has_day(kinds, row))
+
   @week.rows.retain(row => has_day(kinds, row))
   @kinds = kinds
 }

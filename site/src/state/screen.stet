@@ -5,7 +5,7 @@ pub table Screen | label: Str {
   days           | "Days"
   shop           | "Shop"
   card           | "Morning card"
-  week | "Week"
+  week           | "Week"
 }
 
 pub var current = Screen.plan
