@@ -275,8 +275,6 @@ pub fn Book.remove_kind(edit self, id: Int) {
   others = @kinds.filter(kind => kind.id != id)
   prove every row in @week.rows {
     day_in(others, row) == if row.kind_id == id { none } else { day_in(@kinds, row) }
-  } by {
-    other_kinds_stay(@kinds, id, row.kind_id)
   }
 
   if not others.is_empty() { @keep_only(others) }
@@ -295,13 +293,6 @@ proof fn other_days_stay(days: [Day], gone: Int, id: Int) {
     == if id == gone { none } else { days.first_where(day => day.id == id) }
 
   if days.size > 0 { other_days_stay(days[..days.size - 1], gone, id) }
-}
-
-proof fn other_kinds_stay(kinds: [Kind], gone: Int, id: Int) {
-  claim kinds.filter(kind => kind.id != gone).first_where(kind => kind.id == id)
-    == if id == gone { none } else { kinds.first_where(kind => kind.id == id) }
-
-  if kinds.size > 0 { other_kinds_stay(kinds[..kinds.size - 1], gone, id) }
 }
 
 // The rows go first, so that none is ever without its day.
