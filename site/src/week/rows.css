@@ -14,6 +14,7 @@ dd { font-weight: 600; line-height: 1.3; }
 .controls label { margin-inline-end: auto; padding-inline-end: 0.5rem; }
 .notes { grid-column: 2 / -1; font-size: 0.9rem; }
 .details { margin-top: 0.6rem; }
+.details :global(h2) { overflow-wrap: anywhere; }
 
 @media screen and (width < 64rem) {
   .face { grid-template-columns: minmax(0, 1fr) auto; row-gap: 0.25rem; }
@@ -27,6 +28,7 @@ dd { font-weight: 600; line-height: 1.3; }
   dl { grid-template-columns: repeat(6, minmax(0, 1fr)); }
   dl > div { grid-column: span 2; }
   dl > .till { grid-column: span 3; }
+  .details :global(.panel) { padding: 0; border: 0; }
 }
 
 /* The list of those who weren't served comes in pages, so it's left off the paper. */

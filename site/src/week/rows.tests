@@ -154,6 +154,18 @@ test "on a phone, taps alone move, tick, remove and add rows" {
   expect tab.is_checked("Bank shut on 2. Monday") and not tab.is_visible(css("#unserved"))
 }
 
+test "a long name and a long list of those who weren't served fit a phone" {
+  tab = open_phone()
+  tab.tap("Days")
+  tab.tap("Payday")
+  enter(tab, "Name of this day", "March".repeat(10))
+  tab.tap("Week")
+  tab.tap(css(".days > li:nth-child(6) input"))
+  tab.tap(css(".days > li:nth-child(6) .choose"))
+  expect tab.has_text(css("#unserved header"), "58 of 108 customers")
+  expect not tab.overflows_horizontally(css("html"))
+}
+
 test "on a phone, a finger drags a row by its handle" {
   tab = open_phone()
   tab.focus("Move 2. Tuesday")
