@@ -104,3 +104,8 @@ test "the printed week has its figures, chart, notices and shut banks, and none 
     expect tab.is_visible("Includes {count} made-up customers from the example")
   }
 }
+
+test "nothing that's pressed at random on the week makes the page panic" {
+  set_time_limit(120s)
+  open_two_days().run_random_steps(60)
+}
