@@ -1,17 +1,18 @@
 # Cash or Phone Balance
 
-A mobile money agent needs banknotes for withdrawals and phone balance for deposits, and each transaction turns one into the other. This page helps her supervisor divide her working capital between the two. It shows who gets turned away, and when closing the shop for a refill trip pays.
+A mobile money agent needs banknotes for withdrawals and phone balance for deposits, and each transaction turns one into the other. This page helps her supervisor divide her working capital between the two. It shows who gets turned away, when closing the shop for a refill trip pays, when a morning swap does, and what a real week earns.
 
 It runs in the browser with no server, and keeps the shop in that browser's storage. It's written in Stet, whose pages are experimental. It has been tried only in Chromium.
 
 ## Using it
 
-A first visit shows a made-up shop. Its commission rates are only illustrative. While a kind of day has any of the example's customers, Plan, Days and the printed card say how many. "Remove the made-up customers" on Days takes them out of every kind, and so does "enter your own days".
+A first visit shows a made-up shop. Its commission rates are only illustrative. While a kind of day has any of the example's customers, Plan, Days, the card and the week say how many, on paper too. "Remove the made-up customers" on Days takes them out of every kind, and so does "enter your own days".
 
 - **Plan.** Pick a kind of day and slide the opening split. The slider is colored by the commission that each split earns. Under it each day is replayed, with a red dot and a row for each customer who wasn't served. Slide along the trip's bars to close the shop at that time.
 - **Days.** Enter typical days of each kind: describe a crowd, paste a logbook, or type customers one by one. "Add a similar day" varies one, so that a target doesn't hang on one day's luck.
-- **Shop.** Set the capital, the commission bands, and the trip's length, fare and hours. Save a file for each agent.
-- **Morning card.** Print a target for each kind of day.
+- **Shop.** Set the capital, the commission bands, the trip's length, fare and hours, and the fare for a morning swap. Save a file for each agent.
+- **Morning card.** Print a target for each kind of day, with the closing cash that she can open with. Outside that range she swaps to the target before opening, which loses no customer. The card's other figures are before any swap's fare.
+- **Week.** Line up at most 14 days, set the first morning's cash, and tick "Bank shut" on any. Each day starts from the last close and follows its kind's card. Choose a row to see who wasn't served, and move it by its arrows or its handle. The totals compare the card with always swapping and never swapping. It can be printed.
 
 In the grids of customers and bands, one tap or a double click opens a cell. Enter, or a tap somewhere else, keeps the change.
 
@@ -23,17 +24,6 @@ stet release        # Writes the site to site/dist.
 ```
 
 ## The rules
-
-### The swap and the week
-
-- Before opening, she can swap to the target's split. That loses no customer, and its fare comes out of commission.
-- The card says to open with what she closed with over the whole unbroken run of stops round the target at which a swap would gain no more than its fare, on that kind's average day. That goes by exact totals, with the target's trip. The card's other figures are before any swap's fare.
-- A week has at most 14 rows, each of which is an entered day. The first morning's cash is from 0 to the capital, and falls if the capital falls below it.
-- Each day opens with exactly the last close, unless a swap is shown and its fare paid. Cash plus phone is the capital all week.
-- Following the card, she swaps exactly when her cash is outside its range and the bank is open. She makes the target's trip, and closes with the refill if nobody comes after it.
-- With the bank shut there's no swap and no trip. A day with no customers costs nothing, and passes the till on.
-- A row keeps meaning the same day, and goes when that day or its kind is removed.
-- A blank shop has an empty week. So does one that was saved before there were weeks, whose swap fare starts as its trip's, and whose first morning is half the capital, rounded down.
 
 ### Proved
 
@@ -70,19 +60,32 @@ These hold for the functions in site/src/rules, for every call that returns.
 - A target includes a trip only if that earns more than staying open does at every stop.
 - The card's commission is the target's average, to the nearest shilling, and its counts are those of the target's replays. Its fallback is a stop that earns the most without a trip. That never earns less than nothing, or more than the target.
 - The card's range is the whole unbroken run of stops round the target that earn within 2% of it, with the same trip. A split between two of those stops can earn much less, so the card gives the step.
+- The range in which she opens with what she closed with is the whole unbroken run of stops round the target at which a swap would gain no more than its fare, on the average day. That goes by exact totals, with the target's trip. Between two of those stops, a swap may gain more.
 - A trip "pays" exactly when it earns more than staying open with the same split, and "loses" exactly when it earns less. The days on which it pays are counted the same way. It would pay at every fare up to the highest that's given, and at none above.
 - In a trip's breakdown, what's given up is the average that staying open would have earned in those minutes. The lines add up to the gain. To make them do so, the change once she's back takes up the rounding, and is less than a shilling and a half from its true average.
 
+**The week**
+
+- The first day starts from the first morning's cash, and each other from the last close. She opens with exactly that unless she swaps, and then she opens with the target and pays the swap's fare. Cash plus phone is the capital at every opening and close, and after every customer.
+- Following the card, she swaps exactly when her cash is outside its range, the bank is open and the day has customers. Always swapping, she does so on such a day exactly when she isn't at the target. Never swapping, she doesn't.
+- Under all three habits she makes the target's trip exactly when the bank is open and the day has customers. She closes with the refill if nobody comes after it. With the bank shut there's no swap, trip or fare. A day with no customers costs nothing, and passes the till on.
+- Each row is replayed with its own day's customers, its own kind's target and its own tick. The week's commission is the sum for those who were served, less every fare, and its count of the unserved is exact. Saying what to carry is only tested.
+- Removing a day or kind drops no rows but its own. The rest stay in order, each with the day that it had. Adding a row leaves the others as they were.
+- If the capital is set below the first morning's cash, that falls to it. Nothing else that was entered changes.
+
 ### Checked as the page runs
 
+- The week has at most 14 rows, each row's day exists, and the first morning's cash is no more than the capital. A file or a stored shop that breaks one of these is refused.
 - A shop that's read from a file or from storage is refused if a sum or a time is out of range, or its bands are out of order.
 - The proofs don't follow the page's state, so what it hands to the rules is checked on every call: a plan's opening and refill divide the same capital, and a row of totals isn't empty.
 
 ### Only tested
 
-- All that the page shows, and that it gives the rules the chosen day, kind and plan. Page tests compare its figures, lists and drawings with a small shop that was worked out by hand. On 24 random shops, they also compare the card and the Plan screen with a slow model that tries every plan (site/src/model.tests).
+- All that the page shows, and that it gives the rules the chosen day, kind and plan. Page tests compare its figures, lists and drawings with a small shop that was worked out by hand. On 24 random shops, they also compare the card, the Plan screen and the week with a slow model that tries every plan (site/src/model.tests).
 - Which of several equal splits or trips is the target, and the gains that are drawn as the trip's bars.
 - Reading times, sums and files, the warning of times before 06:00, removing days, kinds and ticked rows, saving and Undo.
+- Moving, ticking and removing the week's rows, and that a row keeps its day through renames, corrections and files.
+- That a shop from before there were weeks opens with an empty week, its trip's fare as the swap's, and half its capital, rounded down, on the first morning.
 - That an edit in a grid changes just its own cell, and that the cursor stays with a row that moves. Taps are tested on a simulated touch screen, and not on a real phone.
 - Changes from a second tab. The browser has no lock on its storage, so if two tabs save in the same instant, one change may be lost, or go to the shop that the other has just opened. An edit of a band that's still open is dropped if another tab gives that band a new start.
 - The times and sums of a similar day.
@@ -90,16 +93,20 @@ These hold for the functions in site/src/rules, for every call that returns.
 
 ## Choices that the brief left open
 
-- One plan serves every day of a kind, since in the morning she knows only what kind of day it is. Each day starts afresh from the opening split, including each day of a school fee week.
+- One plan serves every day of a kind, since in the morning she knows only what kind of day it is. For a target, each day starts afresh from the opening split, including each day of a school fee week. Only Week carries the till over.
 - A customer who is turned away or lost doesn't come back. Serving takes no time, and customers in the same minute are taken in the order that they were entered.
 - A trip can bring back any split. Departures are a quarter of an hour apart, and the slider has at most 101 stops, at round sums that are easy to count out. On the example's days, finer ones gained under 1%. With very few customers, a split between two stops can earn twice the target, or make its trip needless.
 - Where splits tie, the target is the middle of their longest run. Where trips tie, it's the earliest, and so is the trip that the Plan screen suggests.
 - One of the example's customers stays made up however much it's corrected. Any that she types, pastes as a logbook or describes as a crowd are her own. Removing the made-up customers keeps the example's name, capital, rates and trip.
-- A day with no customers is left out. An amount below the first band earns nothing.
+- If the swap's range is a single stop, the card says "If you closed with exactly 6,000 in cash".
+- In the week she makes the target's trip even if she already has the refill's split by then. The row says that there's nothing to turn.
+- The week's rows and chart are those of following the card. Its notices count all of a kind's made-up customers, since they all go into its card. The printed week leaves out the list of who wasn't served.
+- A blank shop keeps the swap's fare, and has an empty week with half the capital on its first morning.
+- A day with no customers is left out of a target. An amount below the first band earns nothing.
 - Figures "a day" are averages rounded to the shilling, but plans are compared by their exact totals.
 - A trip's breakdown adds up, so the change once she's back can show KSh 1 when nobody comes after the trip.
 - A time with no am or pm is on the 24-hour clock, so "2:30" is 02:30. The Days screen warns of customers before 06:00, but an evening's "6:30" passes for the morning's.
-- Sums are whole shillings, up to 10,000,000. The two grids take them with or without commas between groups of three digits, and with or without "KSh " in front.
+- Sums are whole shillings, up to 10,000,000. The two grids, Shop and Week take them with or without commas between groups of three digits, and with or without "KSh " in front.
 - In a logbook, an amount with commas needs quotes if it comes straight after a comma, since `09:15,deposit,500,101` may have a fourth column. A "KSh" or "KES" in front counts as part of the amount.
 - All of a browser's tabs share one shop. Opening another agent's file in one changes the rest, even behind an open dialog. So each form that adds customers names the shop, kind and day that they'll go to.
 - A logbook's text is kept after Escape, until it's added, Cancel is pressed or the page is reloaded.
@@ -107,6 +114,6 @@ These hold for the functions in site/src/rules, for every call that returns.
 
 ## The code
 
-In site/src, rules/ has plain functions and their claims, and state/ has what's saved and what's being tried. plan/, days/, shop/ and card/ are the four screens, and grids.stet has what their two grids share. made_up.stet tells of the example's customers on three of them.
+In site/src, rules/ has plain functions and their claims, and state/ has what's saved and what's being tried. plan/, days/, shop/, card/ and week/ are the five screens. grids.stet has what their two grids share, and whole_field.stet their field for a number. made_up.stet tells of the example's customers on four of them.
 
-The page uses Stet's look, tabs, dialogs, toasts, tooltips, icons, uploads, undo, and data table with its grid. It leaves out the two-thumbed range slider for the trip's hours, where two lists of times are easier to set exactly. The charts are drawn by hand, as this toolchain has no part for them.
+The page uses Stet's look, tabs, dialogs, toasts, tooltips, icons, uploads, undo, sortable list, and data table with its grid. The week's rows are a sortable list and not a data table, since a table's rows can't be dragged. It leaves out the two-thumbed range slider for the trip's hours, where two lists of times are easier to set exactly. The charts are drawn by hand, as this toolchain has no part for them.
