@@ -50,6 +50,46 @@ pub fn Till.serve(edit self, customer: Customer) -> Bool {
   true
 }
 
+pub const largest_bundle = 10_000
+
+// At the bank she turns whole bundles of this many shillings.
+pub type Bundle = Int where 1 <= it <= largest_bundle
+
+// She turns the nearer of the multiples on either side of the exact sum, or the larger if they tie,
+// so long as she has that much. If that's nothing, she turns the exact sum.
+pub spec fn is_rounded_turn(before: Till, after: Till, wanted: Till, bundle: Bundle) -> Bool {
+  (exact, held, turned) = if wanted.cash > before.cash {
+    (wanted.cash - before.cash, before.phone, after.cash - before.cash)
+  } else {
+    (wanted.phone - before.phone, before.cash, after.phone - before.phone)
+  }
+
+  below = exact - exact % bundle
+  above = below + bundle
+  rounded = if above - exact <= exact - below and above <= held { above } else { below }
+  after.capital == before.capital and turned == if rounded == 0 { exact } else { rounded }
+}
+
+// What she's left with, once she has turned a round sum to get near the split that she wants.
+pub fn Till.turned_toward(self, wanted: Till, bundle: Bundle) -> Till {
+  proved require wanted.capital == @capital
+  claim is_rounded_turn(self, result, wanted, bundle)
+  claim if bundle == 1 { result == wanted }
+
+  // She never comes away further from that split than she was, or a whole bundle from it, or with
+  // nothing turned when there was something to turn.
+  claim (result.cash - wanted.cash).abs() <= min((@cash - wanted.cash).abs(), bundle - 1)
+  claim (result == self) == (wanted == self)
+
+  needs_cash = wanted.cash > @cash
+  exact = (wanted.cash - @cash).abs()
+  held = if needs_cash { @phone } else { @cash }
+  var sum = (exact + bundle / 2) / bundle * bundle
+  if sum > held { sum -= bundle }
+  if sum == 0 { return wanted }
+  Till(@capital, if needs_cash { @cash + sum } else { @cash - sum })
+}
+
 spec fn is_round(sum: Int) -> Bool {
   sum is 1 | 5 | 10 | 50 | 100 | 200 | 500 | 1000 | 2000 | 5000 | 10_000 | 20_000 | 50_000 | 100_000
 }

@@ -16,6 +16,38 @@ test "the last shilling can be paid out, but one more turns the customer away" {
   expect till.serve(withdrawal(700)) and till.serve(deposit(1000))
 }
 
+fn cash_after_turning(cash: Shillings, wanted: Shillings, bundle: Bundle) -> Int {
+  Till(10_000, min(cash, 10_000)).turned_toward(Till(10_000, min(wanted, 10_000)), bundle).cash
+}
+
+test "she turns the nearest round sum, and a half goes to the larger, whichever way she's turning" {
+  expect cash_after_turning(3501, 8000, 1000) == 7501
+  expect cash_after_turning(3500, 8000, 1000) == 8500
+  expect cash_after_turning(6499, 2000, 1000) == 2499
+  expect cash_after_turning(6500, 2000, 1000) == 1500
+
+  // An odd bundle has no half.
+  expect cash_after_turning(0, 7, 5) == 5 and cash_after_turning(0, 8, 5) == 10
+}
+
+test "a sum that would round to nothing is turned as it is" {
+  expect cash_after_turning(7501, 8000, 1000) == 8000
+  expect cash_after_turning(8499, 8000, 1000) == 8000
+  expect cash_after_turning(8000, 8000, 1000) == 8000
+  expect cash_after_turning(7500, 8000, 1000) == 8500
+}
+
+test "she can turn all that she has, but rounds down if she's a shilling short" {
+  expect cash_after_turning(2000, 9900, 1000) == 10_000
+  expect cash_after_turning(2001, 9900, 1000) == 9001
+  expect cash_after_turning(8000, 100, 1000) == 0
+  expect cash_after_turning(7999, 100, 1000) == 999
+
+  // With less than one bundle, that would be nothing.
+  expect cash_after_turning(1, 8000, 10_000) == 8000
+  expect cash_after_turning(9999, 2000, 10_000) == 2000
+}
+
 test "the stops are round sums, and the last is all of an odd capital" {
   stops = splits(123_456).map(till => till.cash)
   expect stops[..3] == [0, 2000, 4000]
