@@ -9,7 +9,7 @@ import ./outlook { Outlook, net }
 import ./replay { Absence, Plan, Queue, TripMinutes }
 import ./target { Target }
 import ./tariff { Tariff }
-import ./till { Till, no_stop_is_missed }
+import ./till { Bundle, Till, no_stop_is_missed }
 import ./week { Row, Week }
 
 pub const minutes_between_departures = 15
@@ -32,6 +32,8 @@ pub data Book {
   tariff: Tariff,
   terms: Terms,
   swap_fare: Shillings,
+  // The week's swaps and trips are rounded to this.
+  bundle: Bundle = 1,
   kinds: List<Kind>,
   week: Week,
 } where kinds.size > 0 and week.first_cash <= capital and week.rows.all(row => has_day(kinds, row))
@@ -378,6 +380,7 @@ pub fn Book.target(self, kind: Kind) -> Target? {
 pub fn Book.lineup(self) -> Lineup {
   claim result.first.capital == @capital and result.first.cash == @week.first_cash
   claim result.swap_fare == @swap_fare and result.days.size == @week.rows.size
+  claim result.bundle == @bundle
 
   // Each row has its own day's customers, and the target that's on its own kind's card.
   claim every at, row in @week.rows {
@@ -394,7 +397,7 @@ pub fn Book.lineup(self) -> Lineup {
     is_bank_shut: row.is_bank_shut,
   })
 
-  Lineup(Till(@capital, @week.first_cash), @swap_fare, days)
+  Lineup(Till(@capital, @week.first_cash), @swap_fare, @bundle, days)
 }
 
 fn Day.without_made_up(self) -> Day {

@@ -60,6 +60,15 @@ test "a file is refused if its week has a missing day, too many rows or too much
   }
 }
 
+test "a file's rounding is from 1 to 10,000, and is 1 if it has none" {
+  text = json.encode(Book { ..example.shop(), bundle: 10_000 })
+  expect read(text)?.bundle == 10_000
+  expect read(text.replace(`"bundle":10000,`, "")) == example.shop()
+  for wrong in ["0", "10001", "2.5"] {
+    expect read(text.replace(`"bundle":10000`, `"bundle":` + wrong)) is none
+  }
+}
+
 fn row_names(book: Book) -> List<(Text, Text, Bool)> {
   book.week.rows.map(row => {
     (book.kind_of(row).name, book.day_of(row).name, row.is_bank_shut)
@@ -187,6 +196,7 @@ test "a blank book keeps the capital, the tariff, the terms and the kinds, but n
   blank = book.blanked()
   expect (blank.capital, blank.tariff, blank.terms) == (book.capital, book.tariff, book.terms)
   expect blank.swap_fare == book.swap_fare and blank.week == Week { first_cash: book.capital / 2 }
+  expect blank.bundle == book.bundle
   expect blank.kinds.map(kind => kind.name) == book.kinds.map(kind => kind.name)
   expect blank.kinds.all(kind => blank.target(kind) is none)
 }

@@ -1,10 +1,10 @@
 // Carries the till through a week, from each day's close to the next day's opening.
 import ./counter { Step }
 import ./customer { Shillings, minutes_a_day }
-import ./replay { Plan, Queue }
+import ./replay { Plan, Queue, Trip, till_carried }
 import ./tally { tally, till_at }
 import ./target { Target }
-import ./till { Till }
+import ./till { Bundle, Till, is_rounded_turn }
 
 pub table Habit | label: Str {
   follows_card  | "Following the card"
@@ -15,7 +15,8 @@ pub table Habit | label: Str {
 // One row of the week, with its kind's target. That's none if the whole kind has no customers.
 pub data Workday { queue: Queue, target: Target?, is_bank_shut: Bool }
 
-// How one day went. `found` is the till before any swap, and `plan` has what she opened with.
+// How one day went. `found` is the till before any swap. `plan` has what she really opened and came
+// back with, which rounding may have left a little off the target.
 pub data Shift {
   found: Till,
   is_swapped: Bool,
@@ -54,14 +55,32 @@ spec fn Shift.has_true_close(self) -> Bool {
   @closing == (@steps.last()?.after else @plan.opening)
 }
 
-pub spec fn Shift.follows(self, day: Workday, habit: Habit, swap_fare: Int) -> Bool {
+// She goes just when the target does, and turns a round sum out of what she has by then.
+spec fn Shift.makes_trip(self, planned: Trip?, bundle: Bundle) -> Bool {
+  wanted = planned else return @plan.trip is none
+  trip = @plan.trip else return false
+  carried = till_carried(@steps, @plan.opening, trip.absence)
+  trip.absence == wanted.absence and is_rounded_turn(carried, trip.refill, wanted.refill, bundle)
+}
+
+pub spec fn Shift.follows(
+  self,
+  day: Workday,
+  habit: Habit,
+  swap_fare: Int,
+  bundle: Bundle,
+) -> Bool {
   @is_swapped == day.calls_for_swap(@found, habit)
     and (if @is_swapped {
-      day.target?.plan.opening == @plan.opening
+      day.target is some(card) and is_rounded_turn(@found, @plan.opening, card.plan.opening, bundle)
     } else {
       @plan.opening == @found
     })
-    and (if day.can_bank() { @plan.trip == day.target?.plan.trip } else { @plan.trip is none })
+    and (if day.can_bank() {
+      @makes_trip(day.target?.plan.trip, bundle)
+    } else {
+      @plan.trip is none
+    })
     and @steps == day.queue.replay(@plan)
     and @has_true_close()
     and @fares == @plan.fare() + if @is_swapped { swap_fare } else { 0 }
@@ -81,15 +100,20 @@ fn Habit.wants_swap(self, found: Till, target: Target) -> Bool {
   }
 }
 
-fn Workday.work(self, found: Till, habit: Habit, swap_fare: Shillings) -> Shift {
+fn Workday.work(self, found: Till, habit: Habit, swap_fare: Shillings, bundle: Bundle) -> Shift {
   proved require @is_for(found.capital)
-  claim result.found == found and result.follows(self, habit, swap_fare)
+  claim result.found == found and result.follows(self, habit, swap_fare, bundle)
   claim result.keeps(found.capital)
 
   var plan = Plan { opening: found }, is_swapped = false
   if @target is some(target) and not @is_bank_shut and not @queue.visits.is_empty() {
     is_swapped = habit.wants_swap(found, target)
-    plan = if is_swapped { target.plan } else { Plan { ..target.plan, opening: found } }
+    opening = if is_swapped { found.turned_toward(target.plan.opening, bundle) } else { found }
+    plan = Plan { opening }
+    if target.plan.trip is some(trip) {
+      carried = @queue.till_before(trip.absence, opening)
+      plan.trip = Trip { ..trip, refill: carried.turned_toward(trip.refill, bundle) }
+    }
   }
 
   // A late trip can end after midnight.
@@ -102,22 +126,29 @@ fn Workday.work(self, found: Till, habit: Habit, swap_fare: Shillings) -> Shift 
 pub type Lineup {
   pub readonly first: Till,
   pub readonly swap_fare: Shillings,
+  pub readonly bundle: Bundle,
   pub readonly days: List<Workday>,
 }
   claim every day in @days { day.is_for(@first.capital) }
 
-pub fn Lineup.new(first: Till, swap_fare: Shillings, take days: List<Workday>) -> Lineup {
+pub fn Lineup.new(
+  first: Till,
+  swap_fare: Shillings,
+  bundle: Bundle,
+  take days: List<Workday>,
+) -> Lineup {
   proved require every day in days { day.is_for(first.capital) }
   claim result.first == first and result.swap_fare == swap_fare and result.days == days
+  claim result.bundle == bundle
 
-  Lineup { first, swap_fare, days }
+  Lineup { first, swap_fare, bundle, days }
 }
 
 pub fn Lineup.run(self, habit: Habit) -> List<Shift> {
   claim result.size == @days.size
   claim every at, shift in result {
     shift.found == (if at == 0 { @first } else { result[at - 1].closing })
-      and shift.follows(@days[at], habit, @swap_fare)
+      and shift.follows(@days[at], habit, @swap_fare, @bundle)
   }
 
   // No money moves overnight for free, and no shilling of the capital is gained or lost.
@@ -141,7 +172,7 @@ pub fn Lineup.run(self, habit: Habit) -> List<Shift> {
 
   var till = @first, shifts = List<Shift>()
   for day in @days {
-    shift = day.work(till, habit, @swap_fare)
+    shift = day.work(till, habit, @swap_fare, @bundle)
     till = shift.closing
     shifts.push(shift)
   }

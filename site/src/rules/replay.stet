@@ -94,6 +94,13 @@ pub fn Queue.takings_after(self, absence: Absence, refill: Till) -> Int {
   takings(@visits[@count_before(absence.returns())..], refill)
 }
 
+// What she has as she leaves for the trip.
+pub fn Queue.till_before(self, absence: Absence, opening: Till) -> Till {
+  claim result.capital == opening.capital
+
+  serve_all(@visits[..@count_before(absence.leaves)], opening).last()?.after else opening
+}
+
 pub fn Queue.takings(self, plan: Plan) -> Int {
   claim result == @earned(plan)
 
@@ -117,6 +124,11 @@ spec fn till_found(plan: Plan, steps: [Step], at: Int) -> Till {
   }
 
   if at == 0 { plan.opening } else { steps[at - 1].after }
+}
+
+// What the last customer before the trip left in the till, or the opening if nobody came.
+pub spec fn till_carried(steps: [Step], opening: Till, absence: Absence) -> Till {
+  steps.last_where(step => step.visit.customer.minute < absence.leaves)?.after else opening
 }
 
 // What a reader of the steps may rely on: they're in order, the till passes from each to the next,
@@ -154,6 +166,9 @@ pub fn Queue.replay(self, plan: Plan) -> List<Step> {
   // Between customers, money moves only on the trip.
   claim every at, step in result { step.before == till_found(plan, result, at) }
   claim is_replay(result, plan)
+  claim if plan.trip is some(trip) {
+    till_carried(result, plan.opening, trip.absence) == @till_before(trip.absence, plan.opening)
+  }
 
   // The sum that the searches compare is the commission of those who were served.
   claim result.sum(step => step.earned()) == @earned(plan)
