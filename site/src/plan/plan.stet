@@ -24,7 +24,7 @@ pub view PlanScreen() {
       <p class="hint lede">
         "Withdrawals use up the agent's cash, and deposits use up her phone balance. "
         <b>"Slide to divide the {shillings(saved.book.capital)} at {saved.book.shop}."</b>
-        if saved.is_example {
+        if saved.is_example_on_plan {
           " It's a made-up shop, so "
           <button class="link" on.click={enter_own_days()}>"enter your own days"</button>
           " in place of its customers."

@@ -66,6 +66,7 @@ test "a shop from before there were swaps keeps its target, and has the trip's f
   expect tab.texts(css(".paper dd")) == ["8,600", "3,745"]
   tab.click("Week")
   expect tab.is_visible("The week has no days yet.")
+    and tab.value("Round swaps and trips to") == "1"
   expect tab.is_visible("She starts with 6,172 in cash and 6,173 on the phone.")
 
   // From then on the two fares are separate.

@@ -18,6 +18,9 @@ pub live book: Book = @slot.value
 pub live is_example = @book == example_shop
 pub live is_unreadable = @slot.is_unreadable
 
+// Plan doesn't depend on the week's rounding, even in saying that this is the example.
+pub live is_example_on_plan = @book == Book { ..example_shop, bundle: @book.bundle }
+
 // If the chosen kind or day has gone, the first takes its place.
 pub live kind = @book.kinds.first_where(it => it.id == @kind_id) else @book.kinds[0]
 

@@ -2,6 +2,7 @@
 import icons { Icon }
 import ../made_up { MadeUpNotice }
 import ../rules/carry { Habit, Lineup, add_up }
+import ../rules/till { largest_bundle }
 import ../state/saved
 import ../whole_field { WholeField }
 import ../words { shillings }
@@ -27,7 +28,10 @@ pub view WeekScreen() {
     <section class="panel" id="week-days">
       <header>
         <h2>"Day by day, following the card"</h2>
-        <FirstMorning lineup={@lineup}/>
+        <div class="settings">
+          <FirstMorning lineup={@lineup}/>
+          <Rounding bundle={@lineup.bundle}/>
+        </div>
       </header>
       <Rows lines={@lines}/>
       <AddRow/>
@@ -68,7 +72,7 @@ view Habits(lineup: Lineup) {
 }
 
 view FirstMorning(lineup: Lineup) {
-  <div class="first">
+  <div class="setting">
     <WholeField
       label="Cash on the first morning, in KSh"
       number={lineup.first.cash}
@@ -79,5 +83,22 @@ view FirstMorning(lineup: Lineup) {
     <p class="hint">
       "She starts with {lineup.first.cash.with_commas()} in cash and {lineup.first.phone.with_commas()} on the phone."
     </p>
+  </div>
+}
+
+view Rounding(bundle: Int) {
+  <div class="setting">
+    <WholeField
+      label="Round swaps and trips to"
+      number={bundle}
+      least={1}
+      most={largest_bundle}
+      on.enter={saved.change(it => it.bundle = value)}
+    />
+    if bundle > 1 {
+      <p class="hint">"Swaps and trips are rounded to {shillings(bundle)}."</p>
+    } else {
+      <p class="hint unit">"That's in KSh."</p>
+    }
   </div>
 }
