@@ -6,6 +6,7 @@ import ./helpers { day, habits, open_book, row_figures }
 import ./rules/book { Book, Day, Kind, Terms }
 import ./rules/customer { Amount, Customer, Errand, Minute }
 import ./rules/tariff { Band, Tariff }
+import ./rules/till { Bundle }
 import ./rules/week { Row, Week }
 
 with test_tabs
@@ -328,6 +329,17 @@ fn errand(from: Int, to: Int) -> Text {
   "Nothing to turn, as she already has that split"
 }
 
+// Counts out bundles from what she has, for as long as one more leaves her no further off.
+fn after_turning(book: Book, from: Int, to: Int) -> Int {
+  step = if to > from { book.bundle } else { -book.bundle }
+  var cash = from
+  while 0 <= cash + step <= capital and (cash + step - to).abs() <= (cash - to).abs() {
+    cash += step
+  }
+
+  if cash == from { to } else { cash }
+}
+
 fn live_through(book: Book, cards: [Card], way: Way) -> Diary {
   var diary = Diary {}, cash: Int = book.week.first_cash
   for at, row in book.week.rows {
@@ -340,7 +352,7 @@ fn live_through(book: Book, cards: [Card], way: Way) -> Diary {
       choice = Choice { ..card.best, cash }
       is_outside = cash < card.least or cash > card.most
       if (way is :by_card and is_outside) or (way is :at_every_chance and cash != card.best.cash) {
-        (choice.cash, fares) = (card.best.cash, book.swap_fare)
+        (choice.cash, fares) = (after_turning(book, cash, card.best.cash), book.swap_fare)
         notes.add(" | Swap: {errand(cash, choice.cash)}")
       }
     }
@@ -348,6 +360,7 @@ fn live_through(book: Book, cards: [Card], way: Way) -> Diary {
     if choice.leaves is some(leaves) {
       fares += book.terms.fare
       carried = walk(book, entered, choice, until: leaves - 1).cash
+      choice.refill = after_turning(book, carried, choice.refill)
       notes.add(" | Trip at {time(leaves)}: {errand(carried, choice.refill)}")
     }
 
@@ -365,9 +378,7 @@ fn live_through(book: Book, cards: [Card], way: Way) -> Diary {
   diary
 }
 
-test "the week's rows and habits are those of a day-by-day walk" {
-  set_time_limit(120s)
-  shop = shop_with_week(each(0..shop_count))
+fn expect_week(shop: Book) {
   cards = shop.kinds.map(kind => card_for(shop, kind))
   diaries = Way.all.map(way => live_through(shop, cards, way))
 
@@ -378,4 +389,17 @@ test "the week's rows and habits are those of a day-by-day walk" {
   expect tab.texts(css("#habits dd:not(.earned)")) == diaries.map(it => "{it.unserved} not served")
   expect tab.count(css(".strip .swap")) == diaries[0].rows.count(it => it.contains("Swap"))
   expect tab.count(css(".strip .trip")) == diaries[0].rows.count(it => it.contains("Trip"))
+}
+
+test "the week's rows and habits are those of a day-by-day walk" {
+  set_time_limit(120s)
+  expect_week(shop_with_week(each(0..shop_count)))
+}
+
+// With 2, every odd sum is a tie. The larger bundles are often more than she has.
+test "a rounded week's rows and habits are those of counting out bundles" {
+  set_time_limit(120s)
+  bundles: List<Bundle> = [2, 7, 10, 25, 60, 110]
+  seed = each(0..shop_count)
+  expect_week(Book { ..shop_with_week(seed), bundle: bundles[seed % bundles.size] })
 }
