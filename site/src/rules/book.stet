@@ -376,6 +376,12 @@ pub fn Book.target(self, kind: Kind) -> Target? {
   target.find(outlook, absences, @swap_fare)
 }
 
+// Every figure on Plan and the card comes from a kind's outlook or its target.
+pub proof fn rounding_leaves_the_advice(book: Book, kind: Kind, bundle: Bundle) {
+  claim Book { ..book, bundle }.outlook(kind) == book.outlook(kind)
+  claim Book { ..book, bundle }.target(kind) == book.target(kind)
+}
+
 // The week, ready to be run.
 pub fn Book.lineup(self) -> Lineup {
   claim result.first.capital == @capital and result.first.cash == @week.first_cash

@@ -86,6 +86,12 @@ pub spec fn Shift.follows(
     and @fares == @plan.fare() + if @is_swapped { swap_fare } else { 0 }
 }
 
+// She opens with just the target's split after a swap, and comes back with just its refill.
+spec fn Shift.is_exact(self, day: Workday) -> Bool {
+  (not @is_swapped or day.target?.plan.opening == @plan.opening)
+    and (not day.can_bank() or @plan.trip == day.target?.plan.trip)
+}
+
 spec fn Shift.keeps(self, capital: Int) -> Bool {
   @plan.opening.cash + @plan.opening.phone == capital
     and @closing.cash + @closing.phone == capital
@@ -104,6 +110,7 @@ fn Workday.work(self, found: Till, habit: Habit, swap_fare: Shillings, bundle: B
   proved require @is_for(found.capital)
   claim result.found == found and result.follows(self, habit, swap_fare, bundle)
   claim result.keeps(found.capital)
+  claim if bundle == 1 { result.is_exact(self) }
 
   var plan = Plan { opening: found }, is_swapped = false
   if @target is some(target) and not @is_bank_shut and not @queue.visits.is_empty() {
@@ -150,6 +157,9 @@ pub fn Lineup.run(self, habit: Habit) -> List<Shift> {
     shift.found == (if at == 0 { @first } else { result[at - 1].closing })
       and shift.follows(@days[at], habit, @swap_fare, @bundle)
   }
+
+  // Rounding to 1 is no rounding.
+  claim every at, shift in result { @bundle > 1 or shift.is_exact(@days[at]) }
 
   // No money moves overnight for free, and no shilling of the capital is gained or lost.
   claim every at, shift in result {

@@ -1,6 +1,6 @@
 // Sums up a replay, and reads the till at any time of the day.
 import ./counter { Step }
-import ./replay { Plan, is_replay }
+import ./replay { Plan, Queue, is_replay, till_carried }
 import ./till { Till }
 
 // `missed` is the commission that those who weren't served would have paid.
@@ -112,4 +112,13 @@ pub fn till_at(steps: [Step], plan: Plan, minute: Int) -> Till {
   claim if is_replay(steps, plan) { result == till_by(steps, plan, minute) }
 
   levels(steps, plan).last_where(level => level.minute <= minute)?.till else plan.opening
+}
+
+// A row of the week reads the till as she leaves, to say what to turn. That's the till that the sum
+// was rounded from, and nothing else moves it until she's back with the refill.
+pub proof fn only_the_trip_moves_the_till(queue: Queue, plan: Plan, minute: Int) {
+  claim if plan.trip is some(trip) and trip.absence.leaves <= minute < trip.absence.returns() {
+    steps = queue.replay(plan)
+    till_at(steps, plan, minute) == till_carried(steps, plan.opening, trip.absence)
+  }
 }
