@@ -72,9 +72,12 @@ These hold for the functions in site/src/rules, for every call that returns.
 
 **The week**
 
-- The first day starts from the first morning's cash, and each other from the last close. She opens with exactly that unless she swaps, and then she opens with the target and pays the swap's fare. Cash plus phone is the capital at every opening and close, and after every customer.
+- The first day starts from the first morning's cash, and each other from the last close. She opens with exactly that unless she swaps, and then she pays the swap's fare, and opens with what the rounded sum leaves her. Cash plus phone is the capital at every opening and close, and after every customer.
 - Following the card, she swaps exactly when her cash is outside its range, the bank is open and the day has customers. Always swapping, she does so on such a day exactly when she isn't at the target. Never swapping, she doesn't.
-- Under all three habits she makes the target's trip exactly when the bank is open and the day has customers. She closes with the refill if nobody comes after it. With the bank shut there's no swap, trip or fare. A day with no customers costs nothing, and passes the till on.
+- Under all three habits she makes the target's trip exactly when the bank is open and the day has customers. She closes with what she came back with if nobody comes after it. With the bank shut there's no swap, trip or fare. A day with no customers costs nothing, and passes the till on.
+- On every swap and trip, under all three habits, she turns the multiple nearest to the sum that would bring her to the target or its refill, and the larger of two that tie. If she hasn't that much, it's the next one down. If that's nothing, it's the exact sum. She never ends further from the split than she was, or a whole multiple from it.
+- A trip's sum is rounded from what the last customer before it left, or from the opening if nobody came. Nothing else moves the till until she's back.
+- Rounding to 1, she swaps to exactly the target, and comes back with exactly its refill. A kind's target, and the days and stops that its plans are tried on, are the same whatever the rounding.
 - Each row is replayed with its own day's customers, its own kind's target and its own tick. The week's commission is the sum for those who were served, less every fare, and its count of the unserved is exact. Saying what to carry is only tested.
 - Removing a day or kind drops no rows but its own. The rest stay in order, each with the day that it had. Adding a row leaves the others as they were.
 - If the capital is set below the first morning's cash, that falls to it. Nothing else that was entered changes.
@@ -87,11 +90,12 @@ These hold for the functions in site/src/rules, for every call that returns.
 
 ### Only tested
 
-- All that the page shows, and that it gives the rules the chosen day, kind and plan. Page tests compare its figures, lists and drawings with a small shop that was worked out by hand. On 24 random shops, they also compare the card, the Plan screen and the week with a slow model that tries every plan (site/src/model.tests).
+- All that the page shows, and that it gives the rules the chosen day, kind and plan. Page tests compare its figures, lists and drawings with a small shop that was worked out by hand. On 24 random shops, they also compare the card, the Plan screen and the week with a slow model that tries every plan, and counts out round sums a bundle at a time (site/src/model.tests).
 - Which of several equal splits or trips is the target, and the gains that are drawn as the trip's bars.
 - Reading times, sums and files, the warning of times before 06:00, removing days, kinds and ticked rows, saving and Undo.
 - Moving, ticking and removing the week's rows, and that a row keeps its day through renames, corrections and files.
 - That a shop from before there were weeks opens with an empty week, its trip's fare as the swap's, and half its capital, rounded down, on the first morning.
+- That older shops open with a rounding of 1, that a blank shop keeps the one that was set, and that Plan and the card show the same whatever it is.
 - That an edit in a grid changes just its own cell, and that the cursor stays with a row that moves. Taps are tested on a simulated touch screen, and not on a real phone.
 - Changes from a second tab. The browser has no lock on its storage, so if two tabs save in the same instant, one change may be lost, or go to the shop that the other has just opened. An edit of a band that's still open is dropped if another tab gives that band a new start.
 - The times and sums of a similar day.
