@@ -33,7 +33,7 @@ stet release        # Writes the site to site/dist.
 
 ### Proved
 
-These hold for the functions in site/src/rules, for every call that returns.
+These are proved of the calculations in site/src/rules, whenever they give an answer. What the page hands to them, and how it shows their answers, is only tested.
 
 **A day**
 
@@ -41,46 +41,52 @@ These hold for the functions in site/src/rules, for every call that returns.
 - While the shop is open, a customer is served in full if the till covers them. Otherwise they're turned away and no money moves.
 - Exactly those who arrive during the trip are lost. That's from the minute that she leaves up to, but not including, the minute that she's back.
 - Each customer has one turn, in order of arrival, and within a minute in the order that they were entered. Between customers, money moves only on the trip.
-- A day's commission is the sum for those who were served, and what's missed is the sum for the rest. The counts of served, turned away and lost are each exact.
-- At any minute, the replay's reading and the corners of its line give what the last customer left in the till, or the refill if she has come back since. Turning those into a drawing is only tested.
+- A day's commission is the sum for those who were served, and the commission missed is the sum for the rest. The counts of served, turned away and lost are each exact.
+- At any minute, the replay has the till as the last customer left it, or as she brought it back from the trip if that was later.
 
 **What was entered**
 
-- The plans are tried on every day that has customers, with just that day's customers, each at the tariff's rate, and with the shop's capital.
+- Plans are tried on every day that has customers, with just that day's customers, each at the tariff's rate, and with the shop's capital.
 - The tariff gives an amount the rate of the band that it falls in. It keeps every band that it's given, and refuses them only if two start at the same amount.
-- There's a departure at the earliest time and every quarter of an hour after it, up to the latest, each with the entered length and fare.
-- Adding customers to a day, or correcting some, leaves its other customers as they were. Sending the change to the chosen day is only tested.
-- A pasted logbook gives as many customers and reported lines as it has lines, leaving out blank ones and a heading. Any first line with no digit is taken for a heading. What a line means is only tested.
+- A trip can leave at the earliest time and every quarter of an hour after it, up to the latest, always with the length and fare that were entered.
+- Adding customers to a day, or correcting some, leaves its other customers as they were. Which day and customer a change is sent to is only tested.
+- Each line of a pasted logbook becomes a customer or is reported as unreadable, apart from blank lines and a heading. Any first line with no digit is taken for a heading. Reading a line's time, errand and amount is only tested.
 
 **Made-up customers**
 
-- A correction never changes whether a customer is made up. Each customer of a similar day is made up just if the one that it copies is. A customer who is added to a day is never made up.
-- A kind's count of them is exact, over the days that its target is worked out from. Showing that count is only tested.
+- A correction never changes whether a customer is made up. In a similar day, copies of made-up customers are made up, and copies of her own are her own. A customer who is added to a day is never made up.
+- Each kind's count of them is exact.
 - Removing them leaves none in any kind, and changes nothing else. Her own customers stay as they were and in order, and emptied days stay.
-- The same customers are queued alike, at the same rates, whether they're made up or not. Every figure is worked out from those queues.
+- A made-up customer is served, and earns commission, just as her own would.
 
 **The advice**
 
-- The slider's stops are every multiple of its step, and all of the capital. The step is the smallest round sum that needs at most 101 stops, and is one shilling or under a twentieth of the capital. The total that colors a stop is what that stop earns.
-- Over the days entered, no other plan earns more than the morning target, after fares. The plans compared are every stop, with no trip or with any departure and any stop as the refill, and the target is one of them. A split between two stops, or a time between two departures, might earn more.
+The advice compares only the splits that the slider can rest on, its *stops*, and only those quarter-hour departures. A split or a time in between may earn more than the target, or much less than the stops beside it. So the card's two ranges are proved only at the stops, though she'll usually close between two.
+
+- The slider stops at every multiple of one round sum, and at all cash. That sum is the smallest that needs at most 101 stops, and is one shilling or under a twentieth of the capital. Each stop's color comes from what that stop earns.
+- Over the days entered, no plan earns more than the morning target, after the trip's fare. A plan is a stop to open with, and at most one trip, which may bring back any stop. The fare for a morning swap isn't counted in this.
 - A target includes a trip only if that earns more than staying open does at every stop.
-- The card's commission is the target's average, to the nearest shilling, and its counts are those of the target's replays. Its fallback is a stop that earns the most without a trip. That never earns less than nothing, or more than the target.
-- The card's range is the whole unbroken run of stops round the target that earn within 2% of it, with the same trip. A split between two of those stops can earn much less, so the card gives the step.
-- The range in which she opens with what she closed with is the whole unbroken run of stops round the target at which a swap would gain no more than its fare, on the average day. That goes by exact totals, with the target's trip. Between two of those stops, a swap may gain more.
+- The card's commission is the target's daily average, to the nearest shilling, and its count of those served is exact.
+- The card's split for "If you can't leave" is a stop that earns the most without a trip. It never earns less than nothing, or more than the target.
+- The card's "within 2%" range runs from the target in both directions, for as long as each stop earns within 2% of it. That assumes the target's trip, if it has one.
+- The card's "If you closed with" range runs in the same way, for as long as swapping to the target would gain no more than its fare on the average day. A swap pays at the next stop on either side. It isn't proved to pay anywhere else outside the range, and sometimes it doesn't.
 - A trip "pays" exactly when it earns more than staying open with the same split, and "loses" exactly when it earns less. The days on which it pays are counted the same way. It would pay at every fare up to the highest that's given, and at none above.
-- In a trip's breakdown, what's given up is the average that staying open would have earned in those minutes. The lines add up to the gain. To make them do so, the change once she's back takes up the rounding, and is less than a shilling and a half from its true average.
+- In a trip's breakdown, what's given up is the average that staying open would have earned in those minutes. The lines add up to the gain. To make them do so, the change once she's back may be off by less than a shilling and a half.
 
 **The week**
 
-- The first day starts from the first morning's cash, and each other from the last close. She opens with exactly that unless she swaps, and then she pays the swap's fare, and opens with what the rounded sum leaves her. Cash plus phone is the capital at every opening and close, and after every customer.
-- Following the card, she swaps exactly when her cash is outside its range, the bank is open and the day has customers. Always swapping, she does so on such a day exactly when she isn't at the target. Never swapping, she doesn't.
-- Under all three habits she makes the target's trip exactly when the bank is open and the day has customers. She closes with what she came back with if nobody comes after it. With the bank shut there's no swap, trip or fare. A day with no customers costs nothing, and passes the till on.
-- On every swap and trip, under all three habits, she turns the multiple nearest to the sum that would bring her to the target or its refill, and the larger of two that tie. If she hasn't that much, it's the next one down. If that's nothing, it's the exact sum. She never ends further from the split than she was, or a whole multiple from it.
-- A trip's sum is rounded from what the last customer before it left, or from the opening if nobody came. Nothing else moves the till until she's back.
-- Rounding to 1, she swaps to exactly the target, and comes back with exactly its refill. A kind's target, and the days and stops that its plans are tried on, are the same whatever the rounding.
-- Each row is replayed with its own day's customers, its own kind's target and its own tick. The week's commission is the sum for those who were served, less every fare, and its count of the unserved is exact. Saying what to carry is only tested.
+- The first day starts from the first morning's cash, and each other from the last close. She opens with exactly that, unless she swaps and pays the swap's fare.
+- Cash plus phone balance is the capital at every opening and close, and after every customer.
+- With the bank shut, or on a day with no customers, there's no swap, trip or fare. A day with no customers passes the till on unchanged.
+- On any other day, following the card, she swaps exactly when her cash is outside its "If you closed with" range. Always swapping, she does so exactly when she isn't at the target. Never swapping, she doesn't.
+- On those days she makes the target's trip, if it has one, under all three habits. If nobody comes after it, she closes with what she brought back.
+- On every swap and trip, the sum that would bring her to the target or its refill is rounded to the nearest multiple, and a half goes up. If she hasn't that much, she turns the next multiple down. If either way gives nothing, she turns the exact sum. The row's sentence that says what to turn is only tested.
+- Rounding never leaves her further from the split that she wanted than she was before, and rounding to 1,000, say, misses it by less than 1,000.
+- A trip's sum is worked out from what she has as she leaves. Nothing else moves the till until she's back.
+- With the rounding at 1, she swaps to exactly the target, and comes back with exactly its refill. No kind's target depends on the rounding.
+- Each row is replayed with its own day's customers, its own kind's target and its own "Bank shut" tick. The week's commission is the sum for those who were served, less every fare, and its count of the unserved is exact.
 - Removing a day or kind drops no rows but its own. The rest stay in order, each with the day that it had. Adding a row leaves the others as they were.
-- If the capital is set below the first morning's cash, that falls to it. Nothing else that was entered changes.
+- If the capital is set below the first morning's cash, that cash falls to the new capital. Nothing else that was entered changes.
 
 ### Checked as the page runs
 
