@@ -46,3 +46,63 @@ README.md names each of these gaps, and I saw each one. Unless it says otherwise
 - **She makes a trip with nothing to turn.** I saw a row that says "Nothing to turn" pay the fare of 30, and lose the day's only customer, who came while she was out.
 - **An evening's "6:30" is taken as 06:30,** with no warning.
 - **Two tabs that save in the same instant lose a change.** It happened in all of 20 tries, with a script that ticked a row in both at once. One person is unlikely to be that quick.
+
+## 2027-01-09, of 6189d2b
+
+The code hasn't changed since the review above, so I looked elsewhere, and didn't try its bugs again.
+
+### What I tried
+
+All of it was on the released page, in Chromium.
+
+- Plan against a model of my own, in 1,600 states of 200 random shops: the sliders, each day's commission, the unserved, the trip's verdict and breakdown, and the replay's clock. Every figure matched.
+- The keyboard on Shop, Days and Week. Dragging the week's rows. Presses across the trip's bars, and scrolling by simulated touch.
+- Ticks through sorting and Undo. A cell left open while scrolling or changing screens. Pastes that don't fit, and a whole day copied from the grid into a logbook. Crowds with narrow ranges, and logbooks with odd characters.
+- Files with a byte order mark, a newer version or clashing ids. Blocked storage. Going Back to the page, or waking it, after another tab's change.
+- Plan and Days with 30 days of 300 customers, 365 of 150, and one of 10,000. Opening Plan took 1, 7 and 2 s, and a move of the slider took at most about half a second.
+
+### Bugs, worst first
+
+**1. Typing the latest time to leave can change the earliest to midnight.**
+
+- Input: in the example, on Shop, reach "Latest time to leave" by Tab, and type `09:30`.
+- Right: the hours are 08:00 to 09:30, as they are if the list is opened first. The time that was typed isn't before the earliest.
+- Seen: they're saved as 00:00 to 09:30, with no message. With hours of 13:00 to 19:45, typing `16:00` leaves the earliest at 10:00.
+- The card can then send her to a bank that's shut. Take a capital of 10,000, one band that pays 100 for a withdrawal, a trip of 45 minutes for 30, and withdrawals of 8,000 at 07:00 and 7,000 at 10:00. After typing `09:30` the card says "Leave at 07:15", and should say 08:00.
+
+**2. Ctrl+Z after a change in a grid keeps that change, and takes back an earlier one.**
+
+- Input: in the example, on Shop, type `80000` as the capital, and press Enter. Double-click the first band's withdrawal rate, type `77` in its place, and press Enter. Press Ctrl+Z, and click "Morning card".
+- Right: the capital is still 80,000. The key should undo the rate, or do nothing.
+- Seen: the rate is still 77. The capital's field goes back to 100,000, which is saved, and the card is for that capital. There's no message.
+- On Days, rename Week 1, remove a ticked customer, press Ctrl+Z, and click Plan. The customer is still gone, and the new name is lost.
+
+**3. A cell's refused text is dropped without a word, if the next press is on another screen or day.**
+
+- Input: in the example, on Shop, double-click the first band's withdrawal rate, and type `12.50` in its place. Without Enter, click "Morning card".
+- Right: the page says that the rate wasn't kept, as it does for `12.50` in the capital's field. README.md says that a tap somewhere else keeps the change, so silence reads as success.
+- Seen: the card opens, worked out at the old rate of 5. No message shows then, or on going back to Shop. A tap does the same.
+- On Days, `9000/=` in a customer's amount is lost in the same way by a click on Plan, on another day or on "Add a similar day".
+
+**4. On a phone, scrolling Plan changes the plan.** This was with simulated touch, and nothing saved is changed.
+
+- Input: in the example, 390 pixels wide, tap "Try the target". Put a finger on the left of the slider's colored bars, and swipe straight up to scroll.
+- Right: the page scrolls, and the split stays at 75,000.
+- Seen: the page scrolls, and the split jumps to where the finger landed, 9,000. A swipe that starts on the trip's bars switches the trip on.
+
+**5. With short hours, a click on a trip's bar can choose its neighbor.**
+
+- Input: in the example, set the latest time to leave to 10:00. On Plan, 1,300 pixels wide, click the first bar, in its right-hand quarter.
+- Right: she leaves at 08:00, which is that bar's time.
+- Seen: "closing from 08:15 to 09:00". The outer bars did this with 5, 9, 17 and 64 departures, but not with the example's 37.
+
+### For the owner to decide
+
+I saw each of these. README.md names the first three.
+
+- **The example's rates reach her own card unmarked.** After "enter your own days" and one customer, the card says "About KSh 25 a day", and nothing on it says that the rates are only illustrative.
+- **Her own figures are removed as made up, if she entered them over the example's.** I pasted three whole rows over the grid's first three, and "Remove the made-up customers" took those too. After a reload, Undo can't bring them back.
+- **A logbook's fourth column can join the amount, if there's a space after the comma.** `09:15, deposit, 500,101` is added as KSh 500,101, and the dialog shows only a count.
+- **A crowd's sums can all be the same.** From 10 to 49, all 200 customers wanted 49, though the dialog says that small sums come more often. From 5,000 to 5,200, all wanted 5,000.
+- **Two days can be given the same name.** Open a file whose kind has "Day 1" and "Day 3", and add a day. It's called "Day 3" too.
+- **A kind's name of 60 characters** makes Plan and Days wider than a phone of 360 pixels. One of 40 fits.
