@@ -1,7 +1,7 @@
 // Rules that hold for each of the page's grids: the customers, and the commission bands.
 import json
 import test_tabs { BrowserTab, css, open_blank_tab }
-import ./helpers { open_book, small_shop, stored_book }
+import ./helpers { cell, open_book, small_shop, stored_book }
 import ./rules/book { Book }
 import ./rules/example
 import ./rules/tariff { Band, Tariff }
@@ -120,11 +120,6 @@ test "every cell for a sum takes it as the page writes it, and guesses at no oth
     put(tab, text, is_pasted)
     expect stored_book(tab) == sheet.changed(2, [(column, sum)])
   }
-}
-
-// Here column 0 has the ticks.
-fn cell(row: Int, column: Int) -> Text {
-  css("tbody tr[aria-rowindex='{row + 2}'] td:nth-child({column + 1})")
 }
 
 test "no press moves a grid that runs off the screen, whatever had the focus" {

@@ -66,11 +66,30 @@ pub fn enter(tab: BrowserTab, field: Str, text: Str) {
   tab.press("enter")
 }
 
-// Changes the cell of a grid that shows `was`.
-pub fn edit_cell(tab: BrowserTab, was: Str, now: Str) {
+// A first visit. Measuring the page moves the test to Chromium, where a press lands on whatever is
+// under it by then, and keys do what a browser makes them do.
+pub fn open_example(screen: Str) -> BrowserTab {
+  tab = open_tab("/")
+  tab.resize(1300, 800)
+  _ = tab.bounding_box(css("main"))
+  tab.click(screen)
+  tab
+}
+
+// Opens the cell of a grid that shows `was`, and leaves it open.
+pub fn type_in_cell(tab: BrowserTab, was: Str, now: Str) {
   tab.double_click(css("td", text: was))
   tab.type(css("td input:focus"), now)
+}
+
+pub fn edit_cell(tab: BrowserTab, was: Str, now: Str) {
+  type_in_cell(tab, was, now)
   tab.press("enter")
+}
+
+// Rows count from 0, and column 0 has the ticks.
+pub fn cell(row: Int, column: Int) -> Text {
+  css("tbody tr[aria-rowindex='{row + 2}'] td:nth-child({column + 1})")
 }
 
 pub fn choose_file(tab: BrowserTab, text: Str) {

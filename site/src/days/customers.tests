@@ -1,5 +1,8 @@
 import test_tabs { BrowserTab, css, open_tab }
-import ../helpers { edit_cell, enter, open_days, small_shop, stored_book }
+import ../helpers {
+  cell, edit_cell, enter, open_days, open_example, small_shop, stored_book, type_in_cell,
+}
+import ../rules/example
 
 with test_tabs
 
@@ -103,4 +106,17 @@ test "amounts are sorted by their size, and not by their first digits" {
   tab.click("Amount")
   expect cells(tab)
     == "11:00 Withdrawal KSh 900 09:00 Withdrawal KSh 6,000 10:00 Deposit KSh 10,000"
+}
+
+test "a double click opens its customer's amount, though it ends an edit that moves them" {
+  tab = open_example("Days")
+  type_in_cell(tab, "07:04", "07:40")
+  tab.double_click(cell(0, 3))
+  tab.type(css("td input:focus"), "9000")
+  tab.press("enter")
+
+  var expected = example.shop()
+  edit customer = expected.kinds[0].days[0].entries[0].customer
+  (customer.minute, customer.amount) = (460, 9000)
+  expect stored_book(tab) == expected
 }

@@ -1,5 +1,5 @@
 import test_tabs { BrowserTab, css, open_tab }
-import ../helpers { edit_cell, open_shop }
+import ../helpers { cell, edit_cell, open_example, open_shop, type_in_cell }
 
 with test_tabs
 
@@ -65,4 +65,14 @@ test "a rate may be 0, but a band can't start there" {
   expect tab.is_visible("From: Enter whole shillings, from 1 to 10,000,000.")
   tab.press("escape")
   expect cells(tab) == ["1", "20", "10", "5,000", "100", "0"]
+}
+
+test "a double click opens its band's rate, though it ends an edit that moves the band" {
+  tab = open_example("Shop")
+  type_in_cell(tab, "101", "2000")
+  tab.double_click(cell(1, 2))
+  tab.type(css("td input:focus"), "77")
+  tab.press("enter")
+  expect cells(tab)[3..15]
+    == ["501", "10", "9", "1,001", "12", "10", "1,501", "15", "11", "2,000", "77", "8"]
 }
