@@ -42,11 +42,16 @@ fn Sheet.text(self, column: Int, number: Int) -> Text {
   if self is :customers and column == 0 { clock(number) } else { "{number}" }
 }
 
-// The shop with new numbers in some columns of one row. For an errand, any number is a deposit.
-fn Sheet.changed(self, row: Size, cells: [(Int, Int)]) -> Book {
+// The shop with new numbers in some columns of one row.
+fn Sheet.changed(self, row: Int, cells: [(Int, Int)]) -> Book {
+  @with_cells(cells.map(((column, number)) => (row, column, number)))
+}
+
+// Each cell has its row, its column and its number. For an errand, any number is a deposit.
+fn Sheet.with_cells(self, cells: [(Int, Int, Int)]) -> Book {
   var book = shop(), bands = copy book.tariff.bands
-  edit customer = book.kinds[0].days[0].entries[row].customer
-  for (column, number) in cells {
+  for (row, column, number) in cells {
+    edit customer = book.kinds[0].days[0].entries[row].customer
     match (self, column) {
       (:customers, 0) => customer.minute = number
       (:customers, 1) => customer.errand = :deposit
@@ -133,6 +138,36 @@ test "no press moves a grid that runs off the screen, whatever had the focus" {
     if is_editing { tab.double_click(cell(0, 3)) } else { tab.focus(sheet.screen) }
     if is_finger { tab.tap(cell(1, column)) } else { tab.click(cell(1, column)) }
     expect tab.bounding_box(css("[role=grid]")) == place
+  }
+}
+
+type Press = click | double_click | tap
+
+// A time of 04:10 also brings a warning, which pushes the whole grid down.
+test "a press that ends an edit acts on the cell that it was aimed at, wherever that goes" {
+  set_time_limit(120s)
+  (sheet, press) = (each(Sheet.all), each(Press.all))
+  tab = open_sheet(sheet)
+  _ = tab.bounding_box(css("[role=grid]"))
+  for (moved, first, aimed) in [(0, 700, 0), (0, 700, 1), (2, 250, 2), (2, 250, 0)] {
+    go_to(tab, moved, 0)
+    begin_edit(tab, sheet.text(0, first))
+    match press {
+      :click => tab.click(cell(aimed, 3))
+      :double_click => tab.double_click(cell(aimed, 3))
+      :tap => tab.tap(cell(aimed, 3))
+    }
+
+    // A paste fills every cell that's selected.
+    if press is :click {
+      tab.paste(css("[role=grid]"), "7")
+    } else {
+      tab.type(css("td input:focus"), "7")
+      tab.press("enter")
+    }
+
+    expect stored_book(tab) == sheet.with_cells([(moved, 0, first), (aimed, 2, 7)])
+    for _ in 0..2 { tab.click("Undo") }
   }
 }
 
