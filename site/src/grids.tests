@@ -148,7 +148,6 @@ test "a press that ends an edit acts on the cell that it was aimed at, wherever 
   set_time_limit(120s)
   (sheet, press) = (each(Sheet.all), each(Press.all))
   tab = open_sheet(sheet)
-  _ = tab.bounding_box(css("[role=grid]"))
   for (moved, first, aimed) in [(0, 700, 0), (0, 700, 1), (2, 250, 2), (2, 250, 0)] {
     go_to(tab, moved, 0)
     begin_edit(tab, sheet.text(0, first))

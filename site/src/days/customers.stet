@@ -2,7 +2,7 @@
 import fields
 import extra/data_table { FilterOption }
 import extra/data_table/grid
-import ../grids { AmountText, TapToEdit, edited, sum_in }
+import ../grids { AmountText, CellPresses, edited, sum_in }
 import ../rules/book { Correction, Entry }
 import ../rules/customer { Customer, Errand }
 import ../rules/logbook { read_time }
@@ -63,21 +63,20 @@ pub view Customers() {
       "Remove ticked"
     </button>
   </div>
-  <TapToEdit cursor={@cursor}>
-    <grid.Grid
-      table={@table}
-      cursor={@cursor}
-      label="Customers"
-      id="customers"
-      style.max-height="24rem"
-    >
-      view cell(row, field) {
-        if field == "amount" {
-          "{shillings(sum_in(row.amount))}"
-        } else {
-          "{@table.cell_text(row, field)}"
-        }
+  <grid.Grid
+    table={@table}
+    cursor={@cursor}
+    label="Customers"
+    id="customers"
+    style.max-height="24rem"
+  >
+    view cell(row, field) {
+      if field == "amount" {
+        "{shillings(sum_in(row.amount))}"
+      } else {
+        "{@table.cell_text(row, field)}"
       }
-    </grid.Grid>
-  </TapToEdit>
+    }
+  </grid.Grid>
+  <CellPresses cursor={@cursor}/>
 }

@@ -4,7 +4,7 @@ import icons { Icon }
 import extra/data_table
 import extra/data_table/grid
 import widgets/toasts
-import ../grids { AmountText, ShillingsText, TapToEdit, edited, sum_in }
+import ../grids { AmountText, CellPresses, ShillingsText, edited, sum_in }
 import ../rules/customer { Amount, max_shillings }
 import ../rules/tariff { Band, Tariff }
 import ../state/saved
@@ -93,16 +93,15 @@ pub view Rates() {
     <p class="hint">
       "Each band runs up to the next. The example's rates are only illustrative, so enter your network's. Tap or double-click a cell to change it, or paste from a spreadsheet."
     </p>
-    <TapToEdit cursor={@cursor}>
-      <grid.Grid
-        table={@table}
-        cursor={@cursor}
-        label="Commission bands"
-        empty="There are no bands, so nothing earns any commission."
-        style.max-height="42rem"
-      >
-        view cell(row, field) { "{sum_in(@table.cell_text(row, field)).with_commas()}" }
-      </grid.Grid>
-    </TapToEdit>
+    <grid.Grid
+      table={@table}
+      cursor={@cursor}
+      label="Commission bands"
+      empty="There are no bands, so nothing earns any commission."
+      style.max-height="42rem"
+    >
+      view cell(row, field) { "{sum_in(@table.cell_text(row, field)).with_commas()}" }
+    </grid.Grid>
+    <CellPresses cursor={@cursor}/>
   </section>
 }
