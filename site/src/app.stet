@@ -6,6 +6,7 @@ import widgets/tooltips
 import ./card/card { CardScreen }
 import ./days/days { DaysScreen }
 import ./plan/plan { PlanScreen }
+import ./presses { SteadyControls }
 import ./shop/shop { ShopScreen }
 import ./state/saved
 import ./state/screen { Screen }
@@ -60,6 +61,7 @@ view Page() {
       }
     </tabs.Panel>
   </main>
+  <SteadyControls/>
   <dialog.ConfirmDialog/>
   <toasts.ToastList/>
   <tooltips.Tooltips delay={80ms}/>

@@ -3,6 +3,7 @@ import browser
 import fields
 import extra/data_table/grid
 import widgets/toasts
+import ./presses { closest, swallow }
 import ./rules/customer { Amount, Shillings }
 import ./rules/logbook { read_sum }
 
@@ -96,13 +97,4 @@ pub view CellPresses<T: fields.Fields + Owned + Copy>(cursor: grid.cursor<T>) {
     document.on_dblclick(event => if is_stray(event) { swallow(event) }, capture: true)
     document.on_keydown(_ => @aim = none, capture: true)
   }
-}
-
-fn closest(event: Event, selector: Str) -> Element? {
-  (try event.target?.as<Element>()).closest(selector)
-}
-
-fn swallow(event: Event) {
-  event.prevent_default()
-  event.stop_propagation()
 }
