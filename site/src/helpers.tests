@@ -66,10 +66,11 @@ pub fn enter(tab: BrowserTab, field: Str, text: Str) {
   tab.press("enter")
 }
 
-// A first visit. Measuring the page moves the test to Chromium, where a press lands on whatever is
-// under it by then, and keys do what a browser makes them do.
-pub fn open_example(screen: Str) -> BrowserTab {
-  tab = open_tab("/")
+pub fn open_example(screen: Str) -> BrowserTab { in_chromium(open_tab("/"), screen) }
+
+// Measuring the page moves the test to Chromium, where a press lands on whatever is under it by
+// then, and keys do what a browser makes them do.
+pub fn in_chromium(tab: BrowserTab, screen: Str) -> BrowserTab {
   tab.resize(1300, 800)
   _ = tab.bounding_box(css("main"))
   tab.click(screen)
