@@ -1,4 +1,6 @@
 // The two lists of times for a trip's hours. A closed list makes a choice at each key.
+import json
+import random
 import test_tabs { BrowserTab }
 import ../helpers { day, in_chromium, open_book, open_example, small_shop, stored_book }
 import ../rules/book { Book, Kind, Terms }
@@ -64,4 +66,46 @@ test "after the latest time is typed, the card doesn't send her out before the e
   type_time(tab, "09:30")
   tab.click("Morning card")
   expect tab.screen().contains("Leave at 08:00 and be back by 08:45")
+}
+
+test "whatever times the keys pass through, they're one change, to the time that they end on" {
+  set_time_limit(120s)
+  list = each(earliest, latest)
+  keys = ["up", "down", "home", "end", "pageup", "pagedown", "0", "1", "2", "7"]
+  var rng = random.new(26)
+  tab = open_hours(480, 510)
+  for _ in 0..6 {
+    tab.focus(list)
+    for _ in 0..4 { tab.press(keys[rng.below(keys.size)]) }
+    last = tab.value(list).to_int() else panic("it's a minute")
+    tab.press("tab")
+    (from, until) = if list == earliest { (last, max(last, 510)) } else { (min(480, last), last) }
+    expect saved_hours(tab) == "{clock(from)} to {clock(until)}"
+    if (from, until) != (480, 510) { tab.click("Undo") }
+    expect saved_hours(tab) == "08:00 to 08:30" and tab.is_disabled("Undo")
+  }
+}
+
+test "a time is ended on by picking it, by Enter or by leaving its list" {
+  tab = open_hours(480, 495)
+  for time in ["07:00", "17:00"] { tab.type(latest, time) }
+  expect saved_hours(tab) == "07:00 to 17:00"
+
+  for key in ["end", "tab", "home"] { tab.press_in(earliest, key) }
+  expect saved_hours(tab) == "00:00 to 23:45"
+
+  for key in ["home", "enter", "escape", "end"] { tab.press_in(latest, key) }
+  tab.click("Undo")
+  expect saved_hours(tab) == "00:00 to 00:00"
+}
+
+test "keys in a list don't take back what another tab has done meanwhile" {
+  tab = open_hours(480, 495)
+  for _ in 0..2 { tab.press_in(latest, "up") }
+  var theirs = small_shop()
+  theirs.terms = Terms { minutes: 90, fare: 5, earliest: 300, latest: 465 }
+  tab.store(:local, "book", json.encode(theirs))
+  tab.press("down")
+  theirs.terms.set_latest(480)
+  expect stored_book(tab) == theirs
 }
