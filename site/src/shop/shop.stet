@@ -65,12 +65,12 @@ view TripTerms() {
       <Departure
         label="Earliest time to leave"
         minute={@terms.earliest}
-        on.choose={saved.change(it => it.terms.set_earliest(value))}
+        on.choose={saved.choose(it => it.terms.set_earliest(value))}
       />
       <Departure
         label="Latest time to leave"
         minute={@terms.latest}
-        on.choose={saved.change(it => it.terms.set_latest(value))}
+        on.choose={saved.choose(it => it.terms.set_latest(value))}
       />
     </div>
     <p class="hint">"Keep to the hours when the bank or the super agent will be open."</p>
@@ -93,10 +93,35 @@ view SwapTerms() {
   </section>
 }
 
+// A closed list chooses a time at each key, so typing 09:30 passes through 00:00. Such a choice is
+// settled only by Enter or by leaving the list.
 view Departure(label: Str, minute: Minute, on.choose: Minute) {
+  var is_passing = false
+
+  fn settle() {
+    @is_passing = false
+    saved.settle()
+  }
+
+  fn press(event: KeyEvent) {
+    if event.key == "Enter" { return settle() }
+
+    // Space and Alt open the list, and what's picked there is meant.
+    @is_passing = event.key != " " and not event.alt
+  }
+
   <label>
     {label}
-    <select value={minute} on.change={on.choose(value)}>
+    <select
+      value={minute}
+      on.keydown={press(event)}
+      on.keyup={@is_passing = false}
+      on.blur={settle()}
+      on.change={
+        on.choose(value)
+        if not @is_passing { settle() }
+      }
+    >
       for choice in 0..minutes_a_day by minutes_between_departures {
         <option value="{choice}">{clock(choice)}</option>
       }
