@@ -10,9 +10,21 @@ import ./presses { SteadyControls }
 import ./shop/shop { ShopScreen }
 import ./state/saved
 import ./state/screen { Screen }
+import ./undo_keys
 import ./week/week { WeekScreen }
 
 view Page() {
+  <div role="presentation" on.keydown={undo_keys.press(event)}>
+    <Top/>
+    <CurrentScreen/>
+    <SteadyControls/>
+    <dialog.ConfirmDialog/>
+    <toasts.ToastList/>
+    <tooltips.Tooltips delay={80ms}/>
+  </div>
+}
+
+view Top() {
   <header class="top">
     <h1><img src="/icon.svg" alt="" width="26" height="26"/>"Cash or Phone Balance"</h1>
     <tabs.Tabs
@@ -45,6 +57,9 @@ view Page() {
       </button>
     </div>
   </header>
+}
+
+view CurrentScreen() {
   <main>
     if saved.is_unreadable {
       <p class="alert warning" role="alert">
@@ -61,8 +76,4 @@ view Page() {
       }
     </tabs.Panel>
   </main>
-  <SteadyControls/>
-  <dialog.ConfirmDialog/>
-  <toasts.ToastList/>
-  <tooltips.Tooltips delay={80ms}/>
 }
