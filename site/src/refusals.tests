@@ -1,6 +1,7 @@
 // Whatever isn't kept is told of in a toast, which outlasts the screen and is always in the window.
-import test_tabs { BrowserTab, css }
-import ./helpers { cell, open_example, stored_book }
+import json
+import test_tabs { BrowserTab, css, wait }
+import ./helpers { cell, open_example, open_shop, small_shop, stored_book }
 
 with test_tabs
 
@@ -39,4 +40,88 @@ test "another screen or day says that an amount of 9000/= wasn't kept" {
   tab.click("Days")
   tab.click(css("b", text: "Week 1"))
   expect tab.texts(cell(0, 3)) == ["KSh 1,400"]
+}
+
+fn open_screen(screen: Str) -> BrowserTab {
+  tab = open_shop()
+  tab.click(screen)
+  tab
+}
+
+type Exit = key(Text) | click(Text) | double_click(Text) | tap(Text)
+
+test "however a refused cell is left, one message says that it wasn't kept, and what's allowed" {
+  set_time_limit(120s)
+  (screen, column, name, allowed) = each(
+    ("Days", 1, "time", "a time such as 09:30 or 2:30 pm"),
+    ("Days", 3, "amount", "whole shillings, from 1 to 10,000,000"),
+    ("Shop", 1, "band's start", "whole shillings, from 1 to 10,000,000"),
+    ("Shop", 3, "deposit rate", "whole shillings, up to 10,000,000"),
+  )
+  tab = open_screen(screen)
+  exits: List<Exit> = [
+    :key("enter"),
+    :key("tab"),
+    :key("shift+tab"),
+    :key("escape"),
+    :click(cell(0, 2)),
+    :double_click(cell(1, column)),
+    :tap(cell(1, column)),
+    :tap(cell(0, 2)),
+    :click(css("tbody tr[aria-rowindex='3'] input")),
+    :click(css("h1")),
+    :tap("Week"),
+  ]
+  for at, exit in exits {
+    type_at(tab, cell(0, column), "{at}/=")
+    match exit {
+      :key(key) => tab.press(key)
+      :click(target) => tab.click(target)
+      :double_click(target) => tab.double_click(target)
+      :tap(target) => tab.tap(target)
+    }
+
+    expect messages(tab) == ["The {name} “{at}/=” wasn't kept. Enter {allowed}."]
+    expect stored_book(tab) == small_shop()
+    tab.click("Plan")
+    expect messages(tab).size == 1
+    tab.click("OK")
+    tab.click(screen)
+  }
+}
+
+test "a refused cell that was left open is told of again when its screen goes" {
+  tab = open_screen("Days")
+  type_at(tab, cell(0, 3), "")
+  tab.click(css("h1"))
+  wait(11s)
+  expect messages(tab) == []
+  tab.click("Plan")
+  expect messages(tab)
+    == ["A blank amount wasn't kept. Enter whole shillings, from 1 to 10,000,000."]
+}
+
+test "Escape drops an allowed text with no message, and nor has a text that's put right any" {
+  tab = open_screen("Shop")
+  type_at(tab, cell(0, 2), "77")
+  tab.press("escape")
+  type_at(tab, cell(0, 3), "12.50")
+  tab.type(css("td :focus"), "12")
+  tab.click("Plan")
+  band = stored_book(tab)?.tariff.bands[0] else panic("the book is saved")
+  expect (band.withdrawal, band.deposit) == (20, 12) and messages(tab) == []
+}
+
+test "an edit is said not to be kept if another tab takes away its row or its day" {
+  var theirs = small_shop()
+  if each(false, true) {
+    theirs.remove_day(1, 1)
+  } else {
+    _ = theirs.kinds[0].days[0].entries.remove(0)
+  }
+
+  tab = open_screen("Days")
+  type_at(tab, cell(0, 3), "700")
+  tab.store(:local, "book", json.encode(theirs))
+  expect messages(tab) == ["The amount “700” wasn't kept."] and stored_book(tab) == theirs
 }
