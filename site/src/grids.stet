@@ -2,7 +2,6 @@
 import browser
 import fields
 import extra/data_table/grid
-import widgets/toasts
 import ./presses { closest, swallow }
 import ./rules/customer { Amount, Shillings }
 import ./rules/logbook { read_sum }
@@ -20,10 +19,15 @@ pub fn sum_in(cell: ShillingsText) -> Shillings {
   read_sum(cell) else panic("a row's sums can always be read")
 }
 
+// Each cell's text, by its field.
+pub fn texts_of<T: fields.Fields>(row: T) -> Map<Text, Text> {
+  Map.of(fields.values(row), cell => (cell.name, cell.text))
+}
+
 // The row as it is now, with just the cells that were edited. The rest of `change.after` dates from
 // when the edit began, and another tab may have changed the row since.
 pub fn edited<T: fields.Fields + Owned + Copy>(row: T, change: grid.Edit<T>) -> T {
-  var texts = Map.of(fields.values(row), cell => (cell.name, cell.text))
+  var texts = texts_of(row)
   for cell in fields.values(change.after) {
     if change.fields.has(cell.name) { texts[cell.name] = cell.text }
   }
@@ -83,9 +87,6 @@ pub view CellPresses<T: fields.Fields + Owned + Copy>(cursor: grid.cursor<T>) {
 
     // A cell whose text is refused stays open after a press in its own row.
     if cursor.editing is not none { return Window.focus(cursor.editor_id) }
-
-    // Opening a cell wipes the grid's news, which may be that the last one's text wasn't kept.
-    if cursor.news != "" { toasts.show(cursor.news) }
     cursor.open()
   }
 

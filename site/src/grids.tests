@@ -235,5 +235,6 @@ test "a tap that leaves a refused sum either goes back to it, or says that it wa
   tab.tap(cell(1, 1))
   expect tab.value(css("td :focus")) == "25,00"
   tab.tap(cell(0, 2))
-  expect tab.is_visible("“25,00” wasn't kept.") and tab.value(css("td :focus")) == "5"
+  expect tab.has_text(css(".toast"), "“25,00” wasn't kept. Enter whole shillings")
+    and tab.value(css("td :focus")) == "5"
 }

@@ -101,11 +101,12 @@ test "a refused cell that was left open is told of again when its screen goes" {
     == ["A blank amount wasn't kept. Enter whole shillings, from 1 to 10,000,000."]
 }
 
-test "Escape drops an allowed text with no message, and nor has a text that's put right any" {
+test "there's no message after Escape drops an allowed text, or a refused one is put right" {
   tab = open_screen("Shop")
   type_at(tab, cell(0, 2), "77")
   tab.press("escape")
   type_at(tab, cell(0, 3), "12.50")
+  tab.press("enter")
   tab.type(css("td :focus"), "12")
   tab.click("Plan")
   band = stored_book(tab)?.tariff.bands[0] else panic("the book is saved")

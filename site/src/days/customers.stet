@@ -3,6 +3,7 @@ import fields
 import extra/data_table { FilterOption }
 import extra/data_table/grid
 import ../grids { AmountText, CellPresses, edited, sum_in }
+import ../refusals { CellRefusals }
 import ../rules/book { Correction, Entry }
 import ../rules/customer { Customer, Errand }
 import ../rules/logbook { read_time }
@@ -79,4 +80,5 @@ pub view Customers() {
     }
   </grid.Grid>
   <CellPresses cursor={@cursor}/>
+  <CellRefusals cursor={@cursor} name_of={field => field}/>
 }

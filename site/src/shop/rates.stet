@@ -5,6 +5,7 @@ import extra/data_table
 import extra/data_table/grid
 import widgets/toasts
 import ../grids { AmountText, CellPresses, ShillingsText, edited, sum_in }
+import ../refusals { CellRefusals }
 import ../rules/customer { Amount, max_shillings }
 import ../rules/tariff { Band, Tariff }
 import ../state/saved
@@ -103,5 +104,9 @@ pub view Rates() {
       view cell(row, field) { "{sum_in(@table.cell_text(row, field)).with_commas()}" }
     </grid.Grid>
     <CellPresses cursor={@cursor}/>
+    <CellRefusals
+      cursor={@cursor}
+      name_of={field => if field == "from" { "band's start" } else { "{field} rate" }}
+    />
   </section>
 }
