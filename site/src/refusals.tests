@@ -126,3 +126,13 @@ test "an edit is said not to be kept if another tab takes away its row or its da
   tab.store(:local, "book", json.encode(theirs))
   expect messages(tab) == ["The amount “700” wasn't kept."] and stored_book(tab) == theirs
 }
+
+test "a paste of bands that's refused isn't reported as made" {
+  tab = open_example("Shop")
+  tab.click(cell(0, 1))
+  tab.paste(css("[role=grid]"), "10\t1\t1\n102\t2\t2")
+  expect tab.screen().contains("Changed 6 cells")
+  before = stored_book(tab)
+  tab.paste(css("[role=grid]"), "20\t3\t3\n501\t4\t4")
+  expect stored_book(tab) == before and not tab.screen().contains("Changed")
+}
