@@ -136,3 +136,19 @@ test "a paste of bands that's refused isn't reported as made" {
   tab.paste(css("[role=grid]"), "20\t3\t3\n501\t4\t4")
   expect stored_book(tab) == before and not tab.screen().contains("Changed")
 }
+
+// These are the entries that no cell's type refuses.
+test "any other entry that's refused is said not to be kept, on the next screen too" {
+  (screen, field, text, allowed) = each(
+    ("Shop", cell(0, 1), "5000", "Two bands can't start at the same amount."),
+    ("Shop", "Shop name", " ", "Enter a name."),
+    ("Days", "Kind of day", "", "Enter a name."),
+    ("Days", "Name of this day", " ", "Enter a name."),
+  )
+  tab = open_screen(screen)
+  if field == cell(0, 1) { type_at(tab, field, text) } else { tab.type(field, text) }
+  tab.click("Morning card")
+  [message] = messages(tab) else panic("there should be one message")
+  expect message.contains("wasn't kept") and message.ends_with(allowed)
+  expect stored_book(tab) == small_shop()
+}
