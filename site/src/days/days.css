@@ -7,7 +7,7 @@
 .day-list b { overflow: hidden; text-overflow: ellipsis; }
 
 .title { display: flex; align-items: end; justify-content: space-between; gap: 1rem; }
-.title label { flex: 0 1 20rem; min-width: 0; }
+.title :global(label) { flex: 0 1 20rem; min-width: 0; }
 
 @media (width >= 52rem) {
   .editor { grid-template-columns: 17rem minmax(0, 1fr); }

@@ -5,6 +5,7 @@ import widgets/tabs
 import widgets/toasts
 import ../kind_tabs { KindTabs }
 import ../made_up { MadeUpNotice, remove_made_up }
+import ../name_field { NameField }
 import ../state/editing
 import ../state/saved
 import ../words { clock }
@@ -56,9 +57,7 @@ view KindPanel() {
   }
 
   <section class="panel">
-    <label>
-      "Kind of day" <input value={saved.kind.name} on.change={editing.rename_kind(value)}/>
-    </label>
+    <NameField label="Kind of day" name={saved.kind.name} on.enter={editing.rename_kind(value)}/>
     <tabs.Tabs
       id="days"
       class="day-list"
@@ -97,9 +96,11 @@ view DayPanel(on.add_crowd, on.paste_logbook) {
 
   <section class="panel">
     <div class="title">
-      <label>
-        "Name of this day" <input value={saved.day.name} on.change={editing.rename_day(value)}/>
-      </label>
+      <NameField
+        label="Name of this day"
+        name={saved.day.name}
+        on.enter={editing.rename_day(value)}
+      />
       <button class="ghost danger" disabled={saved.kind.days.size == 1} on.click={remove()}>
         "Remove this day"
       </button>

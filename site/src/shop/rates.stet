@@ -3,7 +3,6 @@ import fields
 import icons { Icon }
 import extra/data_table
 import extra/data_table/grid
-import widgets/toasts
 import ../grids { AmountText, CellPresses, ShillingsText, edited, sum_in }
 import ../refusals { CellRefusals }
 import ../rules/customer { Amount, max_shillings }
@@ -33,7 +32,7 @@ fn Row.band(self) -> Band {
 // Returns false if the bands are refused.
 fn save(changed: [Band]) -> ignorable Bool {
   valid = Tariff.of(changed) else {
-    toasts.show("Two bands can't start at the same amount.", kind: :error)
+    refusals.tell("That change wasn't kept. Two bands can't start at the same amount.")
     return false
   }
 
@@ -41,15 +40,17 @@ fn save(changed: [Band]) -> ignorable Bool {
   true
 }
 
-fn apply(edits: [grid.Edit<Row>]) {
+// Returns false if the edits are refused.
+fn apply(edits: [grid.Edit<Row>]) -> Bool {
   changed = @rows.map(row => match edits.first_where(it => it.before.id == row.id) {
     some(change) => edited(row, change)
     none => row
   })
 
-  if not save(changed.map(row => row.band())) { return }
+  if not save(changed.map(row => row.band())) { return false }
   @row_ids = Map.of(changed, row => (row.band().from, row.id))
   @edit_count += 1
+  true
 }
 
 // The new band pays what the last one does, so that nothing changes until it's edited.
@@ -69,7 +70,16 @@ pub view Rates() {
     data_table.column("deposit", "Deposit", sortable: false, width: 84, numeric: true),
   ]
   live table = data_table.table(@rows, row => row.id, @columns, is_paged: false, selectable: true)
-  live cursor = grid.cursor(@table, can_edit: (_, _) => true, on.edit: apply(value))
+  live cursor =
+    grid.cursor(@table, can_edit: (_, _) => true, on.edit: if not apply(value) { wipe_news() })
+
+  // The grid can't know of the refusal, and goes on to say how many cells it has changed.
+  action wipe_news() {
+    restart if running
+
+    await next_draw()
+    if @cursor.news != "" { @cursor.cancel() }
+  }
 
   fn remove_ticked() {
     ticked = @table.selected_rows().map(row => row.band().from)

@@ -25,7 +25,7 @@ test "bands are added and removed, and two can't start together" {
   tab = open_rates()
   tab.click("Add a band")
   edit_cell(tab, "10,000", "5000")
-  expect tab.is_visible("Two bands can't start at the same amount.")
+  expect tab.is_visible("That change wasn't kept. Two bands can't start at the same amount.")
   tab.click(css("#rates tbody input[aria-label*='5']"))
   tab.click("Remove ticked")
   expect cells(tab) == ["1", "20", "10", "10,000", "100", "60"]

@@ -1,4 +1,5 @@
 // The facts about the shop that hold on every kind of day.
+import ../name_field { NameField }
 import ../rules/book { minutes_between_departures }
 import ../rules/customer { Minute, max_shillings, minutes_a_day }
 import ../rules/replay { longest_trip, shortest_trip }
@@ -23,13 +24,11 @@ pub view ShopScreen() {
 view Agent() {
   <section class="panel">
     <h2>"The agent"</h2>
-    <label>
-      "Shop name"
-      <input
-        value={saved.book.shop}
-        on.change={if not value.is_blank() { saved.change(it => it.shop = value.trim()) }}
-      />
-    </label>
+    <NameField
+      label="Shop name"
+      name={saved.book.shop}
+      on.enter={saved.change(it => it.shop = copy value)}
+    />
     <WholeField
       label="Working capital, in KSh"
       number={saved.book.capital}

@@ -27,9 +27,7 @@ pub fn add_kind() {
   trial.choose_kind(saved.book.kinds[saved.book.kinds.size - 1].id)
 }
 
-pub fn rename_kind(name: Str) {
-  if not name.is_blank() { change_kind(kind => kind.name = name.trim()) }
-}
+pub fn rename_kind(name: Str) { change_kind(kind => kind.name = name) }
 
 pub fn remove_kind() {
   id = saved.kind.id
@@ -42,9 +40,7 @@ pub fn add_day(entries: [Entry]) {
   saved.choose_day(saved.kind.days[saved.kind.days.size - 1].id)
 }
 
-pub fn rename_day(name: Str) {
-  if not name.is_blank() { change_day(day => day.name = name.trim()) }
-}
+pub fn rename_day(name: Str) { change_day(day => day.name = name) }
 
 pub fn remove_day() {
   (kind_id, day_id) = (saved.kind.id, saved.day.id)
