@@ -1,7 +1,7 @@
 // Rules that hold for each of the page's grids: the customers, and the commission bands.
 import json
-import test_tabs { BrowserTab, css, open_blank_tab }
-import ./helpers { cell, open_book, small_shop, stored_book }
+import test_tabs { BrowserTab, css }
+import ./helpers { cell, open_book, open_phone, small_shop, stored_book }
 import ./rules/book { Book }
 import ./rules/example
 import ./rules/tariff { Band, Tariff }
@@ -168,14 +168,6 @@ test "a press that ends an edit acts on the cell that it was aimed at, wherever 
     expect stored_book(tab) == sheet.with_cells([(moved, 0, first), (aimed, 2, 7)])
     for _ in 0..2 { tab.click("Undo") }
   }
-}
-
-fn open_phone() -> BrowserTab {
-  tab = open_blank_tab()
-  tab.add_touch_screen()
-  tab.resize(390, 800)
-  tab.visit("/")
-  tab
 }
 
 // A phone shows its keys only while a field has the focus.

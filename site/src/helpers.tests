@@ -1,6 +1,6 @@
 // A shop that's small enough to work out by hand, for the page's tests.
 import json
-import test_tabs { BrowserTab, css, open_tab }
+import test_tabs { BrowserTab, css, open_blank_tab, open_tab }
 import ./rules/book { Book, Day, Kind, Terms }
 import ./rules/customer { Amount, Customer, Errand, Minute }
 import ./rules/tariff { Band, Tariff }
@@ -74,6 +74,14 @@ pub fn in_chromium(tab: BrowserTab, screen: Str) -> BrowserTab {
   tab.resize(1300, 800)
   _ = tab.bounding_box(css("main"))
   tab.click(screen)
+  tab
+}
+
+pub fn open_phone() -> BrowserTab {
+  tab = open_blank_tab()
+  tab.add_touch_screen()
+  tab.resize(390, 800)
+  tab.visit("/")
   tab
 }
 
