@@ -1,6 +1,7 @@
 // A finger that comes down on a slider may only be about to scroll.
+import json
 import test_tabs { BrowserTab, css }
-import ../helpers { open_phone }
+import ../helpers { open_phone, small_shop }
 
 with test_tabs
 
@@ -30,4 +31,77 @@ test "a swipe up the colored slider or the trip's bars only scrolls, and a tap o
   expect cash(tab) == "KSh 50,000"
   swipe(tab, slider, 0.5, -175.0, 0.0)
   expect cash(tab) == "KSh 0"
+}
+
+const sliders: List<Text> = ["Opening cash", "Time of day", "Time to leave", "Cash after the trip"]
+
+fn open_plan() -> BrowserTab {
+  tab = open_phone()
+  tab.store(:local, "book", json.encode(small_shop()))
+  tab.click("Make the trip")
+  expect tab.count(css("input[type=range]")) == sliders.size
+  tab
+}
+
+fn named(label: Str) -> Text { css("input[aria-label='{label}']") }
+
+test "no swipe that scrolls changes anything, whichever slider it starts on" {
+  set_time_limit(120s)
+  tab = open_plan()
+
+  // A refill of her own would be lost if the time to leave were so much as set again.
+  tab.type(named("Cash after the trip"), "33")
+  before = tab.screen()
+  for label in sliders {
+    for (across, right, down) in [(0.2, 0.0, -110.0), (0.7, 0.0, 110.0), (0.5, 50.0, -110.0)] {
+      swipe(tab, named(label), across, right, down)
+      expect tab.screen() == before
+    }
+  }
+}
+
+test "a replay plays on through a swipe that starts on its slider" {
+  tab = open_phone()
+  tab.click("Replay")
+  expect swipe(tab, named("Time of day"), 0.9, 0.0, -110.0) > 50.0
+  expect tab.is_visible("Pause") and tab.texts(css(".now"))[0] < "12:00"
+}
+
+fn click_at(tab: BrowserTab, slider: Str, across: F64) {
+  box = tab.bounding_box(slider)
+  tab.point_at(slider, box.width * across, box.height / 2.0)
+  tab.pointer_down()
+  tab.pointer_up()
+}
+
+test "a tap or a sideways slide takes any slider to where a click does" {
+  set_time_limit(120s)
+  tab = open_plan()
+  for slider in sliders.map(label => named(label)) {
+    tab.hover(slider)
+    width = tab.bounding_box(slider).width
+    click_at(tab, slider, 0.5)
+    clicked = tab.screen()
+    for slide in [0.0, 0.3, -0.3] {
+      click_at(tab, slider, 0.98)
+      expect tab.screen() != clicked
+      swipe(tab, slider, 0.5 - slide, slide * width, 0.0)
+      expect tab.screen() == clicked
+    }
+  }
+}
+
+test "the plan follows a finger while it slides, and a tap on the suggested trip switches it on" {
+  tab = open_phone()
+  slider = named("Opening cash")
+  tab.finger_down(slider, 200.0, 20.0)
+  tab.finger_move(slider, 0.0, 20.0)
+  expect cash(tab) == "KSh 0"
+  tab.finger_up()
+
+  bars = named("Time to leave")
+  (whole, suggested) = (tab.bounding_box(bars), tab.bounding_box(css(".bars .chosen")))
+  at = tab.value(bars)
+  swipe(tab, bars, (suggested.x + suggested.width / 2.0 - whole.x) / whole.width, 0.0, 0.0)
+  expect tab.is_checked("Make the trip") and tab.value(bars) == at
 }
