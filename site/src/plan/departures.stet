@@ -1,6 +1,7 @@
 // A slider for the time that she leaves, drawn as what each time would gain or lose.
 import ../state/trial
 import ../words { clock }
+import ./slider { Slider }
 
 pub view Departures() {
   live above = max(trial.gains.max() else 0, 0)
@@ -21,15 +22,13 @@ pub view Departures() {
           ></i>
         </span>
       }
-      <input
-        type="range"
-        aria-label="Time to leave"
-        aria-valuetext={@times[trial.departure]}
-        min="0"
-        max={trial.trips.size - 1}
-        value={trial.departure}
-        on.input={trial.leave_at(trial.trips[value].absence.leaves)}
-        on.click={if trial.trip is none { trial.switch_trip(true) }}
+      <Slider
+        label="Time to leave"
+        text={@times[trial.departure]}
+        most={trial.trips.size - 1}
+        at={trial.departure}
+        on.slide={trial.leave_at(trial.trips[value].absence.leaves)}
+        on.press={if trial.trip is none { trial.switch_trip(true) }}
       />
     </div>
     <div class="ends">

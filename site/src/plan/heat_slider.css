@@ -45,10 +45,10 @@
   box-shadow: 0 1px 4px #0005;
 }
 
-.scale:has(:focus-visible) .thumb::after { outline: 3px solid var(--ring); outline-offset: 2px; }
+.scale:has(:global(:focus-visible)) .thumb::after { outline: 3px solid var(--ring); outline-offset: 2px; }
 
 /* The browser's own slider lies unseen over the drawing, and gives it its keys and its touch. */
-input {
+.scale :global(input) {
   position: absolute;
   inset: 0 -0.85rem -0.35rem;
   width: calc(100% + 1.7rem);
@@ -61,8 +61,8 @@ input {
   cursor: ew-resize;
 }
 
-input::-webkit-slider-thumb { appearance: none; width: 1.7rem; height: var(--heat-height, 5.25rem); }
-input::-moz-range-thumb { width: 1.7rem; height: 100%; border: 0; }
+.scale :global(input)::-webkit-slider-thumb { appearance: none; width: 1.7rem; height: var(--heat-height, 5.25rem); }
+.scale :global(input)::-moz-range-thumb { width: 1.7rem; height: 100%; border: 0; }
 
 .ends { display: flex; justify-content: space-between; gap: 0.5rem; color: var(--muted-foreground); font-size: 0.75rem; white-space: nowrap; }
 .legend { display: flex; align-items: center; gap: 0.4rem; }

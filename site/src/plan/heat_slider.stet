@@ -2,6 +2,7 @@
 import ../rules/outlook { Outlook }
 import ../rules/peak { peak }
 import ../words { shillings }
+import ./slider { Slider }
 
 // `totals` has one total for each of the outlook's stops, and `on.slide` is given the cash.
 pub view HeatSlider(label: Str, outlook: Outlook, totals: [Int], stop: Int, on.slide: Int) {
@@ -23,14 +24,12 @@ pub view HeatSlider(label: Str, outlook: Outlook, totals: [Int], stop: Int, on.s
         <span class="best" style.left="{percent(peak(totals))}%">"Best"</span>
       }
       <span class="thumb" style.left="{percent(stop)}%"></span>
-      <input
-        type="range"
-        aria-label={label}
-        aria-valuetext="{shillings(@chosen.cash)} in cash and {shillings(@chosen.phone)} on the phone"
-        min="0"
-        max={@last}
-        value={stop}
-        on.input={on.slide(outlook.stops[value].cash)}
+      <Slider
+        label={label}
+        text="{shillings(@chosen.cash)} in cash and {shillings(@chosen.phone)} on the phone"
+        most={@last}
+        at={stop}
+        on.slide={on.slide(outlook.stops[value].cash)}
       />
     </div>
     <div class="ends">

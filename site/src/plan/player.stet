@@ -7,6 +7,7 @@ import ../rules/till { Till }
 import ../words { clock, story }
 import ./chart { Chart }
 import ./geometry { Hours }
+import ./slider { Slider }
 
 const minutes_a_second = 40.0
 
@@ -54,14 +55,13 @@ pub view Player(steps: [Step], plan: Plan, hours: Hours) {
       <Reading now={@now} till={till_at(steps, plan, @now)} earned={tally(@so_far).commission}/>
     </div>
     <Chart steps={steps} plan={plan} hours={hours} now={@now}/>
-    <input
-      type="range"
-      aria-label="Time of day"
-      aria-valuetext={clock(@now)}
-      min={hours.start}
-      max={hours.end}
-      value={@now}
-      on.input={
+    <Slider
+      label="Time of day"
+      text={clock(@now)}
+      least={hours.start}
+      most={hours.end}
+      at={@now}
+      on.slide={
         @is_playing = false
         move_to(F64(value))
       }

@@ -7,8 +7,9 @@ with test_tabs
 
 // The swipe starts `across` of the way along the slider. It returns how far the page scrolled.
 fn swipe(tab: BrowserTab, slider: Str, across: F64, right: F64, down: F64) -> ignorable F64 {
+  // The last slider is near the end of the page, so this leaves room to scroll on.
   tab.hover(slider)
-  tab.scroll_by(slider, 0.0, tab.bounding_box(slider).y - 400.0)
+  tab.scroll_by(slider, 0.0, tab.bounding_box(slider).y - 620.0)
   box = tab.bounding_box(slider)
   (x, y) = (box.width * across, box.height / 2.0)
   tab.finger_down(slider, x, y)
