@@ -1,7 +1,8 @@
 // A finger that comes down on a slider may only be about to scroll.
 import json
 import test_tabs { BrowserTab, css }
-import ../helpers { open_phone, small_shop }
+import ../helpers { open_book, open_phone, small_shop }
+import ../rules/book { Terms }
 
 with test_tabs
 
@@ -105,4 +106,19 @@ test "the plan follows a finger while it slides, and a tap on the suggested trip
   at = tab.value(bars)
   swipe(tab, bars, (suggested.x + suggested.width / 2.0 - whole.x) / whole.width, 0.0, 0.0)
   expect tab.is_checked("Make the trip") and tab.value(bars) == at
+}
+
+test "a press anywhere on a trip's bar chooses that bar, however many there are" {
+  set_time_limit(120s)
+  count = each(2, 9, 64)
+  var book = small_shop()
+  book.terms = Terms { ..book.terms, earliest: 360, latest: 360 + 15 * (count - 1) }
+  tab = open_book(book)
+  bars = named("Time to leave")
+  for at in [0, count - 1, 1, count / 2] {
+    for across in [0.2, 0.8] {
+      click_at(tab, bars, (F64(at) + across) / F64(count))
+      expect tab.value(bars) == "{at}"
+    }
+  }
 }
