@@ -13,8 +13,8 @@
 
 hr { position: absolute; inset-inline: 0; margin: 0; border: 0; border-top: 1px solid var(--input); }
 
-/* The browser's own slider lies unseen over the bars. */
+/* The browser's own slider lies unseen over the bars, and its stops match them if its thumb is as wide as one. */
 .bars :global(input) { position: absolute; inset: 0; width: 100%; height: 100%; margin: 0; padding: 0; appearance: none; opacity: 0; cursor: ew-resize; }
-.bars :global(input)::-webkit-slider-thumb { appearance: none; width: 0.6rem; height: 4.5rem; }
+.bars :global(input)::-webkit-slider-thumb { appearance: none; width: calc(100% / var(--count)); height: 4.5rem; }
 
 .ends { display: flex; justify-content: space-between; color: var(--muted-foreground); font-size: 0.75rem; }

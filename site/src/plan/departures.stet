@@ -11,7 +11,7 @@ pub view Departures() {
   fn percent(gain: Int) -> F64 { 100.0 * F64(gain) / F64(max(@above + @below, 1)) }
 
   <div class="departures">
-    <div class="bars" class.is-on={trial.trip is not none}>
+    <div class="bars" class.is-on={trial.trip is not none} style.--count={trial.trips.size}>
       <hr style.top="{percent(@above)}%"/>
       for at, gain in trial.gains key at {
         <span class.chosen={at == trial.departure} aria-hidden="true">
