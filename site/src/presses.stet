@@ -35,8 +35,9 @@ pub view SteadyControls() {
     if @waiting is not none { swallow(event) }
   }
 
-  fn leave_field() {
+  fn leave_field(event: MouseEvent) {
     control = @waiting.take() else return
+    if not control.contains(event.target?.as<Node>()) { return }
 
     // A grid has the focus in place of its ticks.
     next = control.closest("td")?.closest("[role=grid]")?.as<HTMLElement>() else control
@@ -47,7 +48,7 @@ pub view SteadyControls() {
     document.on_pointerdown(event => hold(event), capture: true)
     document.on_pointermove(event => let_go(event), capture: true)
     document.on_mousedown(event => stay_in_field(event), capture: true)
-    document.on_click(_ => leave_field(), capture: true)
+    document.on_click(event => leave_field(event), capture: true)
   }
 }
 

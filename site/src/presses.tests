@@ -61,3 +61,14 @@ test "a press that slides off its control does nothing" {
   tab.pointer_up()
   expect tab.is_disabled("Undo")
 }
+
+test "a press that slides off its control doesn't give it the focus" {
+  tab = open_example("Days")
+  tab.type("Arrives at", "12:00")
+  tab.type("Amount, in KSh", "500")
+  tab.hover("Add a crowd")
+  tab.pointer_down()
+  tab.point_at("Add a crowd", 10.0, -60.0)
+  tab.pointer_up()
+  expect tab.is_focused("Amount, in KSh") and not tab.is_visible("Add them")
+}
