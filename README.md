@@ -4,10 +4,6 @@ A mobile money agent needs banknotes for withdrawals and phone balance for depos
 
 It runs in the browser with no server, and keeps the shop in that browser's storage. It's written in Stet, whose pages are experimental. It has been tried only in Chromium.
 
-## An open question
-
-**What should she turn when the nearest round sum is more than she has?** Say that she has 7,700 on the phone, the target wants 7,600 of it in cash, and sums are rounded to 1,000. Turning 8,000 would leave her phone balance below nothing. For now she turns the next multiple down, 7,000, since that's still a round sum. If that would be nothing, she turns the exact sum. She could instead turn all that she has.
-
 ## Using it
 
 A first visit shows a made-up shop. Its commission rates are only illustrative. While a kind of day has any of the example's customers, Plan, Days, the card and the week say how many, on paper too. "Remove the made-up customers" on Days takes them out of every kind, and so does "enter your own days".
@@ -18,7 +14,7 @@ A first visit shows a made-up shop. Its commission rates are only illustrative. 
 - **Morning card.** Print a target for each kind of day, with the closing cash that she can open with. Outside that range she swaps to the target before opening, which loses no customer. The card's other figures are before any swap's fare.
 - **Week.** Line up at most 14 days, set the first morning's cash, and tick "Bank shut" on any. Each day starts from the last close and follows its kind's card. Choose a row to see who wasn't served, and move it by its arrows or its handle. The totals compare the card with always swapping and never swapping. It can be printed.
 
-Week's "Round swaps and trips to" takes 1 to 10,000 shillings. The sum that would bring her exactly to the target's split, or to its refill, is rounded to the nearest multiple of that, and a half goes to the larger sum. A sum that would round to nothing is turned as it is. The day goes on from what that leaves her, even if it costs a customer. The rules for when she goes, the fares, Plan and the card don't depend on it. Above 1, the week says that it's rounded, on paper too.
+Week's "Round swaps and trips to" takes 1 to 10,000 shillings. The sum that would bring her exactly to the target's split, or to its refill, is rounded to the nearest multiple of that, and a half goes to the larger sum. If that's more than she has, she turns the next multiple down. A sum that would round to nothing either way is turned as it is. The day goes on from what that leaves her, even if it costs a customer. The rules for when she goes, the fares, Plan and the card don't depend on it. Above 1, the week says that it's rounded, on paper too.
 
 In the grids of customers and bands, one tap or a double click opens a cell. Enter, or a tap somewhere else, keeps the change.
 

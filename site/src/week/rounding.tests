@@ -172,6 +172,17 @@ test "she never turns more than she has, on a swap or on a trip" {
   ]
 }
 
+// The target's sum is nearest to 10,000, and she has 9,900 on the phone.
+test "she turns the next multiple down, even if all that she has would have served the customer" {
+  only = day(1, "Only", [(540, :withdrawal, 9500)])
+  tab = open_repeated(only, 1, Terms { ..small_shop().terms, fare: 500 }, 100)
+  enter(tab, rounding, "1000")
+  expect row_figures(tab) == [
+    "1. Only | 9,100 cash | 900 phone | 9,100 cash | 900 phone | 0 | 50 | 1 | Swap: Turn 9,000 phone balance into cash",
+  ]
+  expect habits(tab) == ["−KSh 50", "−KSh 50", "KSh 0"]
+}
+
 const unrounded_shop = `
   {"stet_version":2,"shop":"Old","capital":10000,
   "tariff":{"bands":[{"from":1,"withdrawal":100,"deposit":60}]},
