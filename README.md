@@ -16,7 +16,15 @@ A first visit shows a made-up shop. Its commission rates are only illustrative. 
 
 Week's "Round swaps and trips to" takes 1 to 10,000 shillings. The sum that would bring her exactly to the target's split, or to its refill, is rounded to the nearest multiple of that, and a half goes to the larger sum. If that's more than she has, she turns the next multiple down. A sum that would round to nothing either way is turned as it is. The day goes on from what that leaves her, even if it costs a customer. The rules for when she goes, the fares, Plan and the card don't depend on it. Above 1, the week says that it's rounded, on paper too.
 
-In the grids of customers and bands, one tap or a double click opens a cell. Enter, or a tap somewhere else, keeps the change.
+In the grids of customers and bands, one tap or a double click opens a cell. Enter, or a press somewhere else, keeps the change, and Escape drops it. A press acts on the cell or control that it was aimed at, even if the change that it keeps moves that away.
+
+However a cell is left, if its text is refused, a message says that it wasn't kept, and what's allowed. It shows for 10 seconds, on whichever screen comes next. A blank name, and a start that another band has, are told of in the same way.
+
+Ctrl+Z is Undo, and Ctrl+Shift+Z or Ctrl+Y is Redo, with Cmd on a Mac. In a text field or an open cell, they change only that text. With a dialog open, they change nothing behind it.
+
+If one end of the trip's hours is set past the other, the other follows it. A time that the keys only pass through doesn't count.
+
+On a touch screen, a tap or a sideways slide moves a slider, and a swipe that scrolls changes nothing.
 
 ```sh
 stet run --watch    # Serves it at http://127.0.0.1:8080, and needs Node 22.15 or later.
@@ -98,8 +106,10 @@ The advice compares only the splits that the slider can rest on, its *stops*, an
 - Moving, ticking and removing the week's rows, and that a row keeps its day through renames, corrections and files.
 - That a shop from before there were weeks opens with an empty week, its trip's fare as the swap's, and half its capital, rounded down, on the first morning.
 - That older shops open with a rounding of 1, that a blank shop keeps the one that was set, and that Plan and the card show the same whatever it is.
-- That an edit in a grid changes just its own cell, and that the cursor stays with a row that moves. Taps are tested on a simulated touch screen, and not on a real phone.
-- Changes from a second tab. The browser has no lock on its storage, so if two tabs save in the same instant, one change may be lost, or go to the shop that the other has just opened. An edit of a band that's still open is dropped if another tab gives that band a new start.
+- That an edit in a grid changes just its own cell, that the cursor stays with a row that moves, and that a press reaches what it was aimed at.
+- The messages for what wasn't kept, the keys for Undo and Redo, and the keys in the lists of the trip's hours.
+- Taps, slides and swipes, on a simulated touch screen and not on a real phone. Cmd wasn't tried on a real Mac.
+- Changes from a second tab. The browser has no lock on its storage, so if two tabs save in the same instant, one change may be lost, or go to the shop that the other has just opened. An edit of a band that's still open is dropped, with a message, if another tab gives that band a new start.
 - The times and sums of a similar day.
 - That all of the example's customers are marked as made up, and stay so through reloads and files. In a shop that was saved before they were marked, all are her own.
 
@@ -124,10 +134,12 @@ The advice compares only the splits that the slider can rest on, its *stops*, an
 - In a logbook, an amount with commas needs quotes if it comes straight after a comma, since `09:15,deposit,500,101` may have a fourth column. A "KSh" or "KES" in front counts as part of the amount.
 - All of a browser's tabs share one shop. Opening another agent's file in one changes the rest, even behind an open dialog. So each form that adds customers names the shop, kind and day that they'll go to.
 - A logbook's text is kept after Escape, until it's added, Cancel is pressed or the page is reloaded.
+- Escape drops a cell's allowed text with no message, since that's what it's for. Enter and Tab leave a refused cell open, to be put right, and so does a tap in its own row.
+- In a list of the trip's hours, each key's time is saved at once, so the other end may move and then come back. Enter, a pick from the open list or leaving the list ends the run, which is one step for Undo.
 - The plan that's being tried, and Undo's history, last until the page is reloaded. A change in another tab also clears that history. A removed day, or the removed made-up customers, can be brought back only while it lasts.
 
 ## The code
 
-In site/src, rules/ has plain functions and their claims, and state/ has what's saved and what's being tried. plan/, days/, shop/, card/ and week/ are the five screens. grids.stet has what their two grids share, and whole_field.stet their field for a number. made_up.stet tells of the example's customers on four of them.
+In site/src, rules/ has plain functions and their claims, and state/ has what's saved and what's being tried. plan/, days/, shop/, card/ and week/ are the five screens. grids.stet has what their two grids share, and whole_field.stet and name_field.stet their fields for a number and a name. refusals.stet tells of what wasn't kept, presses.stet keeps a press on a control that moves, and undo_keys.stet hears Ctrl+Z. made_up.stet tells of the example's customers on four of them.
 
-The page uses Stet's look, tabs, dialogs, toasts, tooltips, icons, uploads, undo, sortable list, and data table with its grid. The week's rows are a sortable list and not a data table, since a table's rows can't be dragged. It leaves out the two-thumbed range slider for the trip's hours, where two lists of times are easier to set exactly. The charts are drawn by hand, as this toolchain has no part for them.
+The page uses Stet's look, tabs, dialogs, toasts, tooltips, shortcuts, icons, uploads, undo, sortable list, and data table with its grid. The week's rows are a sortable list and not a data table, since a table's rows can't be dragged. It leaves out the two-thumbed range slider for the trip's hours, where two lists of times are easier to set exactly. The charts are drawn by hand, as this toolchain has no part for them.
