@@ -136,6 +136,7 @@ The advice compares only the splits that the slider can rest on, its *stops*, an
 - A logbook's text is kept after Escape, until it's added, Cancel is pressed or the page is reloaded.
 - Escape drops a cell's allowed text with no message, since that's what it's for. Enter and Tab leave a refused cell open, to be put right, and so does a tap in its own row.
 - In a list of the trip's hours, each key's time is saved at once, so the other end may move and then come back. Enter, a pick from the open list or leaving the list ends the run, which is one step for Undo.
+- A finger that lands on a slider and lifts without moving is a tap, even if it was only meant to stop the page from coasting.
 - The plan that's being tried, and Undo's history, last until the page is reloaded. A change in another tab also clears that history. A removed day, or the removed made-up customers, can be brought back only while it lasts.
 
 ## The code
