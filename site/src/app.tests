@@ -1,21 +1,21 @@
-import test_tabs { BrowserTab, css, open_tab }
-import ./helpers { day, open_book, open_shop, small_shop }
+import test_tabs { BrowserTab, css }
+import ./helpers { day, open_book, open_example, open_small_shop, small_shop }
 import ./rules/customer { Amount, Errand, Minute }
 import ./rules/tariff { Band, Tariff }
 
 with test_tabs
 
 test "a first visit shows the example, and says that it's made up" {
-  tab = open_tab("/")
+  tab = open_example()
   expect tab.texts(css(".pills [role=tab]")) == ["Market day", "Payday", "School fee week"]
   expect tab.texts(css("#opening dd"))[..2] == ["KSh 50,000", "KSh 50,000"]
   tab.click("enter your own days")
   expect tab.is_visible("Add a crowd")
-  expect not open_shop().is_visible("enter your own days")
+  expect not open_small_shop().is_visible("enter your own days")
 }
 
 test "a saved shop that can't be read is reported" {
-  tab = open_tab("/")
+  tab = open_example()
   expect not tab.is_visible(css(".alert"))
   tab.store(:local, "book", `{"capital": -1}`)
   tab.reload()
@@ -33,7 +33,7 @@ fn press_over(tab: BrowserTab, slider: Str, bar: Str) {
 }
 
 test "a press on a bar chooses that bar, even if it's the trip that was already suggested" {
-  tab = open_shop()
+  tab = open_small_shop()
   tab.click("Payday")
   press_over(tab, css("#opening input"), "#opening .stops i:nth-child(91)")
   expect tab.texts(css("#opening dd"))[0] == "KSh 9,000"
@@ -45,7 +45,7 @@ test "a press on a bar chooses that bar, even if it's the trip that was already 
 
 // The replay's marks are too many to tab through, so the next test covers those.
 test "the keyboard can reach whatever has a tooltip" {
-  tab = open_shop()
+  tab = open_small_shop()
   for item in Screen.all {
     tab.click(item.label)
     expect tab.count(css("[data-tip]:not(.mark)"))
@@ -106,7 +106,7 @@ test "every count and sum in the thousands has its commas, on every screen" {
 }
 
 test "every screen fits a phone" {
-  tab = open_tab("/")
+  tab = open_example()
   tab.resize(360, 740)
   tab.click("Make the trip")
   for item in Screen.all {
@@ -116,8 +116,7 @@ test "every screen fits a phone" {
 }
 
 test "the printed card has the targets, and none of the controls" {
-  tab = open_shop()
-  tab.click("Morning card")
+  tab = open_small_shop(at: "Morning card")
   expect tab.is_visible("Print") and tab.is_visible("Plan")
   tab.set_printing(true)
   expect tab.is_visible("Morning targets")
@@ -126,5 +125,5 @@ test "the printed card has the targets, and none of the controls" {
 
 test "nothing that's pressed at random makes the page panic" {
   set_time_limit(120s)
-  open_shop().run_random_steps(80)
+  open_small_shop().run_random_steps(80)
 }

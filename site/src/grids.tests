@@ -1,7 +1,7 @@
 // Rules that hold for each of the page's grids: the customers, and the commission bands.
 import json
 import test_tabs { BrowserTab, css }
-import ./helpers { cell, open_book, open_phone, small_shop, stored_book }
+import ./helpers { cell, open_book, open_example_on, small_shop, stored_book }
 import ./rules/book { Book }
 import ./rules/example
 import ./rules/tariff { Band, Tariff }
@@ -20,11 +20,7 @@ fn shop() -> Book {
   Book { ..small_shop(), tariff: Tariff.of(bands) else panic("the bands differ") }
 }
 
-fn open_sheet(sheet: Sheet) -> BrowserTab {
-  tab = open_book(shop())
-  tab.click(sheet.screen)
-  tab
-}
+fn open_sheet(sheet: Sheet) -> BrowserTab { open_book(shop(), at: sheet.screen) }
 
 fn go_to(tab: BrowserTab, row: Int, column: Int) {
   tab.press_in(css("[role=grid]"), "ctrl+home")
@@ -177,8 +173,7 @@ fn tap_and_type(tab: BrowserTab, target: Str, text: Str) {
 }
 
 test "a phone can change a rate and an amount by single taps" {
-  tab = open_phone()
-  tab.tap("Shop")
+  tab = open_example_on(:usual_phone, at: "Shop")
   tap_and_type(tab, cell(1, 2), "9")
   tab.press("enter")
   tab.tap("Days")
@@ -196,7 +191,7 @@ test "a phone can change a rate and an amount by single taps" {
 test "taps alone change any cell and tick any row, as each grid's hint says" {
   set_time_limit(120s)
   sheet = each(Sheet.all)
-  tab = open_phone()
+  tab = open_example_on(:usual_phone)
   tab.store(:local, "book", json.encode(shop()))
   tab.tap(sheet.screen)
   for column in 0..3 {
@@ -221,8 +216,7 @@ test "taps alone change any cell and tick any row, as each grid's hint says" {
 }
 
 test "a tap that leaves a refused sum either goes back to it, or says that it wasn't kept" {
-  tab = open_phone()
-  tab.tap("Shop")
+  tab = open_example_on(:usual_phone, at: "Shop")
   tap_and_type(tab, cell(1, 2), "25,00")
   tab.tap(cell(1, 1))
   expect tab.value(css("td :focus")) == "25,00"

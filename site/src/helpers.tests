@@ -1,4 +1,5 @@
-// A shop that's small enough to work out by hand, for the page's tests.
+// What the page's tests share: a shop that's small enough to work out by hand, the ways to open the
+// page, and the steps and readings that several of them take.
 import json
 import test_tabs { BrowserTab, css, open_blank_tab, open_tab }
 import ./rules/book { Book, Day, Kind, Terms }
@@ -42,18 +43,44 @@ pub fn small_shop() -> Book {
   }
 }
 
-pub fn open_book(book: Book) -> BrowserTab {
-  tab = open_tab("/")
-  tab.store(:local, "book", json.encode(book))
-  tab.reload()
+// The page opens at Plan, so that takes no click.
+fn show_screen(tab: BrowserTab, screen: Str) -> BrowserTab {
+  if screen != "Plan" { tab.click(screen) }
   tab
 }
 
-pub fn open_shop() -> BrowserTab { open_book(small_shop()) }
+// Nothing is stored, so this is a first visit, unless another tab of the test has saved a shop.
+pub fn open_example(at: Str = "Plan") -> BrowserTab { show_screen(open_tab("/"), at) }
 
-pub fn open_days() -> BrowserTab {
-  tab = open_shop()
-  tab.click("Days")
+pub fn open_book(book: Book, at: Str = "Plan") -> BrowserTab {
+  tab = open_tab("/")
+  tab.store(:local, "book", json.encode(book))
+  tab.reload()
+  show_screen(tab, at)
+}
+
+pub fn open_small_shop(at: Str = "Plan") -> BrowserTab { open_book(small_shop(), at: at) }
+
+// In pixels.
+pub table Phone | width: Int | height: Int {
+  usual_phone   | 390        | 800
+  narrow_phone  | 360        | 740
+}
+
+pub fn open_example_on(phone: Phone, at: Str = "Plan") -> BrowserTab {
+  tab = open_blank_tab()
+  tab.add_touch_screen()
+  tab.resize(phone.width, phone.height)
+  tab.visit("/")
+  if at != "Plan" { tab.tap(at) }
+  tab
+}
+
+// Measuring the page moves the test to Chromium, where a press lands on whatever is under it by
+// then, and keys do what a browser makes them do.
+pub fn in_chromium(tab: BrowserTab) -> BrowserTab {
+  tab.resize(1300, 800)
+  _ = tab.bounding_box(css("main"))
   tab
 }
 
@@ -64,25 +91,6 @@ pub fn stored_book(tab: BrowserTab) -> Book? {
 pub fn enter(tab: BrowserTab, field: Str, text: Str) {
   tab.type(field, text)
   tab.press("enter")
-}
-
-pub fn open_example(screen: Str) -> BrowserTab { in_chromium(open_tab("/"), screen) }
-
-// Measuring the page moves the test to Chromium, where a press lands on whatever is under it by
-// then, and keys do what a browser makes them do.
-pub fn in_chromium(tab: BrowserTab, screen: Str) -> BrowserTab {
-  tab.resize(1300, 800)
-  _ = tab.bounding_box(css("main"))
-  tab.click(screen)
-  tab
-}
-
-pub fn open_phone() -> BrowserTab {
-  tab = open_blank_tab()
-  tab.add_touch_screen()
-  tab.resize(390, 800)
-  tab.visit("/")
-  tab
 }
 
 // Opens the cell of a grid that shows `was`, and leaves it open.
@@ -104,12 +112,6 @@ pub fn cell(row: Int, column: Int) -> Text {
 pub fn choose_file(tab: BrowserTab, text: Str) {
   tab.add_file("shop.json", "application/json", text.bytes)
   tab.type(css("input[type=file]"), "shop.json")
-}
-
-pub fn open_week() -> BrowserTab {
-  tab = open_tab("/")
-  tab.click("Week")
-  tab
 }
 
 // Each row of the week: its name, opening, close, commission, fares, unserved and notes.

@@ -2,7 +2,7 @@
 import json
 import random
 import test_tabs { BrowserTab, css, open_tab }
-import ./helpers { choose_file, enter, stored_book }
+import ./helpers { choose_file, enter, open_example, stored_book }
 import ./rules/book { Book }
 import ./rules/customer { Customer }
 import ./rules/example
@@ -37,8 +37,7 @@ fn expect_mixed_card(tab: BrowserTab) {
 
 test "a target that mixes her customers with the example's says so, after a reload and in a file" {
   set_time_limit(120s)
-  tab = open_tab("/")
-  tab.click("Days")
+  tab = open_example(at: "Days")
   tab.click("Add a blank day")
   paste_own(tab)
   expect_mixed_card(tab)
@@ -71,8 +70,7 @@ fn emptied_example() -> Book {
 
 test "removing the made-up customers leaves just her own, and one Undo brings them all back" {
   set_time_limit(120s)
-  tab = open_tab("/")
-  tab.click("Days")
+  tab = open_example(at: "Days")
   paste_own(tab)
   expect day_sizes(tab)[0] == "82 customers"
   tab.press_in(css("[role=grid]"), "ctrl+home")
@@ -98,7 +96,7 @@ test "removing the made-up customers leaves just her own, and one Undo brings th
 
 test "entering her own days removes the example's customers, and says so" {
   set_time_limit(120s)
-  tab = open_tab("/")
+  tab = open_example()
   tab.click("enter your own days")
   expect tab.is_visible(
     "Removed the made-up customers from every kind of day. Undo brings them back."
@@ -112,8 +110,7 @@ test "entering her own days removes the example's customers, and says so" {
 }
 
 test "a kind that's all her own has no notice, but can still remove the other kinds' made-up" {
-  tab = open_tab("/")
-  tab.click("Days")
+  tab = open_example(at: "Days")
   tab.click("Add a kind of day")
   paste_own(tab)
   expect not tab.is_visible(css(".made-up"))
@@ -123,8 +120,7 @@ test "a kind that's all her own has no notice, but can still remove the other ki
 }
 
 test "the removal keeps a customer that another tab has added, even before this one hears of it" {
-  tab = open_tab("/")
-  tab.click("Days")
+  tab = open_example(at: "Days")
   var theirs = example.shop()
   theirs.kinds[1].days[2].add([Customer { minute: 600, errand: :deposit, amount: 777 }])
   tab.store(:local, "book", json.encode(theirs), is_heard: false)
@@ -189,8 +185,7 @@ test "whatever is done to the example, each screen says how many made-up custome
   var rng = random.new(each(0..3)), changes = Change.all.list()
   var days = List.filled(4, Count { made_up: 76 })
   rng.shuffle(edit changes)
-  tab = open_tab("/")
-  tab.click("Days")
+  tab = open_example(at: "Days")
   for change in changes {
     make(tab, change, edit days)
     made_up = days.sum(day => day.made_up)
@@ -221,7 +216,7 @@ test "in a shop that was saved before customers were marked, they're all her own
     "kinds":[{"id":1,"name":"Market day","days":[{"id":1,"name":"Week 1","entries":[
       {"id":1,"customer":{"minute":424,"errand":"withdrawal","amount":400}}]}]}]}
     `
-  tab = open_tab("/")
+  tab = open_example()
   tab.store(:local, "book", saved)
   tab.reload()
   tab.click("Morning card")

@@ -382,8 +382,7 @@ fn expect_week(shop: Book) {
   cards = shop.kinds.map(kind => card_for(shop, kind))
   diaries = Way.all.map(way => live_through(shop, cards, way))
 
-  tab = open_book(shop)
-  tab.click("Week")
+  tab = open_book(shop, at: "Week")
   expect row_figures(tab) == diaries[0].rows
   expect habits(tab).map(it => it.replace(",", "")) == diaries.map(it => money(it.earned))
   expect tab.texts(css("#habits dd:not(.earned)")) == diaries.map(it => "{it.unserved} not served")

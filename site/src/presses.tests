@@ -1,13 +1,13 @@
 // A press leaves the field that was being typed in, and what was typed may then move the page.
 import test_tabs { BrowserTab, css }
-import ./helpers { habits, open_example, type_in_cell }
+import ./helpers { habits, in_chromium, open_example, type_in_cell }
 
 with test_tabs
 
 const first_morning = "Cash on the first morning, in KSh"
 
 test "a click ticks “Bank shut” straight after the first morning's cash is typed" {
-  tab = open_example("Week")
+  tab = in_chromium(open_example(at: "Week"))
   tab.type(first_morning, "90000")
   tab.click("Bank shut on 6. March")
   expect habits(tab) == ["KSh 6,203", "KSh 5,815", "KSh 5,604"]
@@ -40,7 +40,7 @@ test "a press on a control does the same whether or not Enter ended the entry be
   set_time_limit(120s)
   (press, is_finger) = (each(Press.all), each(false, true))
   outcomes = [true, false].map(is_entered => {
-    tab = open_example(press.screen)
+    tab = in_chromium(open_example(at: press.screen))
     press.type_entry(tab)
     if is_entered { tab.press("enter") }
     if is_finger { tab.tap(press.control) } else { tab.click(press.control) }
@@ -54,7 +54,7 @@ test "a press on a control does the same whether or not Enter ended the entry be
 }
 
 test "a press that slides off its control does nothing" {
-  tab = open_example("Week")
+  tab = in_chromium(open_example(at: "Week"))
   tab.hover("Remove 1. Monday")
   tab.pointer_down()
   tab.point_at("Remove 1. Monday", -300.0, 0.0)
@@ -63,7 +63,7 @@ test "a press that slides off its control does nothing" {
 }
 
 test "a press that slides off its control doesn't give it the focus" {
-  tab = open_example("Days")
+  tab = in_chromium(open_example(at: "Days"))
   tab.type("Arrives at", "12:00")
   tab.type("Amount, in KSh", "500")
   tab.hover("Add a crowd")

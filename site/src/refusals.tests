@@ -1,7 +1,7 @@
 // Whatever isn't kept is told of in a toast, which outlasts the screen and is always in the window.
 import json
 import test_tabs { BrowserTab, css, wait }
-import ./helpers { cell, open_example, open_shop, small_shop, stored_book }
+import ./helpers { cell, in_chromium, open_example, open_small_shop, small_shop, stored_book }
 
 with test_tabs
 
@@ -16,7 +16,7 @@ fn type_at(tab: BrowserTab, target: Str, text: Str, is_finger: Bool = false) {
 
 test "the card says that a rate of 12.50 wasn't kept" {
   is_finger = each(false, true)
-  tab = open_example("Shop")
+  tab = in_chromium(open_example(at: "Shop"))
   type_at(tab, cell(0, 2), "12.50", is_finger: is_finger)
   if is_finger { tab.tap("Morning card") } else { tab.click("Morning card") }
   expect tab.is_visible("Morning targets") and tab.is_disabled("Undo")
@@ -25,14 +25,14 @@ test "the card says that a rate of 12.50 wasn't kept" {
 }
 
 test "a rate of 12 is kept by a click on the card, with no message" {
-  tab = open_example("Shop")
+  tab = in_chromium(open_example(at: "Shop"))
   type_at(tab, cell(0, 2), "12")
   tab.click("Morning card")
   expect stored_book(tab)?.tariff.bands[0].withdrawal == 12 and messages(tab) == []
 }
 
 test "another screen or day says that an amount of 9000/= wasn't kept" {
-  tab = open_example("Days")
+  tab = in_chromium(open_example(at: "Days"))
   type_at(tab, cell(0, 3), "9000/=")
   tab.click(each("Plan", css("b", text: "Week 2"), "Add a similar day"))
   expect messages(tab)
@@ -40,12 +40,6 @@ test "another screen or day says that an amount of 9000/= wasn't kept" {
   tab.click("Days")
   tab.click(css("b", text: "Week 1"))
   expect tab.texts(cell(0, 3)) == ["KSh 1,400"]
-}
-
-fn open_screen(screen: Str) -> BrowserTab {
-  tab = open_shop()
-  tab.click(screen)
-  tab
 }
 
 type Exit = key(Text) | click(Text) | double_click(Text) | tap(Text)
@@ -58,7 +52,7 @@ test "however a refused cell is left, one message says that it wasn't kept, and 
     ("Shop", 1, "band's start", "whole shillings, from 1 to 10,000,000"),
     ("Shop", 3, "deposit rate", "whole shillings, up to 10,000,000"),
   )
-  tab = open_screen(screen)
+  tab = open_small_shop(at: screen)
   exits: List<Exit> = [
     :key("enter"),
     :key("tab"),
@@ -91,7 +85,7 @@ test "however a refused cell is left, one message says that it wasn't kept, and 
 }
 
 test "a refused cell that was left open is told of again when its screen goes" {
-  tab = open_screen("Days")
+  tab = open_small_shop(at: "Days")
   type_at(tab, cell(0, 3), "")
   tab.click(css("h1"))
   wait(11s)
@@ -102,7 +96,7 @@ test "a refused cell that was left open is told of again when its screen goes" {
 }
 
 test "there's no message after Escape drops an allowed text, or a refused one is put right" {
-  tab = open_screen("Shop")
+  tab = open_small_shop(at: "Shop")
   type_at(tab, cell(0, 2), "77")
   tab.press("escape")
   type_at(tab, cell(0, 3), "12.50")
@@ -121,14 +115,14 @@ test "an edit is said not to be kept if another tab takes away its row or its da
     _ = theirs.kinds[0].days[0].entries.remove(0)
   }
 
-  tab = open_screen("Days")
+  tab = open_small_shop(at: "Days")
   type_at(tab, cell(0, 3), "700")
   tab.store(:local, "book", json.encode(theirs))
   expect messages(tab) == ["The amount “700” wasn't kept."] and stored_book(tab) == theirs
 }
 
 test "a paste of bands that's refused isn't reported as made" {
-  tab = open_example("Shop")
+  tab = in_chromium(open_example(at: "Shop"))
   tab.click(cell(0, 1))
   tab.paste(css("[role=grid]"), "10\t1\t1\n102\t2\t2")
   expect tab.screen().contains("Changed 6 cells")
@@ -145,7 +139,7 @@ test "any other entry that's refused is said not to be kept, on the next screen 
     ("Days", "Kind of day", "", "Enter a name."),
     ("Days", "Name of this day", " ", "Enter a name."),
   )
-  tab = open_screen(screen)
+  tab = open_small_shop(at: screen)
   if field == cell(0, 1) { type_at(tab, field, text) } else { tab.type(field, text) }
   tab.click("Morning card")
   [message] = messages(tab) else panic("there should be one message")

@@ -1,6 +1,6 @@
 // Left to itself, a browser's Ctrl+Z takes back the last text that was typed, wherever that was.
 import test_tabs { BrowserTab, css, role }
-import ./helpers { cell, edit_cell, enter, in_chromium, open_example, open_shop, stored_book }
+import ./helpers { cell, edit_cell, enter, in_chromium, open_example, open_small_shop, stored_book }
 import ./rules/example
 
 with test_tabs
@@ -13,7 +13,7 @@ fn capital_and_rates(tab: BrowserTab) -> List<Int> {
 }
 
 test "Ctrl+Z takes back a rate, and never the capital that was typed before it" {
-  tab = open_example("Shop")
+  tab = in_chromium(open_example(at: "Shop"))
   enter(tab, capital, "80000")
   tab.double_click(cell(0, 2))
   enter(tab, css("td :focus"), "77")
@@ -30,7 +30,7 @@ test "Ctrl+Z takes back a rate, and never the capital that was typed before it" 
 }
 
 test "Ctrl+Z brings back a removed customer, and keeps the day's new name" {
-  tab = open_example("Days")
+  tab = in_chromium(open_example(at: "Days"))
   enter(tab, "Name of this day", "Busy")
   tab.click("Select 07:04")
   tab.click("Remove ticked")
@@ -47,7 +47,7 @@ const redo_keys: List<Text> = ["ctrl+shift+z", "ctrl+y", "meta+shift+z", "meta+y
 
 // There's a step to undo and one to redo, and the browser has typing of its own to take back.
 fn open_with_history() -> BrowserTab {
-  tab = in_chromium(open_shop(), "Days")
+  tab = in_chromium(open_small_shop(at: "Days"))
   enter(tab, "Kind of day", "Fair")
   enter(tab, "Name of this day", "Busy")
   for was in ["KSh 6,000", "KSh 2,000"] { edit_cell(tab, was, "700") }

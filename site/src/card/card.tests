@@ -1,5 +1,5 @@
-import test_tabs { css, open_tab }
-import ../helpers { day, enter, open_book, open_shop, small_shop }
+import test_tabs { css }
+import ../helpers { day, enter, open_book, open_example, open_small_shop, small_shop }
 import ../rules/customer { Errand }
 
 with test_tabs
@@ -8,8 +8,7 @@ with test_tabs
 // trip at 10:15, or 110 and 120 without one, from any opening of 9,000 to 10,000. A swap
 // gains only 20 from a market day's 7,000, but 30 from 6,100, which breaks the run.
 test "the card has a target for each kind of day" {
-  tab = open_shop()
-  tab.click("Morning card")
+  tab = open_small_shop(at: "Morning card")
   expect tab.texts(css(".paper header p")) == ["Test shop · Working capital KSh 10,000"]
   expect tab.texts(css(".paper h3, .paper section p")) == [
     "Market", "About KSh 100 a day", "Serves 5 of 6 customers over 2 days",
@@ -30,8 +29,7 @@ test "the card has a target for each kind of day" {
 test "a kind with no customers has no target" {
   var book = small_shop()
   for edit day in book.kinds[1].days { day.entries.clear() }
-  tab = open_book(book)
-  tab.click("Morning card")
+  tab = open_book(book, at: "Morning card")
   expect tab.is_visible("There's no target until some customers are entered.")
   expect tab.count(css(".paper dd")) == 2
 }
@@ -42,8 +40,7 @@ test "the fallback is the best split for staying open, and not the trip's" {
   var book = small_shop()
   book.kinds.truncate(1)
   book.kinds[0].days = [day(1, "Fees", [(540, :deposit, 8000), (690, :deposit, 7000)])]
-  tab = open_book(book)
-  tab.click("Morning card")
+  tab = open_book(book, at: "Morning card")
   expect tab.texts(css(".paper dd")) == ["1,000", "9,000"]
   expect tab.is_visible(
     "If you can't leave, open with 1,500 cash and 8,500 phone. That gives up KSh 30."
@@ -54,8 +51,7 @@ test "both of the card's counts have their commas" {
   var book = small_shop().blanked()
   errands = [Errand.deposit, :withdrawal]
   book.kinds[0].days = [day(1, "Busy", List.filled_by(1200, at => (540, errands[at % 2], 100)))]
-  tab = open_book(book)
-  tab.click("Morning card")
+  tab = open_book(book, at: "Morning card")
   expect tab.is_visible("Serves 1,200 of 1,200 customers over 1 day")
 }
 
@@ -65,8 +61,7 @@ fn keep(range: Str) -> Text {
 
 test "the swap's fare moves the range on the card and on Plan, and no other figure" {
   set_time_limit(120s)
-  tab = open_tab("/")
-  tab.click("Morning card")
+  tab = open_example(at: "Morning card")
   expect tab.texts(css(".paper .swap"))
     == ["54,000 to 100,000", "67,000 to 100,000", "0 to 67,000"].map(keep)
   expect tab.texts(css(".paper .cash dd")) == ["75,000", "93,000", "16,000"]

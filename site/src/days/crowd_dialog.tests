@@ -1,10 +1,10 @@
 import test_tabs { css }
-import ../helpers { open_days }
+import ../helpers { open_small_shop }
 
 with test_tabs
 
 test "a crowd is refused until it makes sense, and then shows in its hour" {
-  tab = open_days()
+  tab = open_small_shop(at: "Days")
   tab.click("Add a crowd")
   tab.type("How many", "")
   tab.click("Add them")

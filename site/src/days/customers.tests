@@ -1,6 +1,7 @@
 import test_tabs { BrowserTab, css, open_tab }
 import ../helpers {
-  cell, edit_cell, enter, open_days, open_example, small_shop, stored_book, type_in_cell,
+  cell, edit_cell, enter, in_chromium, open_example, open_small_shop, small_shop, stored_book,
+  type_in_cell,
 }
 import ../rules/example
 
@@ -11,7 +12,7 @@ fn cells(tab: BrowserTab) -> Text {
 }
 
 test "a customer is added once, in their place by the clock" {
-  tab = open_days()
+  tab = open_small_shop(at: "Days")
   tab.type("Arrives at", "9.30")
   tab.type("Wants a", "Deposit")
   enter(tab, "Amount, in KSh", "1,250")
@@ -24,7 +25,7 @@ test "a customer is added once, in their place by the clock" {
 }
 
 test "a corrected time changes who can be served" {
-  tab = open_days()
+  tab = open_small_shop(at: "Days")
   edit_cell(tab, "10:00", "8:15 am")
   edit_cell(tab, "11:00", "25:00")
   tab.press("escape")
@@ -35,7 +36,7 @@ test "a corrected time changes who can be served" {
 }
 
 test "only the ticked customers of the chosen day are removed" {
-  tab = open_days()
+  tab = open_small_shop(at: "Days")
   tab.click(css("#customers thead input"))
   tab.click(css("b", text: "Friday"))
   expect tab.is_disabled("Remove ticked")
@@ -47,7 +48,7 @@ test "only the ticked customers of the chosen day are removed" {
 
 // Other days, and the other kind's, have customers with the same ids.
 test "a correction changes one cell of one customer, and nothing else that's saved" {
-  tab = open_days()
+  tab = open_small_shop(at: "Days")
   var expected = small_shop()
   edit_cell(tab, "KSh 3,000", "3500")
   expected.kinds[0].days[0].entries[2].customer.amount = 3500
@@ -61,7 +62,7 @@ test "a correction changes one cell of one customer, and nothing else that's sav
 }
 
 test "two tabs that add customers in turn keep each other's" {
-  (first, second) = (open_days(), open_tab("/"))
+  (first, second) = (open_small_shop(at: "Days"), open_tab("/"))
   second.click("Days")
   for tab in [first, second] { tab.type("Arrives at", "12:00") }
   enter(first, "Amount, in KSh", "111")
@@ -73,7 +74,7 @@ test "two tabs that add customers in turn keep each other's" {
 }
 
 test "a cell that was left open doesn't undo another tab's correction" {
-  (first, second) = (open_days(), open_tab("/"))
+  (first, second) = (open_small_shop(at: "Days"), open_tab("/"))
   first.double_click(css("td", text: "KSh 3,000"))
   first.type(css("td input:focus"), "3500")
   second.click("Days")
@@ -84,14 +85,13 @@ test "a cell that was left open doesn't undo another tab's correction" {
 }
 
 test "a double click opens the cell that's under it, when the grid runs off the screen" {
-  tab = open_tab("/")
-  tab.click("Days")
+  tab = open_example(at: "Days")
   tab.double_click(css("td", text: "07:04"))
   expect tab.value(css("td input:focus")) == "07:04"
 }
 
 test "an amount can be typed with its comma, but not with one in the wrong place" {
-  tab = open_days()
+  tab = open_small_shop(at: "Days")
   edit_cell(tab, "KSh 2,000", "6,000")
   edit_cell(tab, "KSh 3,000", "25,00")
   tab.press("escape")
@@ -100,7 +100,7 @@ test "an amount can be typed with its comma, but not with one in the wrong place
 }
 
 test "amounts are sorted by their size, and not by their first digits" {
-  tab = open_days()
+  tab = open_small_shop(at: "Days")
   edit_cell(tab, "KSh 2,000", "10,000")
   edit_cell(tab, "KSh 3,000", "900")
   tab.click("Amount")
@@ -109,7 +109,7 @@ test "amounts are sorted by their size, and not by their first digits" {
 }
 
 test "a double click opens its customer's amount, though it ends an edit that moves them" {
-  tab = open_example("Days")
+  tab = in_chromium(open_example(at: "Days"))
   type_in_cell(tab, "07:04", "07:40")
   tab.double_click(cell(0, 3))
   tab.type(css("td input:focus"), "9000")

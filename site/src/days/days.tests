@@ -1,6 +1,6 @@
 import json
 import test_tabs { BrowserTab, css, role, wait }
-import ../helpers { edit_cell, enter, open_days, small_shop, stored_book }
+import ../helpers { edit_cell, enter, open_small_shop, small_shop, stored_book }
 import ../rules/book { Book }
 
 with test_tabs
@@ -8,7 +8,7 @@ with test_tabs
 fn days(tab: BrowserTab) -> List<Text> { tab.texts(css(".day-list :is(b, small)")) }
 
 test "a blank day is added and named, and doesn't lower the average" {
-  tab = open_days()
+  tab = open_small_shop(at: "Days")
   tab.click("Add a blank day")
   expect tab.is_disabled("Add a similar day")
   enter(tab, "Name of this day", "Saturday")
@@ -19,7 +19,7 @@ test "a blank day is added and named, and doesn't lower the average" {
 }
 
 test "a name that's left half typed goes to the day that it was typed for" {
-  tab = open_days()
+  tab = open_small_shop(at: "Days")
   tab.type("Name of this day", "Monday")
   tab.click(css("b", text: "Friday"))
   expect days(tab) == ["Monday", "3 customers", "Friday", "3 customers"]
@@ -27,7 +27,7 @@ test "a name that's left half typed goes to the day that it was typed for" {
 }
 
 test "a similar day has as many customers, and the last day can't be removed" {
-  tab = open_days()
+  tab = open_small_shop(at: "Days")
   tab.click("Add a similar day")
   expect days(tab)[4..] == ["Day 3", "3 customers"]
   tab.click("Remove this day")
@@ -38,7 +38,7 @@ test "a similar day has as many customers, and the last day can't be removed" {
 }
 
 test "a new kind of day asks for customers, and the last kind can't be removed" {
-  tab = open_days()
+  tab = open_small_shop(at: "Days")
   tab.click("Add a kind of day")
   enter(tab, "Kind of day", "Harvest")
   expect tab.texts(css(".pills [role=tab]")) == ["Market", "Payday", "Harvest"]
@@ -52,7 +52,7 @@ test "a new kind of day asks for customers, and the last kind can't be removed" 
 }
 
 test "the keyboard can find out each hour's sums" {
-  tab = open_days()
+  tab = open_small_shop(at: "Days")
   tab.press_in("Remove this day", "tab")
   wait(1s)
   expect tab.texts(role(:tooltip)) == ["From 09:00: KSh 6,000 to withdraw, KSh 0 to deposit"]
@@ -83,7 +83,7 @@ fn enter_arrival(tab: BrowserTab, way: Way, time: Str) {
 test "however a time is entered, a day that starts before dawn has a warning, and no other does" {
   set_time_limit(120s)
   way = each(Way.all)
-  tab = open_days()
+  tab = open_small_shop(at: "Days")
   for (time, warnings) in [("1:00", 1), ("5:59", 1), ("6:00", 0), ("1:00 pm", 0)] {
     enter_arrival(tab, way, time)
     expect tab.count(css(".day .alert")) == warnings
@@ -106,7 +106,7 @@ fn outside_changes() -> List<(Book, Size, Size)> {
 test "however customers are added, they go to the shop, kind and day that their form names" {
   set_time_limit(120s)
   (way, (book, kind_at, day_at)) = (each(Way.typed, Way.pasted, Way.crowd), each(outside_changes()))
-  tab = open_days()
+  tab = open_small_shop(at: "Days")
   tab.click("Payday")
   tab.click(css("b", text: "June"))
   if way is :pasted { tab.click("Paste a logbook") }

@@ -1,13 +1,13 @@
 import json
 import test_tabs { css, open_tab }
-import ../helpers { choose_file, open_days }
+import ../helpers { choose_file, open_example, open_small_shop }
 import ../rules/book { Book }
 import ../rules/example
 
 with test_tabs
 
 test "a pasted logbook joins the chosen day, once every line can be read" {
-  tab = open_days()
+  tab = open_small_shop(at: "Days")
   tab.click("Paste a logbook")
   expect tab.is_disabled("Add 0 customers")
   tab.type(css("#logbook"), "08:30 deposit 1,000\n12:00 loan 50\nnoon")
@@ -22,7 +22,7 @@ test "a pasted logbook joins the chosen day, once every line can be read" {
 }
 
 test "a paste that's canceled adds nobody" {
-  tab = open_days()
+  tab = open_small_shop(at: "Days")
   tab.click("Paste a logbook")
   tab.type(css("#logbook"), "08:30 deposit 1,000")
   tab.click("Cancel")
@@ -30,7 +30,7 @@ test "a paste that's canceled adds nobody" {
 }
 
 test "a logbook whose afternoon has no pm is warned about" {
-  tab = open_days()
+  tab = open_small_shop(at: "Days")
   tab.click("Paste a logbook")
   tab.type(css("#logbook"), "11:50 d 500\n12:40 w 300\n1:15 w 900\n2:30 d 100")
   tab.click("Add 4 customers")
@@ -42,7 +42,7 @@ test "a logbook whose afternoon has no pm is warned about" {
 const two_lines = "08:30 deposit 1,000\n12:00 deposit 50"
 
 test "a logbook is still there after Escape" {
-  tab = open_days()
+  tab = open_small_shop(at: "Days")
   tab.click("Paste a logbook")
   tab.type(css("#logbook"), two_lines)
   tab.press("escape")
@@ -63,7 +63,7 @@ table Exit     | keeps_text: Bool {
 test "a logbook's text lasts until it's added or canceled, or the page is reloaded" {
   set_time_limit(120s)
   exit = each(Exit.all)
-  tab = open_days()
+  tab = open_small_shop(at: "Days")
   tab.click("Paste a logbook")
   tab.type(css("#logbook"), two_lines)
   match exit {
@@ -87,8 +87,7 @@ test "a logbook's text lasts until it's added or canceled, or the page is reload
 }
 
 test "the logbook's dialog names another agent whose file is opened in a second tab" {
-  tab = open_tab("/")
-  tab.click("Days")
+  tab = open_example(at: "Days")
   tab.click("Paste a logbook")
   tab.type(css("#logbook"), two_lines)
   expect tab.texts(css("dialog .destination"))

@@ -1,10 +1,10 @@
 import test_tabs { css }
-import ../helpers { open_shop }
+import ../helpers { open_small_shop }
 
 with test_tabs
 
 test "trying the target moves the slider there" {
-  tab = open_shop()
+  tab = open_small_shop()
   expect tab.texts(css("#advice p")) == [
     "Open with 6,000 cash and 4,000 phone, and stay open all day.",
     "If you closed with exactly 6,000 in cash, open with that. Otherwise swap to the target first.",
@@ -17,7 +17,7 @@ test "trying the target moves the slider there" {
 }
 
 test "a target that has a trip makes that trip" {
-  tab = open_shop()
+  tab = open_small_shop()
   tab.click("Payday")
   expect tab.texts(css("#advice .plan"))
     == ["Open with 9,500 cash and 500 phone, and leave at 10:15 to refill."]
@@ -28,7 +28,7 @@ test "a target that has a trip makes that trip" {
 }
 
 test "trying the target also puts back a refill that was moved" {
-  tab = open_shop()
+  tab = open_small_shop()
   tab.click("Payday")
   tab.click("Try the target")
   tab.type("Cash after the trip", "10")

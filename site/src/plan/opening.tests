@@ -1,12 +1,12 @@
 import test_tabs { BrowserTab, css }
-import ../helpers { open_shop }
+import ../helpers { open_small_shop }
 
 with test_tabs
 
 fn figures(tab: BrowserTab) -> List<Text> { tab.texts(css("#opening dd")) }
 
 test "sliding divides the capital, and shows the commission of an average day" {
-  tab = open_shop()
+  tab = open_small_shop()
 
   // Tuesday earns 0 + 10 + 20, and Friday 10 + 20 + 60.
   expect figures(tab) == ["KSh 5,000", "KSh 5,000", "KSh 60"]
@@ -21,7 +21,7 @@ test "sliding divides the capital, and shows the commission of an average day" {
 }
 
 test "each stop is colored by its commission, and the best is marked" {
-  tab = open_shop()
+  tab = open_small_shop()
   expect tab.count(css("#opening .stops i")) == 101
 
   // The days earn 30 and 10 at worst, with 2,500 in cash, and 110 and 90 at best, with 6,000.

@@ -1,12 +1,12 @@
 import test_tabs { BrowserTab, css, wait }
-import ../helpers { open_shop }
+import ../helpers { open_small_shop }
 
 with test_tabs
 
 fn reading(tab: BrowserTab) -> List<Text> { tab.texts(css(".reading > *")) }
 
 test "the clock reads out the till, and shows only those who have come" {
-  tab = open_shop()
+  tab = open_small_shop()
   expect reading(tab) == ["12:00", "4,000 cash + 6,000 phone = 10,000", "30 earned"]
 
   tab.type("Time of day", "599")
@@ -19,7 +19,7 @@ test "the clock reads out the till, and shows only those who have come" {
 }
 
 test "a replay can be paused, and stops by itself at closing time" {
-  tab = open_shop()
+  tab = open_small_shop()
   tab.click("Replay")
   wait(2s)
   tab.click("Pause")
@@ -34,7 +34,7 @@ test "a replay can be paused, and stops by itself at closing time" {
 }
 
 test "choosing another day stops the replay, and shows that day whole" {
-  tab = open_shop()
+  tab = open_small_shop()
   tab.click("Replay")
   wait(1s)
   tab.click(css("[role=tab] b", text: "Friday"))
@@ -44,7 +44,7 @@ test "choosing another day stops the replay, and shows that day whole" {
 
 // May's first withdrawal takes all 9,000, its deposit is lost, and she brings back 9,000.
 test "the reading stands still during a trip, and has the refill once she's back" {
-  tab = open_shop()
+  tab = open_small_shop()
   tab.click("Payday")
   tab.type("Opening cash", "90")
   tab.type("Time to leave", "0")

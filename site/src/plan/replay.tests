@@ -1,12 +1,12 @@
 import test_tabs { BrowserTab, css }
-import ../helpers { open_shop }
+import ../helpers { open_small_shop }
 
 with test_tabs
 
 fn border(tab: BrowserTab) -> Text? { tab.attribute(css(".plot .border"), "d") }
 
 test "each day has its own commission and count, which follow the slider" {
-  tab = open_shop()
+  tab = open_small_shop()
   expect tab.texts(css(".summary > *"))
     == ["Tuesday", "KSh 30", "1 not served", "Friday", "KSh 90", "All served"]
   tab.type("Opening cash", "70")
@@ -15,7 +15,7 @@ test "each day has its own commission and count, which follow the slider" {
 }
 
 test "the chart's line follows the phone's share of the capital, from 09:00 to 12:00" {
-  tab = open_shop()
+  tab = open_small_shop()
   expect tab.texts(css(".ticks span")) == ["09:00", "10:00", "11:00", "12:00"]
   expect border(tab) == "M0 50H33.33V30H66.67V60H100"
   tab.click(css("[role=tab] b", text: "Friday"))
@@ -23,7 +23,7 @@ test "the chart's line follows the phone's share of the capital, from 09:00 to 1
 }
 
 test "a customer who is turned away is marked, with the reason" {
-  tab = open_shop()
+  tab = open_small_shop()
   expect tab.count(css(".mark.served")) == 2
   expect tab.attribute(css(".mark.turned_away.withdrawal"), "data-tip")
     == "At 09:00 a withdrawal of KSh 6,000 was turned away, with only KSh 5,000 in cash."
@@ -35,7 +35,7 @@ test "a customer who is turned away is marked, with the reason" {
 }
 
 test "each day's thumbnail is its own, and a served customer's dot is where they left the till" {
-  tab = open_shop()
+  tab = open_small_shop()
   expect tab.attribute(css("[role=tab]:last-child .border"), "d")
     == "M0 50H8.33V40H50V80H88.89V10H100"
   expect (tab.attribute(css(".mark.served.deposit"), "style") else "").starts_with(
@@ -45,7 +45,7 @@ test "each day's thumbnail is its own, and a served customer's dot is where they
 
 // The line can reach the plot's edge, and a served customer's dot sticks out by half its 5 pixels.
 test "the chart's labels are out of the line's reach, on a desk and on a phone" {
-  tab = open_shop()
+  tab = open_small_shop()
   tab.resize(each(1280, 360), 800)
   tab.click("Make the trip")
   plot = tab.bounding_box(css(".plot"))

@@ -1,7 +1,7 @@
 // A finger that comes down on a slider may only be about to scroll.
 import json
 import test_tabs { BrowserTab, css }
-import ../helpers { open_book, open_phone, small_shop }
+import ../helpers { open_book, open_example_on, small_shop }
 import ../rules/book { Terms }
 
 with test_tabs
@@ -22,7 +22,7 @@ fn swipe(tab: BrowserTab, slider: Str, across: F64, right: F64, down: F64) -> ig
 fn cash(tab: BrowserTab) -> Text { tab.texts(css("#opening dd"))[0] }
 
 test "a swipe up the colored slider or the trip's bars only scrolls, and a tap or a slide moves it" {
-  tab = open_phone()
+  tab = open_example_on(:usual_phone)
   tab.click("Try the target")
   slider = css("#opening input")
   expect swipe(tab, slider, 0.12, 0.0, -110.0) > 50.0 and cash(tab) == "KSh 75,000"
@@ -38,7 +38,7 @@ test "a swipe up the colored slider or the trip's bars only scrolls, and a tap o
 const sliders: List<Text> = ["Opening cash", "Time of day", "Time to leave", "Cash after the trip"]
 
 fn open_plan() -> BrowserTab {
-  tab = open_phone()
+  tab = open_example_on(:usual_phone)
   tab.store(:local, "book", json.encode(small_shop()))
   tab.click("Make the trip")
   expect tab.count(css("input[type=range]")) == sliders.size
@@ -63,7 +63,7 @@ test "no swipe that scrolls changes anything, whichever slider it starts on" {
 }
 
 test "a replay plays on through a swipe that starts on its slider" {
-  tab = open_phone()
+  tab = open_example_on(:usual_phone)
   tab.click("Replay")
   expect swipe(tab, named("Time of day"), 0.9, 0.0, -110.0) > 50.0
   expect tab.is_visible("Pause") and tab.texts(css(".now"))[0] < "12:00"
@@ -94,7 +94,7 @@ test "a tap or a sideways slide takes any slider to where a click does" {
 }
 
 test "the plan follows a finger while it slides, and a tap on the suggested trip switches it on" {
-  tab = open_phone()
+  tab = open_example_on(:usual_phone)
   slider = named("Opening cash")
   tab.finger_down(slider, 200.0, 20.0)
   tab.finger_move(slider, 0.0, 20.0)

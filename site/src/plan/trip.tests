@@ -1,5 +1,5 @@
 import test_tabs { BrowserTab, css }
-import ../helpers { day, open_book, open_shop, small_shop }
+import ../helpers { day, open_book, open_small_shop, small_shop }
 import ../rules/customer { Shillings }
 import ../rules/tariff { Band, Tariff }
 
@@ -7,7 +7,7 @@ with test_tabs
 
 // Staying open with 9,000 in cash, May earns 100 + 10 and June 100 + 20.
 fn open_payday() -> BrowserTab {
-  tab = open_shop()
+  tab = open_small_shop()
   tab.click("Payday")
   tab.type("Opening cash", "90")
   tab
@@ -80,7 +80,7 @@ test "the switch makes the best trip, and another kind of day starts without one
 // Staying open with 6,000 earns 200 over both days. Leaving at 10:00 loses Tuesday's deposit of 10,
 // but a refill of 4,000 serves everyone else, which wins back 20. The fares come to 60.
 test "a trip that loses money hangs below the line" {
-  tab = open_shop()
+  tab = open_small_shop()
   tab.type("Opening cash", "60")
   tab.click("Make the trip")
   expect tab.texts(css("#trip dd")) == ["+KSh 10", "−KSh 5", "−KSh 30", "−KSh 25"]

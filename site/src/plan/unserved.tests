@@ -1,10 +1,10 @@
 import test_tabs { css }
-import ../helpers { open_shop }
+import ../helpers { open_small_shop }
 
 with test_tabs
 
 test "the table lists who was turned away on the chosen day, and why" {
-  tab = open_shop()
+  tab = open_small_shop()
   tab.type("Opening cash", "25")
   tab.click(css("[role=tab] b", text: "Friday"))
   expect tab.texts(css("#unserved header > *"))

@@ -1,11 +1,10 @@
-import test_tabs { css, open_tab }
-import ../helpers { choose_file, enter, open_shop, small_shop }
+import test_tabs { css }
+import ../helpers { choose_file, enter, open_example, open_small_shop, small_shop }
 
 with test_tabs
 
 test "a file that's opened over the example takes its place" {
-  tab = open_tab("/")
-  tab.click("Shop")
+  tab = open_example(at: "Shop")
   choose_file(tab, json.encode(small_shop()))
   expect tab.value("Shop name") == "Test shop"
   tab.click("Save to a file")
@@ -13,16 +12,14 @@ test "a file that's opened over the example takes its place" {
 }
 
 test "a file that breaks a rule is refused" {
-  tab = open_shop()
-  tab.click("Shop")
+  tab = open_small_shop(at: "Shop")
   choose_file(tab, json.encode(small_shop()).replace(`"amount":6000`, `"amount":-6000`))
   expect tab.is_visible("That file isn't a shop that was saved from this page.")
   expect tab.is_disabled("Undo")
 }
 
 test "a blank shop is started only after a yes, and keeps the kinds of day" {
-  tab = open_shop()
-  tab.click("Shop")
+  tab = open_small_shop(at: "Shop")
   tab.click("Start a blank shop")
   tab.click("Cancel")
   expect tab.value("Shop name") == "Test shop"
@@ -33,7 +30,7 @@ test "a blank shop is started only after a yes, and keeps the kinds of day" {
 }
 
 test "another shop starts with none of the plan that was being tried" {
-  tab = open_tab("/")
+  tab = open_example()
   tab.type("Opening cash", "9")
   tab.click("Make the trip")
   tab.click("Shop")
@@ -53,8 +50,7 @@ const older_shop = `
   `
 
 test "a shop from before there were swaps keeps its target, and has the trip's fare and no week" {
-  tab = open_tab("/")
-  tab.click("Shop")
+  tab = open_example(at: "Shop")
   if each(true, false) {
     choose_file(tab, older_shop)
   } else {

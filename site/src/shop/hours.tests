@@ -16,7 +16,7 @@ const latest = "Latest time to leave"
 fn open_hours(from: Minute, until: Minute) -> BrowserTab {
   var book = small_shop()
   book.terms = Terms { ..book.terms, earliest: from, latest: until }
-  in_chromium(open_book(book), "Shop")
+  in_chromium(open_book(book, at: "Shop"))
 }
 
 fn type_time(tab: BrowserTab, time: Str) {
@@ -29,7 +29,7 @@ fn saved_hours(tab: BrowserTab) -> Text {
 }
 
 test "typing the latest time to leave keeps the earliest" {
-  tab = open_example("Shop")
+  tab = in_chromium(open_example(at: "Shop"))
   tab.press_in(earliest, "tab")
   type_time(tab, "09:30")
   tab.press("tab")
@@ -61,7 +61,7 @@ test "after the latest time is typed, the card doesn't send her out before the e
     kinds: [Kind { id: 1, name: "Market", days }],
   }
 
-  tab = in_chromium(open_book(book), "Shop")
+  tab = in_chromium(open_book(book, at: "Shop"))
   tab.focus(latest)
   type_time(tab, "09:30")
   tab.click("Morning card")

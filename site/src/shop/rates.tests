@@ -1,20 +1,14 @@
-import test_tabs { BrowserTab, css, open_tab }
-import ../helpers { cell, edit_cell, open_example, open_shop, type_in_cell }
+import test_tabs { BrowserTab, css }
+import ../helpers { cell, edit_cell, in_chromium, open_example, open_small_shop, type_in_cell }
 
 with test_tabs
-
-fn open_rates() -> BrowserTab {
-  tab = open_shop()
-  tab.click("Shop")
-  tab
-}
 
 fn cells(tab: BrowserTab) -> List<Text> {
   tab.texts(css("#rates tbody td")).filter(text => text != "")
 }
 
 test "a changed rate changes the commission" {
-  tab = open_rates()
+  tab = open_small_shop(at: "Shop")
   expect cells(tab) == ["1", "20", "10", "5,000", "100", "60"]
   edit_cell(tab, "60", "90")
   tab.click("Plan")
@@ -22,7 +16,7 @@ test "a changed rate changes the commission" {
 }
 
 test "bands are added and removed, and two can't start together" {
-  tab = open_rates()
+  tab = open_small_shop(at: "Shop")
   tab.click("Add a band")
   edit_cell(tab, "10,000", "5000")
   expect tab.is_visible("That change wasn't kept. Two bands can't start at the same amount.")
@@ -32,7 +26,7 @@ test "bands are added and removed, and two can't start together" {
 }
 
 test "a band that's added between two others gets the rate that's typed next" {
-  tab = open_rates()
+  tab = open_small_shop(at: "Shop")
   tab.click("Add a band")
   tab.double_click(css("td", text: "10,000"))
   tab.type(css("td input:focus"), "2000")
@@ -41,7 +35,7 @@ test "a band that's added between two others gets the rate that's typed next" {
 }
 
 test "a tick stays with a band that moves, and not with a new band at its old start" {
-  tab = open_rates()
+  tab = open_small_shop(at: "Shop")
   tab.click("Select 5000")
   edit_cell(tab, "5,000", "2500")
   tab.click("Add a band")
@@ -50,8 +44,7 @@ test "a tick stays with a band that moves, and not with a new band at its old st
 }
 
 test "a tariff can be pasted with its commas" {
-  tab = open_tab("/")
-  tab.click("Shop")
+  tab = open_example(at: "Shop")
   tab.click(css("td", text: "1,001"))
   tab.paste(css("[role=grid]"), "1,001\t22\t11\n1,601\t33\t12")
   expect cells(tab)[6..18]
@@ -59,7 +52,7 @@ test "a tariff can be pasted with its commas" {
 }
 
 test "a rate may be 0, but a band can't start there" {
-  tab = open_rates()
+  tab = open_small_shop(at: "Shop")
   edit_cell(tab, "60", "0")
   edit_cell(tab, "5,000", "0")
   expect tab.is_visible("From: Enter whole shillings, from 1 to 10,000,000.")
@@ -68,7 +61,7 @@ test "a rate may be 0, but a band can't start there" {
 }
 
 test "a double click opens its band's rate, though it ends an edit that moves the band" {
-  tab = open_example("Shop")
+  tab = in_chromium(open_example(at: "Shop"))
   type_in_cell(tab, "101", "2000")
   tab.double_click(cell(1, 2))
   tab.type(css("td input:focus"), "77")

@@ -1,13 +1,7 @@
 import test_tabs { BrowserTab, css, open_tab, wait }
-import ../helpers { enter, open_shop }
+import ../helpers { enter, open_small_shop }
 
 with test_tabs
-
-fn open_settings() -> BrowserTab {
-  tab = open_shop()
-  tab.click("Shop")
-  tab
-}
 
 fn figures(tab: BrowserTab) -> List<Text> {
   tab.click("Plan")
@@ -15,14 +9,14 @@ fn figures(tab: BrowserTab) -> List<Text> {
 }
 
 test "a new capital is divided to the shilling, and is still there after a reload" {
-  tab = open_settings()
+  tab = open_small_shop(at: "Shop")
   enter(tab, "Working capital, in KSh", "20,001")
   tab.reload()
   expect figures(tab) == ["KSh 10,000", "KSh 10,001", "KSh 110"]
 }
 
 test "a split and a trip that were being tried are fitted to a smaller capital" {
-  tab = open_shop()
+  tab = open_small_shop()
   tab.type("Opening cash", "90")
   tab.click("Make the trip")
   tab.type("Cash after the trip", "100")
@@ -33,7 +27,7 @@ test "a split and a trip that were being tried are fitted to a smaller capital" 
 }
 
 test "a trip that was being tried moves to the nearer end of the new hours" {
-  tab = open_shop()
+  tab = open_small_shop()
   tab.type("Time to leave", "1")
   tab.click("Shop")
   tab.type("Earliest time to leave", "10:30")
@@ -48,7 +42,7 @@ test "a trip that was being tried moves to the nearer end of the new hours" {
 }
 
 test "a capital that makes no sense isn't kept" {
-  tab = open_settings()
+  tab = open_small_shop(at: "Shop")
   for typed in ["", "0", "-5", "12.5", "lots", "10000001"] {
     enter(tab, "Working capital, in KSh", typed)
     expect tab.is_disabled("Undo")
@@ -79,7 +73,7 @@ test "a number that's refused says what's allowed, and both ends of that are tak
       ["0", "10000000"],
     ),
   )
-  tab = open_settings()
+  tab = open_small_shop(at: "Shop")
   for typed in [refused[0], refused[1], "", "lots", "12.5"] {
     enter(tab, field, typed)
     expect tab.is_visible("{field}: Enter whole {allowed}.") and tab.is_disabled("Undo")
@@ -95,7 +89,7 @@ test "a number that's refused says what's allowed, and both ends of that are tak
 }
 
 test "the trip's terms change the advice" {
-  tab = open_settings()
+  tab = open_small_shop(at: "Shop")
   enter(tab, "Minutes closed", "20")
   enter(tab, "Return fare, in KSh", "45")
 
@@ -109,7 +103,7 @@ test "the trip's terms change the advice" {
 }
 
 test "a change can be undone and redone" {
-  tab = open_settings()
+  tab = open_small_shop(at: "Shop")
   expect tab.is_disabled("Undo")
   enter(tab, "Shop name", " Duka la Amina ")
   enter(tab, "Shop name", "  ")
@@ -121,7 +115,7 @@ test "a change can be undone and redone" {
 }
 
 test "Undo doesn't erase what another tab has done since" {
-  first = open_settings()
+  first = open_small_shop(at: "Shop")
   enter(first, "Shop name", "Duka")
   second = open_tab("/")
   second.click("Shop")

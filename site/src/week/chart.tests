@@ -15,8 +15,7 @@ test "the chart joins each day to the last, and marks the swap and the trip" {
     Row { id: 2, kind_id: 2, day_id: 3 },
     Row { id: 3, kind_id: 2, day_id: 1 },
   ]
-  tab = open_book(book)
-  tab.click("Week")
+  tab = open_book(book, at: "Week")
   expect tab.texts(css(".strip .label")) == ["1. Tuesday", "2. Blank", "3. May"]
   expect [1, 2, 3].map(at => tab.attribute(css(".span:nth-child({at}) .border"), "d") else "")
     == ["M0 50H33.33V30H66.67V60H100", "M0 60H100", "M0 5H0V95H38.89V90H58.33V10H83.33V90H100"]

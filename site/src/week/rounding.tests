@@ -1,6 +1,6 @@
 import test_tabs { BrowserTab, css, open_tab }
 import ../helpers {
-  choose_file, day, enter, example_rows, habits, open_book, open_week, row_figures, small_shop,
+  choose_file, day, enter, example_rows, habits, open_book, open_example, row_figures, small_shop,
 }
 import ../rules/book { Day, Kind, Terms }
 import ../rules/customer { Shillings }
@@ -12,7 +12,7 @@ const rounding = "Round swaps and trips to"
 const first_morning = "Cash on the first morning, in KSh"
 
 test "a first visit says nothing of rounding, and a wrong sum is refused with what's allowed" {
-  tab = open_week()
+  tab = open_example(at: "Week")
   enter(tab, rounding, each("0", "10,001", "2.5", ""))
   expect tab.is_visible("{rounding}: Enter whole shillings, from 1 to 10,000.")
   expect tab.value(rounding) == "1" and tab.is_disabled("Undo")
@@ -21,7 +21,7 @@ test "a first visit says nothing of rounding, and a wrong sum is refused with wh
 }
 
 test "rounded to 500, the example's rows follow the sums that she turns, and it says so on paper" {
-  tab = open_week()
+  tab = open_example(at: "Week")
   enter(tab, rounding, "500")
   rows = row_figures(tab)
   expect [rows[1], rows[5], rows[6]] == [
@@ -43,7 +43,7 @@ fn plan_and_card(tab: BrowserTab) -> List<Text> {
 }
 
 test "Plan and the morning card don't depend on the rounding" {
-  tab = open_tab("/")
+  tab = open_example()
   tab.click("Payday")
   tab.click("Make the trip")
   before = plan_and_card(tab)
@@ -55,7 +55,7 @@ test "Plan and the morning card don't depend on the rounding" {
 
 test "a rounded week with a shut bank is the same in another tab, after a reload and from a file" {
   set_time_limit(120s)
-  (tab, second) = (open_week(), open_week())
+  (tab, second) = (open_example(at: "Week"), open_example(at: "Week"))
   enter(tab, rounding, "500")
   tab.click("Bank shut on 6. March")
   tab.reload()
@@ -75,7 +75,7 @@ test "a rounded week with a shut bank is the same in another tab, after a reload
 }
 
 test "a blank shop keeps the rounding, and the example has none" {
-  tab = open_week()
+  tab = open_example(at: "Week")
   enter(tab, rounding, "1,000")
   for target in ["Shop", "Start a blank shop", "Replace", "Week"] { tab.click(target) }
   expect tab.is_visible("Swaps and trips are rounded to KSh 1,000.") and row_figures(tab) == []
@@ -91,9 +91,7 @@ fn open_repeated(only: Day, times: Int, terms: Terms, first_cash: Shillings) -> 
   book.kinds = [Kind { id: 1, name: "Market", days: [only] }]
   book.set_first_cash(first_cash)
   for _ in 0..times { book.add_row(1, only.id) }
-  tab = open_book(book)
-  tab.click("Week")
-  tab
+  open_book(book, at: "Week")
 }
 
 // The target is 8,000, with no trip.

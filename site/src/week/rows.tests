@@ -1,8 +1,8 @@
 import json
-import test_tabs { BrowserTab, css, open_blank_tab, open_tab, wait }
+import test_tabs { BrowserTab, css, open_tab, wait }
 import ../helpers {
-  choose_file, day, enter, example_rows, habits, open_book, open_week, row_figures, small_shop,
-  stored_book,
+  choose_file, day, enter, example_rows, habits, open_book, open_example, open_example_on,
+  row_figures, small_shop, stored_book,
 }
 import ../rules/tariff { Band, Tariff }
 
@@ -16,7 +16,7 @@ fn add_day(tab: BrowserTab, label: Str) {
 }
 
 test "with the bank shut there's no swap, trip or fare, and the next day starts from there" {
-  tab = open_week()
+  tab = open_example(at: "Week")
   tab.click("Bank shut on 6. March")
   expect row_figures(tab)
     == example_rows[..5] + [
@@ -31,8 +31,7 @@ test "with the bank shut there's no swap, trip or fare, and the next day starts 
 
 test "a removed day takes its row, in a file too, and one Undo brings both back" {
   set_time_limit(120s)
-  tab = open_tab("/")
-  tab.click("Days")
+  tab = open_example(at: "Days")
   tab.click("School fee week")
   tab.click(css(".day-list b", text: "Tuesday"))
   tab.click("Remove this day")
@@ -53,8 +52,7 @@ test "a removed day takes its row, in a file too, and one Undo brings both back"
 }
 
 test "a renamed day keeps its row, and a removed kind takes its rows and its notice" {
-  tab = open_tab("/")
-  tab.click("Days")
+  tab = open_example(at: "Days")
   enter(tab, "Name of this day", "Gikomba")
   tab.click("School fee week")
   tab.click("Remove this kind of day")
@@ -65,7 +63,7 @@ test "a renamed day keeps its row, and a removed kind takes its rows and its not
 }
 
 test "seven more rows can be added to the example, and no more until one is removed" {
-  tab = open_week()
+  tab = open_example(at: "Week")
   for _ in 0..7 { add_day(tab, "Payday · May") }
   expect names(tab).size == 14 and tab.is_disabled("Add to the week")
   expect tab.is_visible("The week is full, at 14 days.")
@@ -118,7 +116,7 @@ test "a week that's built from nothing swaps just when the card says to" {
 }
 
 test "a row is moved by the keys, with its tick, and Undo puts it back" {
-  tab = open_week()
+  tab = open_example(at: "Week")
   tab.click("Bank shut on 2. Tuesday")
   tab.focus("Move 2. Tuesday")
   for key in ["space", "up", "space"] { tab.press(key) }
@@ -129,17 +127,8 @@ test "a row is moved by the keys, with its tick, and Undo puts it back" {
   expect names(tab)[..2] == ["1. Monday", "2. Tuesday"]
 }
 
-fn open_phone() -> BrowserTab {
-  tab = open_blank_tab()
-  tab.add_touch_screen()
-  tab.resize(360, 740)
-  tab.visit("/")
-  tab.tap("Week")
-  tab
-}
-
 test "on a phone, taps alone move, tick, remove and add rows" {
-  tab = open_phone()
+  tab = open_example_on(:narrow_phone, at: "Week")
   expect tab.is_disabled("Move 1. Monday up") and tab.is_disabled("Move 7. Week 1 down")
   for target in ["Move 1. Monday down", "Move 3. Wednesday up"] { tab.tap(target) }
   expect names(tab)[..4] == ["1. Tuesday", "2. Wednesday", "3. Monday", "4. Thursday"]
@@ -155,7 +144,7 @@ test "on a phone, taps alone move, tick, remove and add rows" {
 }
 
 test "a long name and a long list of those who weren't served fit a phone" {
-  tab = open_phone()
+  tab = open_example_on(:narrow_phone, at: "Week")
   tab.tap("Days")
   tab.tap("Payday")
   enter(tab, "Name of this day", "March".repeat(10))
@@ -167,7 +156,7 @@ test "a long name and a long list of those who weren't served fit a phone" {
 }
 
 test "on a phone, a finger drags a row by its handle" {
-  tab = open_phone()
+  tab = open_example_on(:narrow_phone, at: "Week")
   tab.focus("Move 2. Tuesday")
   tab.finger_down("Move 2. Tuesday", 10.0, 10.0)
   wait(1s)
@@ -177,7 +166,7 @@ test "on a phone, a finger drags a row by its handle" {
 }
 
 test "another tab's changes show at once" {
-  (first, second) = (open_week(), open_week())
+  (first, second) = (open_example(at: "Week"), open_example(at: "Week"))
   first.click("Remove 1. Monday")
   second.click("Bank shut on 5. March")
   expect first.is_checked("Bank shut on 5. March") and row_figures(first) == row_figures(second)
@@ -189,7 +178,7 @@ test "a change that crosses another tab's goes to the row that was meant, or to 
   theirs.remove_day(3, 2)
   for _ in 0..8 { theirs.add_row(2, 2) }
   theirs.set_capital(60_000)
-  tab = open_week()
+  tab = open_example(at: "Week")
   tab.store(:local, "book", json.encode(theirs), is_heard: false)
   match each(0..5) {
     0 => tab.click("Add to the week")

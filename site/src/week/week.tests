@@ -1,5 +1,5 @@
-import test_tabs { BrowserTab, css, open_tab }
-import ../helpers { enter, example_rows, habits, open_book, open_week, row_figures, small_shop }
+import test_tabs { BrowserTab, css }
+import ../helpers { enter, example_rows, habits, open_book, open_example, row_figures, small_shop }
 import ../rules/week { Row }
 
 with test_tabs
@@ -7,7 +7,7 @@ with test_tabs
 const first_morning = "Cash on the first morning, in KSh"
 
 test "the example's week has each day's figures, what to carry, and what each habit earns" {
-  tab = open_week()
+  tab = open_example(at: "Week")
   expect row_figures(tab) == example_rows
   expect tab.texts(css(".choose small"))
     == List.filled(5, Text("School fee week")) + ["Payday", "Market day"]
@@ -23,7 +23,7 @@ test "the example's week has each day's figures, what to carry, and what each ha
 }
 
 test "with the made-up customers gone, each day says so, costs nothing and passes the till on" {
-  tab = open_tab("/")
+  tab = open_example()
   tab.click("enter your own days")
   tab.click("Week")
   expect row_figures(tab).map(row => Text(row.cut('|').1 else "")) == List.filled(
@@ -36,7 +36,7 @@ test "with the made-up customers gone, each day says so, costs nothing and passe
 }
 
 test "the first morning can't have more than the capital, and falls with it" {
-  tab = open_week()
+  tab = open_example(at: "Week")
   enter(tab, first_morning, "100,001")
   expect tab.is_visible("{first_morning}: Enter whole shillings, from 0 to 100,000.")
   expect tab.value(first_morning) == "50000" and tab.is_disabled("Undo")
@@ -58,9 +58,7 @@ fn open_two_days() -> BrowserTab {
     Row { id: 1, kind_id: 1, day_id: 1, is_bank_shut: true },
     Row { id: 2, kind_id: 2, day_id: 1 },
   ]
-  tab = open_book(book)
-  tab.click("Week")
-  tab
+  open_book(book, at: "Week")
 }
 
 test "choosing a row lists who wasn't served on that day, and why" {
@@ -80,7 +78,7 @@ test "choosing a row lists who wasn't served on that day, and why" {
 }
 
 test "the printed week has its figures, chart, notices and shut banks, and none of the controls" {
-  tab = open_week()
+  tab = open_example(at: "Week")
   tab.click("Bank shut on 3. Wednesday")
   tab.click(css(".choose b", text: "1. Monday"))
   controls = [
