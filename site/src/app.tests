@@ -1,7 +1,6 @@
 import test_tabs { BrowserTab, css }
-import ./helpers { day, open_book, open_example, open_small_shop, small_shop }
+import ./helpers { day, flat_tariff, open_book, open_example, open_small_shop, small_shop }
 import ./rules/customer { Amount, Errand, Minute }
-import ./rules/tariff { Band, Tariff }
 
 with test_tabs
 
@@ -83,8 +82,7 @@ fn numbers_without_commas(tab: BrowserTab) -> List<Text> {
 test "every count and sum in the thousands has its commas, on every screen" {
   set_time_limit(120s)
   var book = small_shop()
-  book.tariff =
-    Tariff.of([Band { from: 1, withdrawal: 1000, deposit: 2000 }]) else panic("one band")
+  book.tariff = flat_tariff(1000, 2000)
   rows: List<(Minute, Errand, Amount)> = [
     (540, :deposit, 1000), (540, :withdrawal, 1000), (550, :deposit, 20_000),
     (550, :deposit, 30_000),

@@ -1,7 +1,7 @@
 // Rules that hold for each of the page's grids: the customers, and the commission bands.
 import json
 import test_tabs { BrowserTab, css }
-import ./helpers { cell, open_book, open_example_on, small_shop, stored_book }
+import ./helpers { cell, open_book, open_example_on, small_shop, stored_book, type_in_cell }
 import ./rules/book { Book }
 import ./rules/example
 import ./rules/tariff { Band, Tariff }
@@ -166,18 +166,12 @@ test "a press that ends an edit acts on the cell that it was aimed at, wherever 
   }
 }
 
-// A phone shows its keys only while a field has the focus.
-fn tap_and_type(tab: BrowserTab, target: Str, text: Str) {
-  tab.tap(target)
-  tab.type(css("td :focus"), text)
-}
-
 test "a phone can change a rate and an amount by single taps" {
   tab = open_example_on(:usual_phone, at: "Shop")
-  tap_and_type(tab, cell(1, 2), "9")
+  type_in_cell(tab, cell(1, 2), "9", is_finger: true)
   tab.press("enter")
   tab.tap("Days")
-  tap_and_type(tab, cell(0, 3), "700")
+  type_in_cell(tab, cell(0, 3), "700", is_finger: true)
   tab.press("enter")
 
   var expected = example.shop(), bands = copy expected.tariff.bands
@@ -201,7 +195,7 @@ test "taps alone change any cell and tick any row, as each grid's hint says" {
       sheet.text(column, 700)
     }
 
-    tap_and_type(tab, cell(2, column + 1), text)
+    type_in_cell(tab, cell(2, column + 1), text, is_finger: true)
   }
 
   tab.tap(css("tbody tr[aria-rowindex='2'] input"))
@@ -217,7 +211,7 @@ test "taps alone change any cell and tick any row, as each grid's hint says" {
 
 test "a tap that leaves a refused sum either goes back to it, or says that it wasn't kept" {
   tab = open_example_on(:usual_phone, at: "Shop")
-  tap_and_type(tab, cell(1, 2), "25,00")
+  type_in_cell(tab, cell(1, 2), "25,00", is_finger: true)
   tab.tap(cell(1, 1))
   expect tab.value(css("td :focus")) == "25,00"
   tab.tap(cell(0, 2))

@@ -3,7 +3,7 @@
 import json
 import test_tabs { BrowserTab, css, open_blank_tab, open_tab }
 import ./rules/book { Book, Day, Kind, Terms }
-import ./rules/customer { Amount, Customer, Errand, Minute }
+import ./rules/customer { Amount, Customer, Errand, Minute, Shillings }
 import ./rules/tariff { Band, Tariff }
 import ./rules/week { Week }
 
@@ -11,6 +11,11 @@ pub fn day(id: Int, name: Str, rows: [(Minute, Errand, Amount)]) -> Day {
   var made = Day { id, name }
   made.add(rows.map(((minute, errand, amount)) => Customer { minute, errand, amount }))
   made
+}
+
+// A tariff of one band, which pays the same for any amount.
+pub fn flat_tariff(withdrawal: Shillings, deposit: Shillings) -> Tariff {
+  Tariff.of([Band { from: 1, withdrawal, deposit }]) else panic("one band can't clash")
 }
 
 // The capital is 10,000, so the slider moves in hundreds. Below 5,000 a withdrawal earns 20 and a
@@ -93,26 +98,31 @@ pub fn enter(tab: BrowserTab, field: Str, text: Str) {
   tab.press("enter")
 }
 
-// Opens the cell of a grid that shows `was`, and leaves it open.
-pub fn type_in_cell(tab: BrowserTab, was: Str, now: Str) {
-  tab.double_click(css("td", text: was))
-  tab.type(css("td input:focus"), now)
-}
-
-pub fn edit_cell(tab: BrowserTab, was: Str, now: Str) {
-  type_in_cell(tab, was, now)
-  tab.press("enter")
-}
-
 // Rows count from 0, and column 0 has the ticks.
 pub fn cell(row: Int, column: Int) -> Text {
   css("tbody tr[aria-rowindex='{row + 2}'] td:nth-child({column + 1})")
+}
+
+pub fn cell_showing(text: Str) -> Text { css("td", text: text) }
+
+// Opens a grid's cell, types in it, and leaves it open. What's opened has to have the focus, since
+// a phone shows its keys only then.
+pub fn type_in_cell(tab: BrowserTab, target: Str, text: Str, is_finger: Bool = false) {
+  if is_finger { tab.tap(target) } else { tab.double_click(target) }
+  tab.type(css("td :focus"), text)
+}
+
+pub fn edit_cell(tab: BrowserTab, was: Str, now: Str) {
+  type_in_cell(tab, cell_showing(was), now)
+  tab.press("enter")
 }
 
 pub fn choose_file(tab: BrowserTab, text: Str) {
   tab.add_file("shop.json", "application/json", text.bytes)
   tab.type(css("input[type=file]"), "shop.json")
 }
+
+pub const first_morning = "Cash on the first morning, in KSh"
 
 // Each row of the week: its name, opening, close, commission, fares, unserved and notes.
 pub fn row_figures(tab: BrowserTab) -> List<Text> {

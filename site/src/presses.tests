@@ -1,10 +1,8 @@
 // A press leaves the field that was being typed in, and what was typed may then move the page.
 import test_tabs { BrowserTab, css }
-import ./helpers { habits, in_chromium, open_example, type_in_cell }
+import ./helpers { cell_showing, first_morning, habits, in_chromium, open_example, type_in_cell }
 
 with test_tabs
-
-const first_morning = "Cash on the first morning, in KSh"
 
 test "a click ticks “Bank shut” straight after the first morning's cash is typed" {
   tab = in_chromium(open_example(at: "Week"))
@@ -26,9 +24,9 @@ table Press     | screen: Str | control: Str {
 fn Press.type_entry(self, tab: BrowserTab) {
   match self {
     :shut_bank | :remove_row | :add_row => tab.type(first_morning, "0")
-    :tick_customer => type_in_cell(tab, "07:04", "07:40")
-    :paste_logbook => type_in_cell(tab, "07:04", "05:00")
-    :tick_band => type_in_cell(tab, "101", "2000")
+    :tick_customer => type_in_cell(tab, cell_showing("07:04"), "07:40")
+    :paste_logbook => type_in_cell(tab, cell_showing("07:04"), "05:00")
+    :tick_band => type_in_cell(tab, cell_showing("101"), "2000")
   }
 }
 

@@ -1,7 +1,9 @@
 // Whatever isn't kept is told of in a toast, which outlasts the screen and is always in the window.
 import json
 import test_tabs { BrowserTab, css, wait }
-import ./helpers { cell, in_chromium, open_example, open_small_shop, small_shop, stored_book }
+import ./helpers {
+  cell, in_chromium, open_example, open_small_shop, small_shop, stored_book, type_in_cell,
+}
 
 with test_tabs
 
@@ -9,15 +11,10 @@ fn messages(tab: BrowserTab) -> List<Text> {
   tab.texts(css(".toast")).map(text => text.cut_text(" OK").0)
 }
 
-fn type_at(tab: BrowserTab, target: Str, text: Str, is_finger: Bool = false) {
-  if is_finger { tab.tap(target) } else { tab.double_click(target) }
-  tab.type(css("td :focus"), text)
-}
-
 test "the card says that a rate of 12.50 wasn't kept" {
   is_finger = each(false, true)
   tab = in_chromium(open_example(at: "Shop"))
-  type_at(tab, cell(0, 2), "12.50", is_finger: is_finger)
+  type_in_cell(tab, cell(0, 2), "12.50", is_finger: is_finger)
   if is_finger { tab.tap("Morning card") } else { tab.click("Morning card") }
   expect tab.is_visible("Morning targets") and tab.is_disabled("Undo")
   expect messages(tab)
@@ -26,14 +23,14 @@ test "the card says that a rate of 12.50 wasn't kept" {
 
 test "a rate of 12 is kept by a click on the card, with no message" {
   tab = in_chromium(open_example(at: "Shop"))
-  type_at(tab, cell(0, 2), "12")
+  type_in_cell(tab, cell(0, 2), "12")
   tab.click("Morning card")
   expect stored_book(tab)?.tariff.bands[0].withdrawal == 12 and messages(tab) == []
 }
 
 test "another screen or day says that an amount of 9000/= wasn't kept" {
   tab = in_chromium(open_example(at: "Days"))
-  type_at(tab, cell(0, 3), "9000/=")
+  type_in_cell(tab, cell(0, 3), "9000/=")
   tab.click(each("Plan", css("b", text: "Week 2"), "Add a similar day"))
   expect messages(tab)
     == ["The amount “9000/=” wasn't kept. Enter whole shillings, from 1 to 10,000,000."]
@@ -67,7 +64,7 @@ test "however a refused cell is left, one message says that it wasn't kept, and 
     :tap("Week"),
   ]
   for at, exit in exits {
-    type_at(tab, cell(0, column), "{at}/=")
+    type_in_cell(tab, cell(0, column), "{at}/=")
     match exit {
       :key(key) => tab.press(key)
       :click(target) => tab.click(target)
@@ -86,7 +83,7 @@ test "however a refused cell is left, one message says that it wasn't kept, and 
 
 test "a refused cell that was left open is told of again when its screen goes" {
   tab = open_small_shop(at: "Days")
-  type_at(tab, cell(0, 3), "")
+  type_in_cell(tab, cell(0, 3), "")
   tab.click(css("h1"))
   wait(11s)
   expect messages(tab) == []
@@ -97,9 +94,9 @@ test "a refused cell that was left open is told of again when its screen goes" {
 
 test "there's no message after Escape drops an allowed text, or a refused one is put right" {
   tab = open_small_shop(at: "Shop")
-  type_at(tab, cell(0, 2), "77")
+  type_in_cell(tab, cell(0, 2), "77")
   tab.press("escape")
-  type_at(tab, cell(0, 3), "12.50")
+  type_in_cell(tab, cell(0, 3), "12.50")
   tab.press("enter")
   tab.type(css("td :focus"), "12")
   tab.click("Plan")
@@ -116,7 +113,7 @@ test "an edit is said not to be kept if another tab takes away its row or its da
   }
 
   tab = open_small_shop(at: "Days")
-  type_at(tab, cell(0, 3), "700")
+  type_in_cell(tab, cell(0, 3), "700")
   tab.store(:local, "book", json.encode(theirs))
   expect messages(tab) == ["The amount “700” wasn't kept."] and stored_book(tab) == theirs
 }
@@ -140,7 +137,7 @@ test "any other entry that's refused is said not to be kept, on the next screen 
     ("Days", "Name of this day", " ", "Enter a name."),
   )
   tab = open_small_shop(at: screen)
-  if field == cell(0, 1) { type_at(tab, field, text) } else { tab.type(field, text) }
+  if field == cell(0, 1) { type_in_cell(tab, field, text) } else { tab.type(field, text) }
   tab.click("Morning card")
   [message] = messages(tab) else panic("there should be one message")
   expect message.contains("wasn't kept") and message.ends_with(allowed)

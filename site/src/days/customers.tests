@@ -1,7 +1,7 @@
 import test_tabs { BrowserTab, css, open_tab }
 import ../helpers {
-  cell, edit_cell, enter, in_chromium, open_example, open_small_shop, small_shop, stored_book,
-  type_in_cell,
+  cell, cell_showing, edit_cell, enter, in_chromium, open_example, open_small_shop, small_shop,
+  stored_book, type_in_cell,
 }
 import ../rules/example
 
@@ -75,8 +75,7 @@ test "two tabs that add customers in turn keep each other's" {
 
 test "a cell that was left open doesn't undo another tab's correction" {
   (first, second) = (open_small_shop(at: "Days"), open_tab("/"))
-  first.double_click(css("td", text: "KSh 3,000"))
-  first.type(css("td input:focus"), "3500")
+  type_in_cell(first, cell_showing("KSh 3,000"), "3500")
   second.click("Days")
   edit_cell(second, "11:00", "11:40")
   first.press("enter")
@@ -86,7 +85,7 @@ test "a cell that was left open doesn't undo another tab's correction" {
 
 test "a double click opens the cell that's under it, when the grid runs off the screen" {
   tab = open_example(at: "Days")
-  tab.double_click(css("td", text: "07:04"))
+  tab.double_click(cell_showing("07:04"))
   expect tab.value(css("td input:focus")) == "07:04"
 }
 
@@ -110,9 +109,8 @@ test "amounts are sorted by their size, and not by their first digits" {
 
 test "a double click opens its customer's amount, though it ends an edit that moves them" {
   tab = in_chromium(open_example(at: "Days"))
-  type_in_cell(tab, "07:04", "07:40")
-  tab.double_click(cell(0, 3))
-  tab.type(css("td input:focus"), "9000")
+  type_in_cell(tab, cell_showing("07:04"), "07:40")
+  type_in_cell(tab, cell(0, 3), "9000")
   tab.press("enter")
 
   var expected = example.shop()

@@ -1,7 +1,6 @@
 import test_tabs { BrowserTab, css }
-import ../helpers { day, open_book, open_small_shop, small_shop }
+import ../helpers { day, flat_tariff, open_book, open_small_shop, small_shop }
 import ../rules/customer { Shillings }
-import ../rules/tariff { Band, Tariff }
 
 with test_tabs
 
@@ -106,8 +105,7 @@ test "a trip that only pays its fare breaks even" {
 fn open_close_call(commission: Shillings, fare: Shillings) -> BrowserTab {
   var book = small_shop()
   book.terms.fare = fare
-  book.tariff =
-    Tariff.of([Band { from: 1, withdrawal: commission, deposit: 0 }]) else panic("there's one band")
+  book.tariff = flat_tariff(commission, 0)
   book.kinds[0].days = [
     day(1, "Busy", [(690, :withdrawal, 9000)]),
     day(2, "Quiet", [(540, :deposit, 10)]),

@@ -2,10 +2,11 @@
 import json
 import random
 import test_tabs { BrowserTab }
-import ../helpers { day, in_chromium, open_book, open_example, small_shop, stored_book }
+import ../helpers {
+  day, flat_tariff, in_chromium, open_book, open_example, small_shop, stored_book,
+}
 import ../rules/book { Book, Kind, Terms }
 import ../rules/customer { Minute }
-import ../rules/tariff { Band, Tariff }
 import ../words { clock }
 
 with test_tabs
@@ -56,7 +57,7 @@ test "after the latest time is typed, the card doesn't send her out before the e
   days = [day(1, "Monday", [(420, :withdrawal, 8000), (600, :withdrawal, 7000)])]
   book = Book {
     ..small_shop(),
-    tariff: Tariff.of([Band { from: 1, withdrawal: 100, deposit: 0 }]) else panic("one band"),
+    tariff: flat_tariff(100, 0),
     terms: Terms { minutes: 45, fare: 30, earliest: 480, latest: 1020 },
     kinds: [Kind { id: 1, name: "Market", days }],
   }

@@ -1,5 +1,7 @@
 import test_tabs { BrowserTab, css }
-import ../helpers { cell, edit_cell, in_chromium, open_example, open_small_shop, type_in_cell }
+import ../helpers {
+  cell, cell_showing, edit_cell, in_chromium, open_example, open_small_shop, type_in_cell,
+}
 
 with test_tabs
 
@@ -28,8 +30,7 @@ test "bands are added and removed, and two can't start together" {
 test "a band that's added between two others gets the rate that's typed next" {
   tab = open_small_shop(at: "Shop")
   tab.click("Add a band")
-  tab.double_click(css("td", text: "10,000"))
-  tab.type(css("td input:focus"), "2000")
+  type_in_cell(tab, cell_showing("10,000"), "2000")
   for key in ["tab", "7", "enter"] { tab.press(key) }
   expect cells(tab) == ["1", "20", "10", "2,000", "7", "60", "5,000", "100", "60"]
 }
@@ -45,7 +46,7 @@ test "a tick stays with a band that moves, and not with a new band at its old st
 
 test "a tariff can be pasted with its commas" {
   tab = open_example(at: "Shop")
-  tab.click(css("td", text: "1,001"))
+  tab.click(cell_showing("1,001"))
   tab.paste(css("[role=grid]"), "1,001\t22\t11\n1,601\t33\t12")
   expect cells(tab)[6..18]
     == ["501", "10", "9", "1,001", "22", "11", "1,601", "33", "12", "2,501", "20", "12"]
@@ -62,9 +63,8 @@ test "a rate may be 0, but a band can't start there" {
 
 test "a double click opens its band's rate, though it ends an edit that moves the band" {
   tab = in_chromium(open_example(at: "Shop"))
-  type_in_cell(tab, "101", "2000")
-  tab.double_click(cell(1, 2))
-  tab.type(css("td input:focus"), "77")
+  type_in_cell(tab, cell_showing("101"), "2000")
+  type_in_cell(tab, cell(1, 2), "77")
   tab.press("enter")
   expect cells(tab)[3..15]
     == ["501", "10", "9", "1,001", "12", "10", "1,501", "15", "11", "2,000", "77", "8"]

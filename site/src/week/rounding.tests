@@ -1,15 +1,14 @@
 import test_tabs { BrowserTab, css, open_tab }
 import ../helpers {
-  choose_file, day, enter, example_rows, habits, open_book, open_example, row_figures, small_shop,
+  choose_file, day, enter, example_rows, first_morning, flat_tariff, habits, open_book,
+  open_example, row_figures, small_shop,
 }
 import ../rules/book { Day, Kind, Terms }
 import ../rules/customer { Shillings }
-import ../rules/tariff { Band, Tariff }
 
 with test_tabs
 
 const rounding = "Round swaps and trips to"
-const first_morning = "Cash on the first morning, in KSh"
 
 test "a first visit says nothing of rounding, and a wrong sum is refused with what's allowed" {
   tab = open_example(at: "Week")
@@ -86,7 +85,7 @@ test "a blank shop keeps the rounding, and the example has none" {
 // The capital is 10,000, a withdrawal earns 100 and a deposit 60, and a swap costs 50.
 fn open_repeated(only: Day, times: Int, terms: Terms, first_cash: Shillings) -> BrowserTab {
   var book = small_shop()
-  book.tariff = Tariff.of([Band { from: 1, withdrawal: 100, deposit: 60 }]) else panic("one band")
+  book.tariff = flat_tariff(100, 60)
   (book.terms, book.swap_fare) = (terms, 50)
   book.kinds = [Kind { id: 1, name: "Market", days: [only] }]
   book.set_first_cash(first_cash)

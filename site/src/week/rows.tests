@@ -1,10 +1,9 @@
 import json
 import test_tabs { BrowserTab, css, open_tab, wait }
 import ../helpers {
-  choose_file, day, enter, example_rows, habits, open_book, open_example, open_example_on,
-  row_figures, small_shop, stored_book,
+  choose_file, day, enter, example_rows, first_morning, flat_tariff, habits, open_book,
+  open_example, open_example_on, row_figures, small_shop, stored_book,
 }
-import ../rules/tariff { Band, Tariff }
 
 with test_tabs
 
@@ -80,7 +79,7 @@ test "seven more rows can be added to the example, and no more until one is remo
 
 test "a week that's built from nothing swaps just when the card says to" {
   var book = small_shop()
-  book.tariff = Tariff.of([Band { from: 1, withdrawal: 100, deposit: 60 }]) else panic("one band")
+  book.tariff = flat_tariff(100, 60)
   (book.terms.fare, book.swap_fare) = (500, 50)
   book.kinds.truncate(1)
   book.kinds[0].days = [day(1, "Only", [(540, :withdrawal, 6000), (720, :deposit, 1250)])]
@@ -90,14 +89,14 @@ test "a week that's built from nothing swaps just when the card says to" {
   expect tab.is_visible("The week has no days yet.") and habits(tab) == ["KSh 0", "KSh 0", "KSh 0"]
 
   for _ in 0..3 { tab.click("Add to the week") }
-  enter(tab, "Cash on the first morning, in KSh", "6000")
+  enter(tab, first_morning, "6000")
   expect row_figures(tab)[0]
     == "1. Only | 6,000 cash | 4,000 phone | 1,250 cash | 8,750 phone | 160 | 0 | 0"
   expect tab.texts(css(".notes span"))
     == ["Turn 6,750 phone balance into cash", "Turn 4,750 phone balance into cash"]
   expect habits(tab) == ["KSh 380", "KSh 330", "KSh 280"]
 
-  enter(tab, "Cash on the first morning, in KSh", "5999")
+  enter(tab, first_morning, "5999")
   expect tab.texts(css(".notes span"))[0] == "Turn 2,001 phone balance into cash"
   expect habits(tab)[0] == "KSh 330"
 
@@ -182,7 +181,7 @@ test "a change that crosses another tab's goes to the row that was meant, or to 
   tab.store(:local, "book", json.encode(theirs), is_heard: false)
   match each(0..5) {
     0 => tab.click("Add to the week")
-    1 => enter(tab, "Cash on the first morning, in KSh", "60001")
+    1 => enter(tab, first_morning, "60001")
     2 => tab.click("Remove 2. Tuesday")
     3 => {
       tab.click("Remove 3. Wednesday")

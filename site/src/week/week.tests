@@ -1,10 +1,10 @@
 import test_tabs { BrowserTab, css }
-import ../helpers { enter, example_rows, habits, open_book, open_example, row_figures, small_shop }
+import ../helpers {
+  enter, example_rows, first_morning, habits, open_book, open_example, row_figures, small_shop,
+}
 import ../rules/week { Row }
 
 with test_tabs
-
-const first_morning = "Cash on the first morning, in KSh"
 
 test "the example's week has each day's figures, what to carry, and what each habit earns" {
   tab = open_example(at: "Week")
