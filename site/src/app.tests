@@ -1,3 +1,4 @@
+// Rules that hold for the page as a whole, or for every screen.
 import test_tabs { BrowserTab, css }
 import ./helpers { day, flat_tariff, open_book, open_example, open_small_shop, small_shop }
 import ./rules/customer { Amount, Errand, Minute }
@@ -23,26 +24,7 @@ test "a saved shop that can't be read is reported" {
   )
 }
 
-// Presses the unseen slider at the place where one of its bars is drawn.
-fn press_over(tab: BrowserTab, slider: Str, bar: Str) {
-  (whole, part) = (tab.bounding_box(slider), tab.bounding_box(css(bar)))
-  tab.point_at(slider, part.x + part.width / 2.0 - whole.x, whole.height / 2.0)
-  tab.pointer_down()
-  tab.pointer_up()
-}
-
-test "a press on a bar chooses that bar, even if it's the trip that was already suggested" {
-  tab = open_small_shop()
-  tab.click("Payday")
-  press_over(tab, css("#opening input"), "#opening .stops i:nth-child(91)")
-  expect tab.texts(css("#opening dd"))[0] == "KSh 9,000"
-  for (bar, time) in [(2, "10:15"), (1, "10:00"), (4, "10:45"), (5, "11:00")] {
-    press_over(tab, "Time to leave", ".bars span:nth-of-type({bar})")
-    expect tab.has_text(css(".verdict"), "closing from {time}")
-  }
-}
-
-// The replay's marks are too many to tab through, so the next test covers those.
+// The replay's marks are too many to tab through, so plan/player.tests covers those.
 test "the keyboard can reach whatever has a tooltip" {
   tab = open_small_shop()
   for item in Screen.all {
@@ -50,26 +32,6 @@ test "the keyboard can reach whatever has a tooltip" {
     expect tab.count(css("[data-tip]:not(.mark)"))
       == tab.count(css("button[data-tip], [data-tip][tabindex='0']"))
   }
-}
-
-test "the replay's clock tells all that the marks' tooltips do, even of those who come together" {
-  var book = small_shop()
-  rows: List<(Minute, Errand, Amount)> = [
-    (540, :withdrawal, 6000), (540, :deposit, 200), (540, :withdrawal, 300), (541, :deposit, 400),
-  ]
-  book.kinds[0].days = [day(1, "Rush", rows)]
-  tab = open_book(book)
-  tips = [1, 2, 3, 4].map(at => {
-    tab.attribute(css(".plot > :nth-child({at} of .mark)"), "data-tip") else panic("it has a tip")
-  })
-
-  var told = List<Text>()
-  for minute in [540, 541] {
-    tab.type("Time of day", "{minute}")
-    told += tab.texts(css(".story"))
-  }
-
-  expect told == [tips[..3].join(" "), tips[3]]
 }
 
 fn numbers_without_commas(tab: BrowserTab) -> List<Text> {
@@ -111,14 +73,6 @@ test "every screen fits a phone" {
     tab.click(item.label)
     expect not tab.overflows_horizontally(css("html"))
   }
-}
-
-test "the printed card has the targets, and none of the controls" {
-  tab = open_small_shop(at: "Morning card")
-  expect tab.is_visible("Print") and tab.is_visible("Plan")
-  tab.set_printing(true)
-  expect tab.is_visible("Morning targets")
-  expect not tab.is_visible("Print") and not tab.is_visible("Plan")
 }
 
 test "nothing that's pressed at random makes the page panic" {

@@ -81,3 +81,11 @@ test "the swap's fare moves the range on the card and on Plan, and no other figu
     expect tab.texts(css(".paper .swap")) == lines and tab.texts(others) == figures
   }
 }
+
+test "the printed card has the targets, and none of the controls" {
+  tab = open_small_shop(at: "Morning card")
+  expect tab.is_visible("Print") and tab.is_visible("Plan")
+  tab.set_printing(true)
+  expect tab.is_visible("Morning targets")
+  expect not tab.is_visible("Print") and not tab.is_visible("Plan")
+}

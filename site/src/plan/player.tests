@@ -1,5 +1,6 @@
 import test_tabs { BrowserTab, css, wait }
-import ../helpers { open_small_shop }
+import ../helpers { day, open_book, open_small_shop, small_shop }
+import ../rules/customer { Amount, Errand, Minute }
 
 with test_tabs
 
@@ -55,4 +56,24 @@ test "the reading stands still during a trip, and has the refill once she's back
   expect reading(tab) == ["10:30", "9,000 cash + 1,000 phone = 10,000", "100 earned"]
   tab.type("Time of day", "690")
   expect reading(tab) == ["11:30", "1,000 cash + 9,000 phone = 10,000", "200 earned"]
+}
+
+test "the replay's clock tells all that the marks' tooltips do, even of those who come together" {
+  var book = small_shop()
+  rows: List<(Minute, Errand, Amount)> = [
+    (540, :withdrawal, 6000), (540, :deposit, 200), (540, :withdrawal, 300), (541, :deposit, 400),
+  ]
+  book.kinds[0].days = [day(1, "Rush", rows)]
+  tab = open_book(book)
+  tips = [1, 2, 3, 4].map(at => {
+    tab.attribute(css(".plot > :nth-child({at} of .mark)"), "data-tip") else panic("it has a tip")
+  })
+
+  var told = List<Text>()
+  for minute in [540, 541] {
+    tab.type("Time of day", "{minute}")
+    told += tab.texts(css(".story"))
+  }
+
+  expect told == [tips[..3].join(" "), tips[3]]
 }

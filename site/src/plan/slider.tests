@@ -1,7 +1,7 @@
-// A finger that comes down on a slider may only be about to scroll.
+// Clicks, taps and swipes on Plan's sliders. A finger on one may only be about to scroll.
 import json
 import test_tabs { BrowserTab, css }
-import ../helpers { open_book, open_example_on, small_shop }
+import ../helpers { open_book, open_example_on, open_small_shop, small_shop }
 import ../rules/book { Terms }
 
 with test_tabs
@@ -17,6 +17,19 @@ fn swipe(tab: BrowserTab, slider: Str, across: F64, right: F64, down: F64) -> ig
   tab.finger_move(slider, x + right, y + down)
   tab.finger_up()
   box.y - tab.bounding_box(slider).y
+}
+
+fn click_at(tab: BrowserTab, slider: Str, across: F64) {
+  box = tab.bounding_box(slider)
+  tab.point_at(slider, box.width * across, box.height / 2.0)
+  tab.pointer_down()
+  tab.pointer_up()
+}
+
+// How far along an unseen slider the middle of one of its bars is drawn.
+fn middle_of(tab: BrowserTab, slider: Str, bar: Str) -> F64 {
+  (whole, part) = (tab.bounding_box(slider), tab.bounding_box(css(bar)))
+  (part.x + part.width / 2.0 - whole.x) / whole.width
 }
 
 fn cash(tab: BrowserTab) -> Text { tab.texts(css("#opening dd"))[0] }
@@ -37,7 +50,7 @@ test "a swipe up the colored slider or the trip's bars only scrolls, and a tap o
 
 const sliders: List<Text> = ["Opening cash", "Time of day", "Time to leave", "Cash after the trip"]
 
-fn open_plan() -> BrowserTab {
+fn open_all_sliders() -> BrowserTab {
   tab = open_example_on(:usual_phone)
   tab.store(:local, "book", json.encode(small_shop()))
   tab.click("Make the trip")
@@ -49,7 +62,7 @@ fn named(label: Str) -> Text { css("input[aria-label='{label}']") }
 
 test "no swipe that scrolls changes anything, whichever slider it starts on" {
   set_time_limit(120s)
-  tab = open_plan()
+  tab = open_all_sliders()
 
   // A refill of her own would be lost if the time to leave were so much as set again.
   tab.type(named("Cash after the trip"), "33")
@@ -69,16 +82,9 @@ test "a replay plays on through a swipe that starts on its slider" {
   expect tab.is_visible("Pause") and tab.texts(css(".now"))[0] < "12:00"
 }
 
-fn click_at(tab: BrowserTab, slider: Str, across: F64) {
-  box = tab.bounding_box(slider)
-  tab.point_at(slider, box.width * across, box.height / 2.0)
-  tab.pointer_down()
-  tab.pointer_up()
-}
-
 test "a tap or a sideways slide takes any slider to where a click does" {
   set_time_limit(120s)
-  tab = open_plan()
+  tab = open_all_sliders()
   for slider in sliders.map(label => named(label)) {
     tab.hover(slider)
     width = tab.bounding_box(slider).width
@@ -102,10 +108,21 @@ test "the plan follows a finger while it slides, and a tap on the suggested trip
   tab.finger_up()
 
   bars = named("Time to leave")
-  (whole, suggested) = (tab.bounding_box(bars), tab.bounding_box(css(".bars .chosen")))
   at = tab.value(bars)
-  swipe(tab, bars, (suggested.x + suggested.width / 2.0 - whole.x) / whole.width, 0.0, 0.0)
+  swipe(tab, bars, middle_of(tab, bars, ".bars .chosen"), 0.0, 0.0)
   expect tab.is_checked("Make the trip") and tab.value(bars) == at
+}
+
+test "a press on a bar chooses that bar, even if it's the trip that was already suggested" {
+  tab = open_small_shop()
+  tab.click("Payday")
+  (opening, bars) = (css("#opening input"), "Time to leave")
+  click_at(tab, opening, middle_of(tab, opening, "#opening .stops i:nth-child(91)"))
+  expect cash(tab) == "KSh 9,000"
+  for (bar, time) in [(2, "10:15"), (1, "10:00"), (4, "10:45"), (5, "11:00")] {
+    click_at(tab, bars, middle_of(tab, bars, ".bars span:nth-of-type({bar})"))
+    expect tab.has_text(css(".verdict"), "closing from {time}")
+  }
 }
 
 test "a press anywhere on a trip's bar chooses that bar, however many there are" {
