@@ -1,5 +1,8 @@
 import test_tabs { css }
-import ../helpers { choose_file, enter, open_example, open_small_shop, small_shop }
+import ../helpers {
+  choose_file, enter, first_morning, habits, in_chromium, open_example, open_small_shop, small_shop,
+  stored_book,
+}
 
 with test_tabs
 
@@ -71,4 +74,52 @@ test "a shop from before there were swaps keeps its target, and has the trip's f
   tab.reload()
   tab.click("Shop")
   expect tab.value("Fare for a morning swap") == "30" and tab.value("Return fare, in KSh") == "70"
+}
+
+test "a file has its version, the swap's fare, and the rounding under the name of bundle" {
+  tab = in_chromium(open_example(at: "Week"))
+  enter(tab, "Round swaps and trips to", "10000")
+  expect habits(tab) == ["KSh 6,764", "KSh 6,597", "KSh 6,231"]
+  tab.click("Shop")
+  tab.click("Save to a file")
+  for member in [`"stet_version":2,`, `"swap_fare":100,`, `"bundle":10000,`] {
+    expect tab.downloads()[0].text().contains(member)
+  }
+}
+
+// This has every part that a shop can have.
+const whole_shop = `
+  {"stet_version":2,"shop":"Duka","capital":10000,
+  "tariff":{"bands":[{"from":1,"withdrawal":100,"deposit":60}]},
+  "terms":{"minutes":30,"fare":500,"earliest":600,"latest":660},"swap_fare":50,"bundle":500,
+  "kinds":[{"id":1,"name":"Market","days":[{"id":1,"name":"Only","entries":[
+  {"id":1,"customer":{"minute":540,"errand":"withdrawal","amount":6000},"is_made_up":true},
+  {"id":2,"customer":{"minute":720,"errand":"deposit","amount":1250}}]}]}],
+  "week":{"first_cash":6000,"rows":[{"id":1,"kind_id":1,"day_id":1,"is_bank_shut":true}]}}
+  `
+
+test "a shop is stored and saved in just the form that it was opened in" {
+  tab = open_example(at: "Shop")
+  choose_file(tab, whole_shop)
+  tab.click("Save to a file")
+  written = whole_shop.replace("\n", "")
+  expect tab.downloads()[0].text() == written and tab.stored(:local, "book") == written
+}
+
+type Change = nothing | rounding | first_cash
+
+test "any change to the example is worth a question, but Plan takes no notice of the rounding" {
+  change = each(Change.all)
+  tab = in_chromium(open_example(at: "Week"))
+  if change is :rounding { enter(tab, "Round swaps and trips to", "10000") }
+  if change is :first_cash { enter(tab, first_morning, "90000") }
+  tab.click("Plan")
+  expect tab.screen().contains("It's a made-up shop") == (change is not :first_cash)
+
+  is_untouched = change is :nothing
+  tab.click("Shop")
+  expect tab.is_disabled("Load the example") == is_untouched
+  tab.click("Start a blank shop")
+  expect tab.is_visible("Start a blank shop?") == not is_untouched
+  expect (stored_book(tab)?.shop == "New shop") == is_untouched
 }

@@ -40,6 +40,23 @@ test "typing the latest time to leave keeps the earliest" {
   expect (tab.value(earliest), tab.value(latest)) == ("480", "570")
 }
 
+test "a time that's still being typed is saved, and is one step for the keys of Undo and Redo" {
+  tab = in_chromium(open_example(at: "Shop"))
+  tab.focus(latest)
+  type_time(tab, "09:30")
+  if each(false, true) {
+    tab.reload()
+    tab.click("Shop")
+  } else {
+    tab.press("ctrl+z")
+    expect saved_hours(tab) == "08:00 to 17:00" and tab.is_disabled("Undo")
+    tab.press("ctrl+y")
+  }
+
+  expect saved_hours(tab) == "08:00 to 09:30"
+  expect (tab.value(earliest), tab.value(latest)) == ("480", "570")
+}
+
 test "the other end follows only the time that the keys end on" {
   (from, until, list, keys, hours) = each(
     (780, 1185, latest, "1 6 : 0 0", "13:00 to 16:00"),

@@ -1,6 +1,7 @@
 import test_tabs { BrowserTab, css }
 import ../helpers {
-  cell, cell_showing, edit_cell, in_chromium, open_example, open_small_shop, type_in_cell,
+  cell, cell_showing, edit_cell, enter, in_chromium, open_example, open_small_shop, stored_book,
+  type_in_cell,
 }
 
 with test_tabs
@@ -68,4 +69,35 @@ test "a double click opens its band's rate, though it ends an edit that moves th
   tab.press("enter")
   expect cells(tab)[3..15]
     == ["501", "10", "9", "1,001", "12", "10", "1,501", "15", "11", "2,000", "77", "8"]
+}
+
+test "a rate that's still being typed goes into the file that a click saves" {
+  tab = in_chromium(open_example(at: "Shop"))
+  type_in_cell(tab, cell(0, 2), "77")
+  tab.click("Save to a file")
+  expect tab.downloads()[0].text().contains(`"bands":[{"from":50,"withdrawal":77,"deposit":4},`)
+}
+
+test "a rate that's still being typed is what a click on Undo takes back" {
+  tab = in_chromium(open_example(at: "Shop"))
+  enter(tab, "Working capital, in KSh", "80000")
+  type_in_cell(tab, cell(0, 2), "77")
+  tab.click("Undo")
+  expect cells(tab)[1] == "5" and tab.value("Working capital, in KSh") == "80000"
+  tab.click("Redo")
+  expect cells(tab)[1] == "77"
+}
+
+test "no band is added after the highest start, and one that's added to none pays nothing" {
+  tab = in_chromium(open_example(at: "Shop"))
+  edit_cell(tab, "50,001", "10,000,000")
+  tab.click("Add a band")
+  expect tab.is_visible("That change wasn't kept. Two bands can't start at the same amount.")
+  expect stored_book(tab)?.tariff.bands.size == 14
+
+  tab.click(css("#rates thead input"))
+  tab.click("Remove ticked")
+  expect tab.is_visible("There are no bands, so nothing earns any commission.")
+  tab.click("Add a band")
+  expect cells(tab) == ["1", "0", "0"]
 }

@@ -1,5 +1,6 @@
 import test_tabs { BrowserTab, css, open_tab, wait }
-import ../helpers { enter, open_small_shop }
+import ../helpers { enter, in_chromium, open_example, open_small_shop, stored_book }
+import ../rules/customer { Customer }
 
 with test_tabs
 
@@ -49,6 +50,26 @@ test "a capital that makes no sense isn't kept" {
   }
 
   expect figures(tab)[..2] == ["KSh 5,000", "KSh 5,000"]
+}
+
+test "the capital takes a sum as the page writes it, and a logbook takes its other forms too" {
+  capital = "Working capital, in KSh"
+  tab = in_chromium(open_example(at: "Shop"))
+  for typed in ["80000/=", "80000.00", "KES 80,000"] {
+    enter(tab, capital, typed)
+    expect tab.is_visible("{capital}: Enter whole shillings, from 1 to 10,000,000.")
+    expect tab.is_disabled("Undo")
+    tab.click("Dismiss")
+  }
+
+  enter(tab, capital, "KSh 80,000")
+  expect stored_book(tab)?.capital == 80_000
+
+  for target in ["Days", "Add a blank day", "Paste a logbook"] { tab.click(target) }
+  tab.type(css("#logbook"), "9:00 weka 80000/=\n9:05 weka 80000.00\n9:10 weka KES 80,000")
+  tab.click("Add 3 customers")
+  expect stored_book(tab)?.kinds[0].days[4].customers()
+    == [540, 545, 550].map(minute => Customer { minute, errand: :deposit, amount: 80_000 })
 }
 
 test "a number that's refused says what's allowed, and both ends of that are taken" {

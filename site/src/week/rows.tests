@@ -1,7 +1,7 @@
 import json
 import test_tabs { BrowserTab, css, open_tab, wait }
 import ../helpers {
-  choose_file, day, enter, example_rows, first_morning, flat_tariff, habits, open_book,
+  choose_file, day, enter, example_rows, first_morning, flat_tariff, habits, in_chromium, open_book,
   open_example, open_example_on, row_figures, small_shop, stored_book,
 }
 
@@ -124,6 +124,16 @@ test "a row is moved by the keys, with its tick, and Undo puts it back" {
     and tab.texts(css(".till .cash"))[0] == "50,000 cash"
   tab.click("Undo")
   expect names(tab)[..2] == ["1. Monday", "2. Tuesday"]
+}
+
+test "a mouse drags a row by its handle, and the habits follow" {
+  tab = in_chromium(open_example(at: "Week"))
+  tab.hover("Move 2. Tuesday")
+  tab.pointer_down()
+  for y in [80.0, 40.0, 5.0] { tab.point_at(css(".days"), 20.0, y) }
+  tab.pointer_up()
+  expect names(tab)[..3] == ["1. Tuesday", "2. Monday", "3. Wednesday"]
+  expect habits(tab) == ["KSh 6,847", "KSh 6,664", "KSh 6,255"]
 }
 
 test "on a phone, taps alone move, tick, remove and add rows" {
