@@ -6,11 +6,11 @@ import widgets/tooltips
 import ./card/card { CardScreen }
 import ./days/days { DaysScreen }
 import ./plan/plan { PlanScreen }
-import ./presses { SteadyControls }
+import ./input/presses { SteadyControls }
 import ./shop/shop { ShopScreen }
 import ./state/saved
 import ./state/screen { Screen }
-import ./undo_keys
+import ./input/undo_keys
 import ./week/week { WeekScreen }
 
 view Page() {

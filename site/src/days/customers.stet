@@ -2,8 +2,8 @@
 import fields
 import extra/data_table { FilterOption }
 import extra/data_table/grid
-import ../grids { AmountText, CellPresses, edited, sum_in }
-import ../refusals { CellRefusals }
+import ../input/grids { AmountText, CellPresses, edited, sum_in }
+import ../input/refusals { CellRefusals }
 import ../rules/book { Correction, Entry }
 import ../rules/customer { Customer, Errand }
 import ../rules/logbook { read_time }

@@ -5,7 +5,7 @@ import widgets/tabs
 import widgets/toasts
 import ../kind_tabs { KindTabs }
 import ../made_up { MadeUpNotice, remove_made_up }
-import ../name_field { NameField }
+import ../input/name_field { NameField }
 import ../state/editing
 import ../state/saved
 import ../words { clock }

@@ -3,8 +3,8 @@ import fields
 import icons { Icon }
 import extra/data_table
 import extra/data_table/grid
-import ../grids { AmountText, CellPresses, ShillingsText, edited, sum_in }
-import ../refusals { CellRefusals }
+import ../input/grids { AmountText, CellPresses, ShillingsText, edited, sum_in }
+import ../input/refusals { CellRefusals }
 import ../rules/customer { Amount, max_shillings }
 import ../rules/tariff { Band, Tariff }
 import ../state/saved

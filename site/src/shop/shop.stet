@@ -1,10 +1,10 @@
 // The facts about the shop that hold on every kind of day.
-import ../name_field { NameField }
+import ../input/name_field { NameField }
 import ../rules/book { minutes_between_departures }
 import ../rules/customer { Minute, max_shillings, minutes_a_day }
 import ../rules/replay { longest_trip, shortest_trip }
 import ../state/saved
-import ../whole_field { WholeField }
+import ../input/whole_field { WholeField }
 import ../words { clock }
 import ./files { ShopFiles }
 import ./rates { Rates }

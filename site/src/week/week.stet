@@ -4,7 +4,7 @@ import ../made_up { MadeUpNotice }
 import ../rules/carry { Habit, Lineup, add_up }
 import ../rules/till { largest_bundle }
 import ../state/saved
-import ../whole_field { WholeField }
+import ../input/whole_field { WholeField }
 import ../words { shillings }
 import ./add_row { AddRow }
 import ./chart { WeekChart }

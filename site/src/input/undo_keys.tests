@@ -1,7 +1,9 @@
 // Left to itself, a browser's Ctrl+Z takes back the last text that was typed, wherever that was.
 import test_tabs { BrowserTab, css, role }
-import ./helpers { cell, edit_cell, enter, in_chromium, open_example, open_small_shop, stored_book }
-import ./rules/example
+import ../helpers {
+  cell, edit_cell, enter, in_chromium, open_example, open_small_shop, stored_book,
+}
+import ../rules/example
 
 with test_tabs
 

@@ -2,7 +2,7 @@
 import browser
 import widgets/shortcuts { Command }
 import ./presses { closest }
-import ./state/saved
+import ../state/saved
 
 type Step = back | forward
 

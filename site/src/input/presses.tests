@@ -1,6 +1,6 @@
 // A press leaves the field that was being typed in, and what was typed may then move the page.
 import test_tabs { BrowserTab, css }
-import ./helpers { cell_showing, first_morning, habits, in_chromium, open_example, type_in_cell }
+import ../helpers { cell_showing, first_morning, habits, in_chromium, open_example, type_in_cell }
 
 with test_tabs
 

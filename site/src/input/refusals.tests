@@ -1,7 +1,7 @@
 // Whatever isn't kept is told of in a toast, which outlasts the screen and is always in the window.
 import json
 import test_tabs { BrowserTab, css, wait }
-import ./helpers {
+import ../helpers {
   cell, in_chromium, open_example, open_small_shop, small_shop, stored_book, type_in_cell,
 }
 

@@ -1,6 +1,6 @@
 // A field for a whole number, which says what's allowed when it refuses one.
 import widgets/toasts
-import ./rules/logbook { read_sum }
+import ../rules/logbook { read_sum }
 
 // It holds text, since all that a number's field can say is "This isn't valid."
 pub view WholeField(

@@ -1,11 +1,11 @@
 // Rules that hold for each of the page's grids: the customers, and the commission bands.
 import json
 import test_tabs { BrowserTab, css }
-import ./helpers { cell, open_book, open_example_on, small_shop, stored_book, type_in_cell }
-import ./rules/book { Book }
-import ./rules/example
-import ./rules/tariff { Band, Tariff }
-import ./words { clock, shillings }
+import ../helpers { cell, open_book, open_example_on, small_shop, stored_book, type_in_cell }
+import ../rules/book { Book }
+import ../rules/example
+import ../rules/tariff { Band, Tariff }
+import ../words { clock, shillings }
 
 with test_tabs
 

@@ -3,8 +3,8 @@ import browser
 import fields
 import extra/data_table/grid
 import ./presses { closest, swallow }
-import ./rules/customer { Amount, Shillings }
-import ./rules/logbook { read_sum }
+import ../rules/customer { Amount, Shillings }
+import ../rules/logbook { read_sum }
 
 // A row holds its sums as text, since a grid would refuse a comma in a number.
 pub type AmountText = Text
