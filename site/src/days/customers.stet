@@ -2,7 +2,8 @@
 import fields
 import extra/data_table { FilterOption }
 import extra/data_table/grid
-import ../input/grids { AmountText, CellPresses, edited, sum_in }
+import ../input/grids { AmountText, edited, sum_in }
+import ../input/presses { CellPresses }
 import ../input/refusals { CellRefusals }
 import ../rules/book { Correction, Entry }
 import ../rules/customer { Customer, Errand }

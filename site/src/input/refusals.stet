@@ -5,7 +5,7 @@ import fields
 import extra/data_table/grid
 import widgets/toasts
 import ./grids { texts_of }
-import ./presses { closest }
+import ./events { closest }
 
 // Telling the same thing again replaces its toast, which only one with a button allows.
 pub action tell(message: Text) {

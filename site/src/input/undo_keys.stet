@@ -1,7 +1,7 @@
 // Ctrl+Z and its like are the Undo and Redo buttons, except where they belong to some text.
 import browser
 import widgets/shortcuts { Command }
-import ./presses { closest }
+import ./events { closest }
 import ../state/saved
 
 type Step = back | forward

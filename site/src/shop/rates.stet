@@ -3,7 +3,8 @@ import fields
 import icons { Icon }
 import extra/data_table
 import extra/data_table/grid
-import ../input/grids { AmountText, CellPresses, ShillingsText, edited, sum_in }
+import ../input/grids { AmountText, ShillingsText, edited, sum_in }
+import ../input/presses { CellPresses }
 import ../input/refusals { CellRefusals }
 import ../rules/customer { Amount, max_shillings }
 import ../rules/tariff { Band, Tariff }
