@@ -2,9 +2,9 @@
 import fields
 import extra/data_table { FilterOption }
 import extra/data_table/grid
-import ../input/grids { AmountText, edited, sum_in }
-import ../input/presses { CellPresses }
-import ../input/refusals { CellRefusals }
+import ../input/grids { EditableGrid }
+import ../input/row_edits { edited }
+import ../input/sum_cells { AmountText, sum_in }
 import ../rules/book { Correction, Entry }
 import ../rules/customer { Customer, Errand }
 import ../rules/logbook { read_time }
@@ -65,11 +65,12 @@ pub view Customers() {
       "Remove ticked"
     </button>
   </div>
-  <grid.Grid
+  <EditableGrid
     table={@table}
     cursor={@cursor}
     label="Customers"
     id="customers"
+    name_of={field => field}
     style.max-height="24rem"
   >
     view cell(row, field) {
@@ -79,7 +80,5 @@ pub view Customers() {
         "{@table.cell_text(row, field)}"
       }
     }
-  </grid.Grid>
-  <CellPresses cursor={@cursor}/>
-  <CellRefusals cursor={@cursor} name_of={field => field}/>
+  </EditableGrid>
 }

@@ -1,6 +1,6 @@
 // A field for a whole number, which says what's allowed when it refuses one.
-import widgets/toasts
 import ../rules/logbook { read_sum }
+import ./refusals
 
 // It holds text, since all that a number's field can say is "This isn't valid."
 pub view WholeField(
@@ -14,7 +14,7 @@ pub view WholeField(
   fn enter(typed: Str) {
     if read_sum(typed) is some(entered) and least <= entered <= most { return on.enter(entered) }
     allowed = "whole {unit}, from {least.with_commas()} to {most.with_commas()}"
-    toasts.show("{label}: Enter {allowed}.", kind: :error, duration: 10s)
+    refusals.tell_each_time("{label}: Enter {allowed}.")
   }
 
   <label>{label} <input inputmode="numeric" value="{number}" on.change={enter(value)}/></label>

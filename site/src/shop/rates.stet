@@ -3,9 +3,10 @@ import fields
 import icons { Icon }
 import extra/data_table
 import extra/data_table/grid
-import ../input/grids { AmountText, ShillingsText, edited, sum_in }
-import ../input/presses { CellPresses }
-import ../input/refusals { CellRefusals }
+import ../input/grids { EditableGrid }
+import ../input/refusals
+import ../input/row_edits { edited }
+import ../input/sum_cells { AmountText, ShillingsText, sum_in }
 import ../rules/customer { Amount, max_shillings }
 import ../rules/tariff { Band, Tariff }
 import ../state/saved
@@ -105,19 +106,15 @@ pub view Rates() {
     <p class="hint">
       "Each band runs up to the next. The example's rates are only illustrative, so enter your network's. Tap or double-click a cell to change it, or paste from a spreadsheet."
     </p>
-    <grid.Grid
+    <EditableGrid
       table={@table}
       cursor={@cursor}
       label="Commission bands"
       empty="There are no bands, so nothing earns any commission."
+      name_of={field => if field == "from" { "band's start" } else { "{field} rate" }}
       style.max-height="42rem"
     >
       view cell(row, field) { "{sum_in(@table.cell_text(row, field)).with_commas()}" }
-    </grid.Grid>
-    <CellPresses cursor={@cursor}/>
-    <CellRefusals
-      cursor={@cursor}
-      name_of={field => if field == "from" { "band's start" } else { "{field} rate" }}
-    />
+    </EditableGrid>
   </section>
 }
