@@ -1,4 +1,5 @@
 import widgets/tabs
+import ./state/chosen
 import ./state/saved
 import ./state/trial
 
@@ -9,7 +10,7 @@ pub view KindTabs() {
     class="pills"
     aria-label="Kinds of day"
     items={saved.book.kinds.map(kind => kind.id)}
-    selected={saved.kind.id}
+    selected={chosen.kind.id}
     on.select={trial.choose_kind(value)}
   >
     view label(id) {

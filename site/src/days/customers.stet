@@ -8,8 +8,8 @@ import ../input/sum_cells { AmountText, sum_in }
 import ../rules/book { Correction, Entry }
 import ../rules/customer { Customer, Errand }
 import ../rules/logbook { read_time }
+import ../state/chosen
 import ../state/editing
-import ../state/saved
 import ../words { clock, shillings }
 
 type TimeText = Text where read_time(it) is not none, "Enter a time such as 09:30 or 2:30 pm."
@@ -28,7 +28,7 @@ fn Row.correction(self) -> Correction {
 }
 
 fn apply(edits: [grid.Edit<Row>]) {
-  corrections = saved.day.entries.filter_map(entry => {
+  corrections = chosen.day.entries.filter_map(entry => {
     change = try edits.first_where(it => it.before.id == entry.id)
     edited(to_row(entry), change).correction()
   })
@@ -44,7 +44,7 @@ pub view Customers() {
     data_table.column("amount", "Amount", width: 104, numeric: true),
   ]
   live table = data_table.table(
-    saved.day.entries.map(to_row),
+    chosen.day.entries.map(to_row),
     row => "{row.id}",
     @columns,
     default_sort: "time",

@@ -6,6 +6,7 @@ import widgets/toasts
 import ../kind_tabs { KindTabs }
 import ../made_up { MadeUpNotice, remove_made_up }
 import ../input/name_field { NameField }
+import ../state/chosen
 import ../state/editing
 import ../state/saved
 import ../words { clock }
@@ -30,13 +31,13 @@ pub view DaysScreen() {
     </div>
     if saved.book.kinds.any(kind => kind.made_up_count() > 0) {
       <div class="bar">
-        <MadeUpNotice kind={saved.kind}/>
+        <MadeUpNotice kind={chosen.kind}/>
         <button on.click={remove_made_up()}>"Remove the made-up customers"</button>
       </div>
     }
-    <tabs.Panel id="kinds" class="editor" key={saved.kind.id}>
+    <tabs.Panel id="kinds" class="editor" key={chosen.kind.id}>
       <KindPanel/>
-      <tabs.Panel id="days" class="day" key={saved.day.id}>
+      <tabs.Panel id="days" class="day" key={chosen.day.id}>
         <DayPanel on.add_crowd={@is_adding_crowd = true} on.paste_logbook={@is_pasting = true}/>
       </tabs.Panel>
     </tabs.Panel>
@@ -48,33 +49,33 @@ pub view DaysScreen() {
 view KindPanel() {
   fn add_similar() {
     var rng = random.new(Random.below(1_000_000_000))
-    editing.add_day(saved.day.varied(edit rng))
+    editing.add_day(chosen.day.varied(edit rng))
   }
 
   fn remove() {
-    toasts.show("Removed {saved.kind.name}. Undo brings it back.")
+    toasts.show("Removed {chosen.kind.name}. Undo brings it back.")
     editing.remove_kind()
   }
 
   <section class="panel">
-    <NameField label="Kind of day" name={saved.kind.name} on.enter={editing.rename_kind(value)}/>
+    <NameField label="Kind of day" name={chosen.kind.name} on.enter={editing.rename_kind(value)}/>
     <tabs.Tabs
       id="days"
       class="day-list"
       aria-label="Days"
       is_vertical={true}
-      items={saved.kind.days.map(day => day.id)}
-      selected={saved.day.id}
-      on.select={saved.choose_day(value)}
+      items={chosen.kind.days.map(day => day.id)}
+      selected={chosen.day.id}
+      on.select={chosen.choose_day(value)}
     >
       view label(id) {
-        day = saved.kind.days.first_where(it => it.id == id) else return
+        day = chosen.kind.days.first_where(it => it.id == id) else return
         <b>{day.name}</b>
         <small>{day.entries.size.with_noun("customer", "customers")}</small>
       }
     </tabs.Tabs>
     <button on.click={editing.add_day([])}><Icon name={icons.plus}/>"Add a blank day"</button>
-    <button disabled={saved.day.entries.is_empty()} on.click={add_similar()}>
+    <button disabled={chosen.day.entries.is_empty()} on.click={add_similar()}>
       <Icon name={icons.shuffle}/>"Add a similar day"
     </button>
     <p class="hint">
@@ -87,10 +88,10 @@ view KindPanel() {
 }
 
 view DayPanel(on.add_crowd, on.paste_logbook) {
-  live before_dawn = saved.day.customers().count(customer => customer.minute < dawn)
+  live before_dawn = chosen.day.customers().count(customer => customer.minute < dawn)
 
   fn remove() {
-    toasts.show("Removed {saved.day.name}. Undo brings it back.")
+    toasts.show("Removed {chosen.day.name}. Undo brings it back.")
     editing.remove_day()
   }
 
@@ -98,19 +99,19 @@ view DayPanel(on.add_crowd, on.paste_logbook) {
     <div class="title">
       <NameField
         label="Name of this day"
-        name={saved.day.name}
+        name={chosen.day.name}
         on.enter={editing.rename_day(value)}
       />
-      <button class="ghost danger" disabled={saved.kind.days.size == 1} on.click={remove()}>
+      <button class="ghost danger" disabled={chosen.kind.days.size == 1} on.click={remove()}>
         "Remove this day"
       </button>
     </div>
-    if saved.day.entries.is_empty() {
+    if chosen.day.entries.is_empty() {
       <p class="empty">
         "This day has no customers yet, so it's left out of the plan. Describe a crowd, paste a logbook, or add them one by one."
       </p>
     } else {
-      <Demand customers={saved.day.customers()}/>
+      <Demand customers={chosen.day.customers()}/>
     }
     if @before_dawn > 0 {
       <p class="alert warning" role="alert">
@@ -127,6 +128,6 @@ view DayPanel(on.add_crowd, on.paste_logbook) {
   <section class="panel">
     <h2>"Customers"</h2>
     <OneCustomer/>
-    if not saved.day.entries.is_empty() { <Customers/> }
+    if not chosen.day.entries.is_empty() { <Customers/> }
   </section>
 }

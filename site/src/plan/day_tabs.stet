@@ -1,7 +1,7 @@
 // A small drawing of each day of the chosen kind, which picks the one to replay.
 import widgets/tabs
 import ../rules/tally { tally }
-import ../state/saved
+import ../state/chosen
 import ../state/trial
 import ../words { shillings }
 import ./bands { Bands }
@@ -15,7 +15,7 @@ pub view DayTabs(hours: Hours) {
     aria-label="Days"
     items={trial.replays.map(replay => replay.day_id)}
     selected={trial.shown?.day_id else 0}
-    on.select={saved.choose_day(value)}
+    on.select={chosen.choose_day(value)}
   >
     view label(id) {
       replay = trial.replays.first_where(it => it.day_id == id) else return

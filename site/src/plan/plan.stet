@@ -2,6 +2,7 @@
 import widgets/tabs
 import ../kind_tabs { KindTabs }
 import ../made_up { MadeUpNotice, remove_made_up }
+import ../state/chosen
 import ../state/saved
 import ../state/screen
 import ../state/trial
@@ -24,14 +25,14 @@ pub view PlanScreen() {
       <p class="hint lede">
         "Withdrawals use up the agent's cash, and deposits use up her phone balance. "
         <b>"Slide to divide the {shillings(saved.book.capital)} at {saved.book.shop}."</b>
-        if saved.is_example_on_plan {
+        if saved.is_example_but_for_rounding {
           " It's a made-up shop, so "
           <button class="link" on.click={enter_own_days()}>"enter your own days"</button>
           " in place of its customers."
         }
       </p>
     </div>
-    <MadeUpNotice kind={saved.kind}/>
+    <MadeUpNotice kind={chosen.kind}/>
     <tabs.Panel id="kinds" style.padding="0">
       if trial.shown is some(replay) and trial.best is some(target) {
         <div class="board">
@@ -47,7 +48,7 @@ pub view PlanScreen() {
         </div>
       } else {
         <div class="panel nothing">
-          <p>"No customers have been entered for {saved.kind.name} yet."</p>
+          <p>"No customers have been entered for {chosen.kind.name} yet."</p>
           <button class="primary" on.click={screen.show(:days)}>"Enter a day"</button>
         </div>
       }

@@ -1,5 +1,5 @@
 import widgets/tabs
-import ../state/saved
+import ../state/chosen
 import ../state/trial
 import ./day_tabs { DayTabs }
 import ./geometry
@@ -13,7 +13,7 @@ pub view Replay() {
     <tabs.Panel id="replays" style.padding="0">
       if trial.shown is some(replay) {
         <Player
-          key={(saved.kind.id, replay.day_id)}
+          key={(chosen.kind.id, replay.day_id)}
           steps={replay.steps}
           plan={trial.plan}
           hours={@hours}

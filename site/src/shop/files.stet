@@ -11,7 +11,7 @@ import ../state/trial
 
 fn replace_shop(question: Str, replacement: Book) {
   // The untouched example is no loss, so there's no need to ask.
-  if not saved.is_example {
+  if not saved.is_untouched_example {
     detail =
       "It takes the place of {saved.book.shop}. Save that to a file first if you want to keep it."
     if not await dialog.confirm(question, detail: detail, accept: "Replace", is_destructive: true) {
@@ -56,7 +56,7 @@ pub view ShopFiles() {
         "Start a blank shop"
       </button>
       <button
-        disabled={saved.is_example}
+        disabled={saved.is_untouched_example}
         on.click={await replace_shop("Load the example?", saved.example_shop)}
       >
         "Load the example"

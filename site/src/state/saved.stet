@@ -1,4 +1,4 @@
-// The book that's kept in this browser, and the part of it that's being looked at.
+// The book that's kept in this browser, and its earlier versions, for Undo.
 import storage
 import extra/undo
 import ../rules/book { Book }
@@ -14,20 +14,14 @@ var before_choice: Book? = none
 // Going back to a version from before another tab's change would erase that change.
 live slot = storage.slot("book", example_shop, on.outside_change: forget_versions())
 
-var kind_id = 0
-var day_id = 0
-
 pub live book: Book = @slot.value
-pub live is_example = @book == example_shop
 pub live is_unreadable = @slot.is_unreadable
 
-// Plan doesn't depend on the week's rounding, even in saying that this is the example.
-pub live is_example_on_plan = @book == Book { ..example_shop, bundle: @book.bundle }
+// Nothing at all has been changed, so nothing would be lost if another shop took its place.
+pub live is_untouched_example = @book == example_shop
 
-// If the chosen kind or day has gone, the first takes its place.
-pub live kind = @book.kinds.first_where(it => it.id == @kind_id) else @book.kinds[0]
-
-pub live day = @kind.days.first_where(it => it.id == @day_id) else @kind.days[0]
+// Plan goes by this one, as nothing that it shows may depend on the week's rounding.
+pub live is_example_but_for_rounding = @book == Book { ..example_shop, bundle: @book.bundle }
 
 live has_chosen = @before_choice is some(before) and before != @book
 pub live can_undo = @has_chosen or @history.can_undo()
@@ -71,7 +65,3 @@ pub fn step_forward() {
   var version = copy @book
   if @history.redo(edit version) { @slot.set(version) }
 }
-
-pub fn choose_kind(id: Int) { (@kind_id, @day_id) = (id, 0) }
-
-pub fn choose_day(id: Int) { @day_id = id }

@@ -3,6 +3,7 @@ import ../rules/counter { Step }
 import ../rules/peak { first_peak }
 import ../rules/replay { Plan, Trip }
 import ../rules/till { nearest }
+import ./chosen
 import ./saved
 
 pub data Replay { day_id: Int, name: Text, steps: List<Step> }
@@ -15,8 +16,8 @@ var wanted_refill: Int? = none
 // This is none while the shop stays open.
 var wanted_departure: Int? = none
 
-pub live outlook = saved.book.outlook(saved.kind)
-pub live best = saved.book.target(saved.kind)
+pub live outlook = saved.book.outlook(chosen.kind)
+pub live best = saved.book.target(chosen.kind)
 pub live opening_stop = nearest(@outlook.stops, @wanted_cash else (@outlook.capital / 2))
 pub live opening = @outlook.stops[@opening_stop]
 
@@ -48,12 +49,12 @@ pub live opening_totals = @outlook.opening_totals(@trip)
 
 pub live refill_totals = @outlook.refill_totals(@opening, @trips[@departure].absence)
 
-pub live replays = saved.kind.entered_days().map(day => {
+pub live replays = chosen.kind.entered_days().map(day => {
   Replay { day_id: day.id, name: day.name, steps: day.queue(saved.book.tariff).replay(@plan) }
 })
 
 // The day that's drawn at full size. It's none if no day of this kind has any customers.
-pub live shown: Replay? = @replays.get(@replays.find_where(it => it.day_id == saved.day.id) else 0)
+pub live shown: Replay? = @replays.get(@replays.find_where(it => it.day_id == chosen.day.id) else 0)
 
 pub fn open_with(cash: Int) { @wanted_cash = cash }
 
@@ -72,8 +73,8 @@ pub fn switch_trip(is_on: Bool) {
 
 // The opening split carries over, so that it can be compared from kind to kind. A trip doesn't.
 pub fn choose_kind(id: Int) {
-  if id == saved.kind.id { return }
-  saved.choose_kind(id)
+  if id == chosen.kind.id { return }
+  chosen.choose_kind(id)
   leave_at(none)
 }
 
