@@ -5,12 +5,12 @@ import widgets/toasts
 import widgets/tooltips
 import ./card/card { CardScreen }
 import ./days/days { DaysScreen }
-import ./plan/plan { PlanScreen }
 import ./input/presses { SteadyControls }
+import ./input/undo_keys
+import ./plan/plan { PlanScreen }
 import ./shop/shop { ShopScreen }
 import ./state/saved
 import ./state/screen { Screen }
-import ./input/undo_keys
 import ./week/week { WeekScreen }
 
 view Page() {

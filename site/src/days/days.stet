@@ -3,9 +3,9 @@ import icons { Icon }
 import random
 import widgets/tabs
 import widgets/toasts
+import ../input/name_field { NameField }
 import ../kind_tabs { KindTabs }
 import ../made_up { MadeUpNotice, remove_made_up }
-import ../input/name_field { NameField }
 import ../state/chosen
 import ../state/editing
 import ../state/saved

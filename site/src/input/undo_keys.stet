@@ -1,8 +1,8 @@
 // Ctrl+Z and its like are the Undo and Redo buttons, except where they belong to some text.
 import browser
 import widgets/shortcuts { Command }
-import ./events { closest }
 import ../state/saved
+import ./events { closest }
 
 type Step = back | forward
 

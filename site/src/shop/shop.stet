@@ -1,12 +1,11 @@
 // The facts about the shop that hold on every kind of day.
 import ../input/name_field { NameField }
-import ../rules/book { minutes_between_departures }
-import ../rules/customer { Minute, max_shillings, minutes_a_day }
+import ../input/whole_field { WholeField }
+import ../rules/customer { max_shillings }
 import ../rules/replay { longest_trip, shortest_trip }
 import ../state/saved
-import ../input/whole_field { WholeField }
-import ../words { clock }
 import ./files { ShopFiles }
+import ./hours { TripHours }
 import ./rates { Rates }
 
 pub view ShopScreen() {
@@ -61,16 +60,7 @@ view TripTerms() {
         most={max_shillings}
         on.enter={saved.change(it => it.terms.fare = value)}
       />
-      <Departure
-        label="Earliest time to leave"
-        minute={@terms.earliest}
-        on.choose={saved.choose(it => it.terms.set_earliest(value))}
-      />
-      <Departure
-        label="Latest time to leave"
-        minute={@terms.latest}
-        on.choose={saved.choose(it => it.terms.set_latest(value))}
-      />
+      <TripHours/>
     </div>
     <p class="hint">"Keep to the hours when the bank or the super agent will be open."</p>
   </section>
@@ -90,40 +80,4 @@ view SwapTerms() {
       "That's in KSh, and comes out of commission. She swaps to the target's split before opening, so no customer is lost."
     </p>
   </section>
-}
-
-// A closed list chooses a time at each key, so typing 09:30 passes through 00:00. Such a choice is
-// settled only by Enter or by leaving the list.
-view Departure(label: Str, minute: Minute, on.choose: Minute) {
-  var is_passing = false
-
-  fn settle() {
-    @is_passing = false
-    saved.settle()
-  }
-
-  fn press(event: KeyEvent) {
-    if event.key == "Enter" { return settle() }
-
-    // Space and Alt open the list, and what's picked there is meant.
-    @is_passing = event.key != " " and not event.alt
-  }
-
-  <label>
-    {label}
-    <select
-      value={minute}
-      on.keydown={press(event)}
-      on.keyup={@is_passing = false}
-      on.blur={settle()}
-      on.change={
-        on.choose(value)
-        if not @is_passing { settle() }
-      }
-    >
-      for choice in 0..minutes_a_day by minutes_between_departures {
-        <option value="{choice}">{clock(choice)}</option>
-      }
-    </select>
-  </label>
 }

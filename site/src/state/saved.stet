@@ -4,12 +4,11 @@ import extra/undo
 import ../rules/book { Book }
 import ../rules/example
 
+part key_run
+
 pub const example_shop = example.shop()
 
 var history = undo.History<Book>.new(max_steps: 100)
-
-// The book from before a choice that's still being made. It joins the history once that's settled.
-var before_choice: Book? = none
 
 // Going back to a version from before another tab's change would erase that change.
 live slot = storage.slot("book", example_shop, on.outside_change: forget_versions())
@@ -23,45 +22,29 @@ pub live is_untouched_example = @book == example_shop
 // Plan goes by this one, as nothing that it shows may depend on the week's rounding.
 pub live is_example_but_for_rounding = @book == Book { ..example_shop, bundle: @book.bundle }
 
-live has_chosen = @before_choice is some(before) and before != @book
-pub live can_undo = @has_chosen or @history.can_undo()
-pub live can_redo = not @has_chosen and @history.can_redo()
+pub live can_undo = @has_run_changed_book or @history.can_undo()
+pub live can_redo = not @has_run_changed_book and @history.can_redo()
 
 fn forget_versions() {
   @history.clear()
-  @before_choice = none
-}
-
-// A change that's saved at once, but that the next choice replaces, until `settle` is called.
-pub fn choose(make_change: pure fn(edit Book)) {
-  (shown, before) = (copy @book, copy (@before_choice else @book))
-  @before_choice = before
-  @slot.change(it => {
-    // The two differ if another tab has saved, and this one hasn't heard yet.
-    if it == shown { it = copy before }
-    make_change(edit it)
-  })
-}
-
-pub fn settle() {
-  if @before_choice.take() is some(before) and before != @book { @history.record(before) }
+  @before_run = none
 }
 
 pub fn change(make_change: pure fn(edit Book)) {
-  settle()
+  end_run()
   before = copy @book
   @slot.change(it => make_change(edit it))
   if @book != before { @history.record(before) }
 }
 
 pub fn step_back() {
-  settle()
+  end_run()
   var version = copy @book
   if @history.undo(edit version) { @slot.set(version) }
 }
 
 pub fn step_forward() {
-  settle()
+  end_run()
   var version = copy @book
   if @history.redo(edit version) { @slot.set(version) }
 }

@@ -1,10 +1,10 @@
 // The screen where days are lined up, and the till is carried from each to the next.
 import icons { Icon }
+import ../input/whole_field { WholeField }
 import ../made_up { MadeUpNotice }
 import ../rules/carry { Habit, Lineup, add_up }
 import ../rules/till { largest_bundle }
 import ../state/saved
-import ../input/whole_field { WholeField }
 import ../words { shillings }
 import ./add_row { AddRow }
 import ./chart { WeekChart }
