@@ -2,9 +2,10 @@
 // page, and the steps and readings that several of them take.
 import json
 import test_tabs { BrowserTab, css, open_blank_tab, open_tab }
-import ./rules/book { Book, Day, Kind, Terms }
+import ./rules/book { Book, Day, Kind }
 import ./rules/customer { Amount, Customer, Errand, Minute, Shillings }
 import ./rules/tariff { Band, Tariff }
+import ./rules/terms { Terms }
 import ./rules/week { Week }
 
 pub fn day(id: Int, name: Str, rows: [(Minute, Errand, Amount)]) -> Day {

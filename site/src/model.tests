@@ -3,9 +3,10 @@
 import random
 import test_tabs { BrowserTab, css }
 import ./helpers { day, habits, open_book, row_figures }
-import ./rules/book { Book, Day, Kind, Terms }
+import ./rules/book { Book, Day, Kind }
 import ./rules/customer { Amount, Customer, Errand, Minute }
 import ./rules/tariff { Band, Tariff }
+import ./rules/terms { Terms }
 import ./rules/till { Bundle }
 import ./rules/week { Row, Week }
 

@@ -2,7 +2,7 @@
 import json
 import test_tabs { BrowserTab, css }
 import ../helpers { open_book, open_example_on, open_small_shop, small_shop }
-import ../rules/book { Terms }
+import ../rules/terms { Terms }
 
 with test_tabs
 

@@ -4,15 +4,14 @@ import random { Rng }
 import ./carry { Lineup, Workday }
 import ./counter { Visit }
 import ./crowd
-import ./customer { Amount, Customer, Minute, Shillings }
+import ./customer { Amount, Customer, Shillings }
 import ./outlook { Outlook, net }
-import ./replay { Absence, Plan, Queue, TripMinutes }
+import ./replay { Plan, Queue }
 import ./target { Target }
 import ./tariff { Tariff }
+import ./terms { Terms }
 import ./till { Bundle, Till, no_stop_is_missed }
 import ./week { Row, Week }
-
-pub const minutes_between_departures = 15
 
 // A made-up customer came with the example, or is a copy of one who did. The rest are the
 // supervisor's own.
@@ -21,10 +20,6 @@ pub Entry is Json { omits_defaults = true }
 
 pub data Day { key id: Int, name: Text, entries: List<Entry> = [] }
 pub data Kind { key id: Int, name: Text, days: List<Day> } where days.size > 0
-
-// What a trip to rebalance takes, and the first and last times that she could set off.
-pub data Terms { minutes: TripMinutes, fare: Shillings, earliest: Minute, latest: Minute }
-  where earliest <= latest
 
 pub data Book {
   shop: Text,
@@ -105,42 +100,6 @@ pub fn Book.add_row(edit self, kind_id: Int, day_id: Int) {
 
   row = Row { id: next_id(@week.rows.map(it => it.id)), kind_id, day_id }
   if has_day(@kinds, row) and not @week.is_full() { @week.rows.push(row) }
-}
-
-pub fn Terms.leaving_at(self, leaves: Minute) -> Absence {
-  Absence { leaves, minutes: @minutes, fare: @fare }
-}
-
-// Either end of the hours pushes the other along, if it passes it.
-pub fn Terms.set_earliest(edit self, earliest: Minute) {
-  self = Terms { ..self, earliest, latest: max(earliest, @latest) }
-}
-
-pub fn Terms.set_latest(edit self, latest: Minute) {
-  self = Terms { ..self, earliest: min(@earliest, latest), latest }
-}
-
-spec fn Terms.allow(self, absence: Absence) -> Bool {
-  @earliest <= absence.leaves <= @latest
-    and (absence.leaves - @earliest) % 15 == 0
-    and absence.minutes == @minutes
-    and absence.fare == @fare
-}
-
-// The trips that are worth trying.
-pub fn Terms.absences(self) -> List<Absence> {
-  // There's one each quarter of an hour, for as long as she may leave.
-  claim result.size == (@latest - @earliest) / 15 + 1
-  claim every at, absence in result {
-    absence.leaves == @earliest + 15 * at and absence.minutes == @minutes and absence.fare == @fare
-  }
-
-  var absences = List<Absence>()
-  for leaves in @earliest..=@latest by minutes_between_departures {
-    absences.push(@leaving_at(leaves))
-  }
-
-  absences
 }
 
 fn next_id(used: [Int]) -> Int {

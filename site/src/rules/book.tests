@@ -1,22 +1,6 @@
 import ./carry { Habit, add_up }
 import ./example
 
-test "trips are tried every quarter of an hour, up to and including the latest" {
-  terms = Terms { minutes: 45, fare: 100, earliest: 480, latest: 525 }
-  expect terms.absences().map(absence => absence.leaves) == [480, 495, 510, 525]
-}
-
-test "there's always one departure, and none after the latest time" {
-  for (earliest, latest, times) in [
-    (0, 0, [0].list()),
-    (487, 516, [487, 502].list()),
-    (1424, 1439, [1424, 1439].list()),
-  ] {
-    terms = Terms { minutes: 480, fare: 7, earliest, latest }
-    expect terms.absences() == times.map(leaves => Absence { leaves, minutes: 480, fare: 7 })
-  }
-}
-
 test "customers who were entered out of order, or twice, are all queued at their own rates" {
   late = Customer { minute: 700, errand: :deposit, amount: 2501 }
   early = Customer { minute: 600, errand: :withdrawal, amount: 2501 }
@@ -177,17 +161,6 @@ test "only the day or kind that's named is removed, and never the last" {
   expect book.kinds[0].days.map(day => day.name) == ["Monday", "Tuesday", "Wednesday", "Friday"]
   for id in 1..=5 { book.remove_day(3, id) }
   expect book.kinds[0].days == [example.shop().kinds[2].days[4]]
-}
-
-test "either end of the trip's hours pushes the other along, only if it passes it" {
-  var terms = Terms { minutes: 45, fare: 100, earliest: 480, latest: 600 }
-  terms.set_earliest(540)
-  terms.set_latest(570)
-  expect terms == Terms { minutes: 45, fare: 100, earliest: 540, latest: 570 }
-  terms.set_earliest(660)
-  expect (terms.earliest, terms.latest) == (660, 660)
-  terms.set_latest(300)
-  expect (terms.earliest, terms.latest) == (300, 300)
 }
 
 test "a blank book keeps the capital, the tariff, the terms and the kinds, but no customer" (

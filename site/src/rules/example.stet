@@ -1,9 +1,10 @@
 // The made-up shop that a first visit shows.
 import random
-import ./book { Book, Day, Kind, Terms }
+import ./book { Book, Day, Kind }
 import ./crowd { Crowd, Headcount }
 import ./customer { Amount, Errand }
 import ./tariff
+import ./terms { Terms }
 import ./week { Row, Week }
 
 type Hour = Int where 0 <= it < 24

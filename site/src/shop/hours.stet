@@ -1,6 +1,6 @@
 // The two lists of times that set the hours in which she may leave for a trip.
-import ../rules/book { Terms, minutes_between_departures }
 import ../rules/customer { Minute, minutes_a_day }
+import ../rules/terms { Terms, minutes_between_departures }
 import ../state/saved
 import ../words { clock }
 

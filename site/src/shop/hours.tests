@@ -5,8 +5,9 @@ import test_tabs { BrowserTab }
 import ../helpers {
   day, flat_tariff, in_chromium, open_book, open_example, small_shop, stored_book,
 }
-import ../rules/book { Book, Kind, Terms }
+import ../rules/book { Book, Kind }
 import ../rules/customer { Minute }
+import ../rules/terms { Terms }
 import ../words { clock }
 
 with test_tabs

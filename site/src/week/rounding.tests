@@ -3,8 +3,9 @@ import ../helpers {
   choose_file, day, enter, example_rows, first_morning, flat_tariff, habits, open_book,
   open_example, row_figures, small_shop,
 }
-import ../rules/book { Day, Kind, Terms }
+import ../rules/book { Day, Kind }
 import ../rules/customer { Shillings }
+import ../rules/terms { Terms }
 
 with test_tabs
 
