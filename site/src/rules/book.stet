@@ -1,17 +1,14 @@
 // Everything that the supervisor has entered about one agent.
 import json { Json }
 import random { Rng }
-import ./carry { Lineup, Workday }
-import ./counter { Visit }
 import ./crowd
 import ./customer { Amount, Customer, Shillings }
-import ./outlook { Outlook, net }
-import ./replay { Plan, Queue }
-import ./target { Target }
 import ./tariff { Tariff }
 import ./terms { Terms }
-import ./till { Bundle, Till, no_stop_is_missed }
+import ./till { Bundle }
 import ./week { Row, Week }
+
+part book/advice, book/files, book/lineup
 
 // A made-up customer came with the example, or is a copy of one who did. The rest are the
 // supervisor's own.
@@ -32,28 +29,6 @@ pub data Book {
   kinds: List<Kind>,
   week: Week,
 } where kinds.size > 0 and week.first_cash <= capital and week.rows.all(row => has_day(kinds, row))
-
-pub Book is Json {
-  is_saved = true
-  version = 2
-  fn upgrade(take old: BookV1) -> Book {
-    Book {
-      shop: old.shop,
-      capital: old.capital,
-      tariff: old.tariff,
-      terms: old.terms,
-      swap_fare: old.terms.fare,
-      kinds: old.kinds,
-      week: Week.empty(old.capital),
-    }
-  }
-}
-
-// A book as it was saved before there were swaps and weeks.
-data BookV1 { shop: Text, capital: Amount, tariff: Tariff, terms: Terms, kinds: List<Kind> }
-  where kinds.size > 0
-
-pub BookV1 is Json
 
 // The positions of a row's kind, and of its day in that kind.
 fn place_of(kinds: [Kind], row: Row) -> (Size, Size)? {
@@ -157,27 +132,10 @@ pub fn Day.varied(self, edit rng: Rng) -> List<Entry> {
   List.filled_by(@entries.size, at => Entry { ..@entries[at], customer: customers[at] })
 }
 
-// The queue has just the customers who were entered for this day, each at the tariff's rate.
-pub spec fn Day.is_queued_as(self, queue: Queue, tariff: Tariff) -> Bool {
-  queue.lines_up(@entries.map(entry => Visit {
-    customer: entry.customer,
-    commission: tariff.commission(entry.customer),
-  }))
-}
-
-pub fn Day.queue(self, tariff: Tariff) -> Queue {
-  claim @is_queued_as(result, tariff)
-
-  Queue(@customers().map(customer => Visit { customer, commission: tariff.commission(customer) }))
-}
-
 // Every figure comes from the days' queues, so none depends on who is made up.
 pub proof fn same_customers_queue_alike(one: Day, other: Day, tariff: Tariff) {
   claim if one.customers() == other.customers() { one.queue(tariff) == other.queue(tariff) }
 }
-
-// A day that has no customers hasn't been entered yet, so it's left out of every average.
-pub fn Kind.entered_days(self) -> List<Day> { @days.filter(day => not day.entries.is_empty()) }
 
 pub fn Kind.made_up_count(self) -> Int {
   // This is how many of them the kind's target is worked out from, so 0 means that there are none.
@@ -276,95 +234,6 @@ pub fn Book.add_kind(edit self) {
   @kinds.push(blank_kind(id, "New kind of day"))
 }
 
-// There's one queue for each day of this kind that has any customers, in the same order.
-pub spec fn Kind.is_queued_as(self, queues: [Queue], tariff: Tariff) -> Bool {
-  entered = @days.filter(day => day.entries.size > 0)
-  queues.size == entered.size and every at, day in entered { day.is_queued_as(queues[at], tariff) }
-}
-
-pub fn Book.outlook(self, kind: Kind) -> Outlook {
-  claim result.capital == @capital and kind.is_queued_as(result.days, @tariff)
-
-  Outlook(@capital, kind.entered_days().map(day => day.queue(@tariff)))
-}
-
-// A plan that the page lets the supervisor try: round splits of this capital, and any trip is on
-// the terms that she entered.
-spec fn Book.allows(self, plan: Plan) -> Bool {
-  if plan.trip is some(trip) and not (@terms.allow(trip.absence) and trip.refill.is_stop()) {
-    return false
-  }
-
-  plan.opening.capital == @capital and plan.opening.is_stop()
-}
-
-// The morning target for one kind of day. This is none if it has no customers.
-pub fn Book.target(self, kind: Kind) -> Target? {
-  claim (result is none) == kind.days.all(day => day.entries.is_empty())
-  claim if result is some(found) { found.has_true_figures(@outlook(kind)) }
-  claim if result is some(found) { found.has_true_swap_range(@outlook(kind), @swap_fare) }
-
-  // From what was entered to what's advised: she can follow the target, and can't do better.
-  claim if result is some(found) { @allows(found.plan) }
-  claim if result is some(found) {
-    days = @outlook(kind).days
-    every plan: Plan {
-      not @allows(plan) or net(days, plan) <= net(days, found.plan)
-    }
-  }
-
-  // She's never sent on a trip when staying open would earn as much.
-  claim if result is some(found) and found.plan.trip is not none {
-    @outlook(kind).tops_staying_open(net(@outlook(kind).days, found.plan) - 1)
-  }
-
-  (outlook, absences) = (@outlook(kind), @terms.absences())
-
-  // The lists that are searched hold just the plans that the book allows.
-  prove every plan: Plan { @allows(plan) == outlook.offers(plan, absences) } by {
-    no_stop_is_missed(outlook.stops, plan.opening, @capital)
-    if plan.trip is some(trip) {
-      // The refill is a stop for the same reason as the opening.
-      no_stop_is_missed(outlook.stops, trip.refill, @capital)
-      if @terms.allow(trip.absence) {
-        prove absences[(trip.absence.leaves - @terms.earliest) / 15] == trip.absence
-      }
-    }
-  }
-
-  target.find(outlook, absences, @swap_fare)
-}
-
-// Every figure on Plan and the card comes from a kind's outlook or its target.
-pub proof fn rounding_leaves_the_advice(book: Book, kind: Kind, bundle: Bundle) {
-  claim Book { ..book, bundle }.outlook(kind) == book.outlook(kind)
-  claim Book { ..book, bundle }.target(kind) == book.target(kind)
-}
-
-// The week, ready to be run.
-pub fn Book.lineup(self) -> Lineup {
-  claim result.first.capital == @capital and result.first.cash == @week.first_cash
-  claim result.swap_fare == @swap_fare and result.days.size == @week.rows.size
-  claim result.bundle == @bundle
-
-  // Each row has its own day's customers, and the target that's on its own kind's card.
-  claim every at, row in @week.rows {
-    @day_of(row).is_queued_as(result.days[at].queue, @tariff)
-      and result.days[at].target == @target(@kind_of(row))
-      and result.days[at].is_bank_shut == row.is_bank_shut
-  }
-
-  // A target is slow to find, so it's found once for each kind that the week uses.
-  targets = @kinds.map(kind => if @week.has_kind(kind.id) { @target(kind) } else { none })
-  days = @week.rows.map(row => Workday {
-    queue: @day_of(row).queue(@tariff),
-    target: targets[@place_of(row).0],
-    is_bank_shut: row.is_bank_shut,
-  })
-
-  Lineup(Till(@capital, @week.first_cash), @swap_fare, @bundle, days)
-}
-
 fn Day.without_made_up(self) -> Day {
   Day { ..self, entries: @entries.filter(entry => not entry.is_made_up) }
 }
@@ -397,25 +266,4 @@ pub fn Book.remove_made_up(edit self) {
 pub fn Book.blanked(self) -> Book {
   kinds = @kinds.map(kind => blank_kind(kind.id, kind.name))
   Book { ..self, shop: "New shop", kinds, week: Week.empty(@capital) }
-}
-
-// Reads a saved file. It may have been edited by hand, so its ids are given out afresh.
-pub fn read(text: Str) -> Book? {
-  found = try json.try_decode<Book>(text)
-  var kinds = copy found.kinds, renumbered = copy found.week
-  for kind_at, edit kind in kinds {
-    kind.id = kind_at + 1
-    for day_at, edit day in kind.days {
-      day.id = day_at + 1
-      for entry_at, edit entry in day.entries { entry.id = entry_at + 1 }
-    }
-  }
-
-  // Each row follows its day to the new ids.
-  for at, edit row in renumbered.rows {
-    (kind_at, day_at) = found.place_of(row)
-    row = Row { ..row, id: at + 1, kind_id: kind_at + 1, day_id: day_at + 1 }
-  }
-
-  Book { ..found, kinds, week: renumbered }
 }
