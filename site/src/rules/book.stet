@@ -1,4 +1,5 @@
-// Everything that the supervisor has entered about one agent.
+// Everything that the supervisor has entered about one agent. This file has its shape and its
+// settings, and each part in book/ has one thing that's done with it.
 import json { Json }
 import ./customer { Amount, Customer, Shillings }
 import ./tariff { Tariff }
@@ -6,7 +7,7 @@ import ./terms { Terms }
 import ./till { Bundle }
 import ./week { Row, Week }
 
-part book/advice, book/customers, book/days, book/files, book/lineup, book/made_up
+part book/advice, book/customers, book/days, book/files, book/lineup, book/made_up, book/rows
 
 // A made-up customer came with the example, or is a copy of one who did. The rest are the
 // supervisor's own.
@@ -38,19 +39,6 @@ fn place_of(kinds: [Kind], row: Row) -> (Size, Size)? {
 
 fn has_day(kinds: [Kind], row: Row) -> Bool { place_of(kinds, row) is not none }
 
-fn Book.place_of(self, row: Row) -> (Size, Size) {
-  claim @kinds[result.0].id == row.kind_id and @kinds[result.0].days[result.1].id == row.day_id
-
-  place_of(@kinds, row) else panic("each row of the week has its day")
-}
-
-pub fn Book.kind_of(self, row: Row) -> read Kind { @kinds[@place_of(row).0] }
-
-pub fn Book.day_of(self, row: Row) -> read Day {
-  (kind_at, day_at) = @place_of(row)
-  @kinds[kind_at].days[day_at]
-}
-
 pub fn Book.set_capital(edit self, capital: Amount) {
   // The first morning's cash falls only if it has to, and nothing else changes.
   claim @week == Week { ..old @week, first_cash: min(old @week.first_cash, capital) }
@@ -63,18 +51,6 @@ pub fn Book.set_capital(edit self, capital: Amount) {
 // Another tab may have just lowered the capital, and then this changes nothing.
 pub fn Book.set_first_cash(edit self, cash: Shillings) {
   if cash <= @capital { @week.first_cash = cash }
-}
-
-// Nor does this, if another tab has just filled the week or removed the day.
-pub fn Book.add_row(edit self, kind_id: Int, day_id: Int) {
-  claim @week.rows[..old @week.rows.size] == old @week.rows
-  claim every added in @week.rows[old @week.rows.size..] {
-    (added.kind_id, added.day_id, added.is_bank_shut) == (kind_id, day_id, false)
-      and every row in old @week.rows { row.id != added.id }
-  }
-
-  row = Row { id: next_id(@week.rows.map(it => it.id)), kind_id, day_id }
-  if has_day(@kinds, row) and not @week.is_full() { @week.rows.push(row) }
 }
 
 fn next_id(used: [Int]) -> Int {

@@ -1,4 +1,5 @@
-// The days that the supervisor has lined up, to carry the till through.
+// The days that the supervisor has lined up, to carry the till through. The edits to its rows are
+// in book/rows.stet, since a row has to name a day that the book has.
 import json { Json }
 import ./customer { Amount, Shillings }
 
@@ -15,17 +16,3 @@ pub fn Week.empty(capital: Amount) -> Week { Week { first_cash: capital / 2 } }
 pub fn Week.is_full(self) -> Bool { @rows.size == most_rows }
 
 pub fn Week.has_kind(self, id: Int) -> Bool { @rows.any(row => row.kind_id == id) }
-
-pub fn Week.remove(edit self, id: Int) { @rows.retain(row => row.id != id) }
-
-// The row changes places with the one that's this many places after it, if there is one.
-pub fn Week.move(edit self, id: Int, places: Int) {
-  at = @rows.find_where(row => row.id == id) else return
-  if 0 <= at + places < @rows.size { @rows.swap(at, at + places) }
-}
-
-pub fn Week.set_bank_shut(edit self, id: Int, is_shut: Bool) {
-  for edit row in @rows {
-    if row.id == id { row.is_bank_shut = is_shut }
-  }
-}

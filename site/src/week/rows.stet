@@ -30,7 +30,7 @@ pub view Rows(lines: [Line]) {
   fn remove(line: Line) {
     toasts.show("Took {line.day_name} out of the week. Undo brings it back.")
     id = line.row.id
-    saved.change(book => book.week.remove(id))
+    saved.change(book => book.remove_row(id))
 
     // The next row that's added may get its id.
     if @chosen_id == id { @chosen_id = none }
@@ -97,12 +97,12 @@ view DayRow(line: Line, is_chosen: Bool, on.choose, on.remove) {
 view Controls(line: Line, on.remove) {
   fn set_bank_shut(is_shut: Bool) {
     id = line.row.id
-    saved.change(book => book.week.set_bank_shut(id, is_shut))
+    saved.change(book => book.set_bank_shut(id, is_shut))
   }
 
   fn move(places: Int) {
     id = line.row.id
-    saved.change(book => book.week.move(id, places))
+    saved.change(book => book.move_row(id, places))
   }
 
   <div class="controls" role="presentation" on.click={event.stop_propagation()}>

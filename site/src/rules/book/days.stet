@@ -79,11 +79,3 @@ proof fn other_days_stay(days: [Day], gone: Int, id: Int) {
 
   if days.size > 0 { other_days_stay(days[..days.size - 1], gone, id) }
 }
-
-// The rows go first, so that none is ever without its day.
-fn Book.keep_only(edit self, take kinds: List<Kind>) {
-  claim @kinds == kinds and @week.rows == old @week.rows.filter(row => has_day(kinds, row))
-
-  @week.rows.retain(row => has_day(kinds, row))
-  @kinds = kinds
-}
