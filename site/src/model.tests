@@ -7,7 +7,7 @@ import ./rules/book { Book, Day, Kind }
 import ./rules/customer { Amount, Customer, Errand, Minute }
 import ./rules/tariff { Band, Tariff }
 import ./rules/terms { Terms }
-import ./rules/till { Bundle }
+import ./rules/till { Rounding }
 import ./rules/week { Row, Week }
 
 with test_tabs
@@ -330,9 +330,10 @@ fn errand(from: Int, to: Int) -> Text {
   "Nothing to turn, as she already has that split"
 }
 
-// Counts out bundles from what she has, for as long as one more leaves her no further off.
+// Counts out multiples of the rounding from what she has, for as long as one more leaves her no
+// further off.
 fn after_turning(book: Book, from: Int, to: Int) -> Int {
-  step = if to > from { book.bundle } else { -book.bundle }
+  step = if to > from { book.rounding } else { -book.rounding }
   var cash = from
   while 0 <= cash + step <= capital and (cash + step - to).abs() <= (cash - to).abs() {
     cash += step
@@ -396,10 +397,10 @@ test "the week's rows and habits are those of a day-by-day walk" {
   expect_week(shop_with_week(each(0..shop_count)))
 }
 
-// With 2, every odd sum is a tie. The larger bundles are often more than she has.
-test "a rounded week's rows and habits are those of counting out bundles" {
+// With 2, every odd sum is a tie. The larger roundings are often more than she has.
+test "a rounded week's rows and habits are those of counting out multiples" {
   set_time_limit(120s)
-  bundles: List<Bundle> = [2, 7, 10, 25, 60, 110]
+  roundings: List<Rounding> = [2, 7, 10, 25, 60, 110]
   seed = each(0..shop_count)
-  expect_week(Book { ..shop_with_week(seed), bundle: bundles[seed % bundles.size] })
+  expect_week(Book { ..shop_with_week(seed), rounding: roundings[seed % roundings.size] })
 }

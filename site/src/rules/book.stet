@@ -4,7 +4,7 @@ import json { Json }
 import ./customer { Amount, Customer, Shillings }
 import ./tariff { Tariff }
 import ./terms { Terms }
-import ./till { Bundle }
+import ./till { Rounding }
 import ./week { Row, Week }
 
 part book/advice, book/customers, book/days, book/files, book/lineup, book/made_up, book/rows
@@ -24,7 +24,7 @@ pub data Book {
   terms: Terms,
   swap_fare: Shillings,
   // The week's swaps and trips are rounded to this.
-  bundle: Bundle = 1,
+  rounding: Rounding = 1,
   kinds: List<Kind>,
   week: Week,
 } where kinds.size > 0 and week.first_cash <= capital and week.rows.all(row => has_day(kinds, row))

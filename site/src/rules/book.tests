@@ -21,7 +21,7 @@ test "a blank book keeps the capital, the tariff, the terms and the kinds, but n
   blank = book.blanked()
   expect (blank.capital, blank.tariff, blank.terms) == (book.capital, book.tariff, book.terms)
   expect blank.swap_fare == book.swap_fare and blank.week == Week { first_cash: book.capital / 2 }
-  expect blank.bundle == book.bundle
+  expect blank.rounding == book.rounding
   expect blank.kinds.map(kind => kind.name) == book.kinds.map(kind => kind.name)
   expect blank.kinds.all(kind => blank.target(kind) is none)
 }

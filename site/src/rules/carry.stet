@@ -4,7 +4,7 @@ import ./customer { Shillings, minutes_a_day }
 import ./replay { Plan, Queue, Trip, till_carried }
 import ./tally { tally, till_at }
 import ./target { Target }
-import ./till { Bundle, Till, is_rounded_turn }
+import ./till { Rounding, Till, is_rounded_turn }
 
 pub table Habit | label: Str {
   follows_card  | "Following the card"
@@ -55,12 +55,12 @@ spec fn Shift.has_true_close(self) -> Bool {
   @closing == (@steps.last()?.after else @plan.opening)
 }
 
-// She goes just when the target does, and turns a round sum out of what she has by then.
-spec fn Shift.makes_trip(self, planned: Trip?, bundle: Bundle) -> Bool {
+// She goes just when the target does, and turns a rounded sum out of what she has by then.
+spec fn Shift.makes_trip(self, planned: Trip?, rounding: Rounding) -> Bool {
   wanted = planned else return @plan.trip is none
   trip = @plan.trip else return false
   carried = till_carried(@steps, @plan.opening, trip.absence)
-  trip.absence == wanted.absence and is_rounded_turn(carried, trip.refill, wanted.refill, bundle)
+  trip.absence == wanted.absence and is_rounded_turn(carried, trip.refill, wanted.refill, rounding)
 }
 
 pub spec fn Shift.follows(
@@ -68,16 +68,17 @@ pub spec fn Shift.follows(
   day: Workday,
   habit: Habit,
   swap_fare: Int,
-  bundle: Bundle,
+  rounding: Rounding,
 ) -> Bool {
   @is_swapped == day.calls_for_swap(@found, habit)
     and (if @is_swapped {
-      day.target is some(card) and is_rounded_turn(@found, @plan.opening, card.plan.opening, bundle)
+      day.target is some(card)
+        and is_rounded_turn(@found, @plan.opening, card.plan.opening, rounding)
     } else {
       @plan.opening == @found
     })
     and (if day.can_bank() {
-      @makes_trip(day.target?.plan.trip, bundle)
+      @makes_trip(day.target?.plan.trip, rounding)
     } else {
       @plan.trip is none
     })
@@ -106,20 +107,26 @@ fn Habit.wants_swap(self, found: Till, target: Target) -> Bool {
   }
 }
 
-fn Workday.work(self, found: Till, habit: Habit, swap_fare: Shillings, bundle: Bundle) -> Shift {
+fn Workday.work(
+  self,
+  found: Till,
+  habit: Habit,
+  swap_fare: Shillings,
+  rounding: Rounding,
+) -> Shift {
   proved require @is_for(found.capital)
-  claim result.found == found and result.follows(self, habit, swap_fare, bundle)
+  claim result.found == found and result.follows(self, habit, swap_fare, rounding)
   claim result.keeps(found.capital)
-  claim if bundle == 1 { result.is_exact(self) }
+  claim if rounding == 1 { result.is_exact(self) }
 
   var plan = Plan { opening: found }, is_swapped = false
   if @target is some(target) and not @is_bank_shut and not @queue.visits.is_empty() {
     is_swapped = habit.wants_swap(found, target)
-    opening = if is_swapped { found.turned_toward(target.plan.opening, bundle) } else { found }
+    opening = if is_swapped { found.turned_toward(target.plan.opening, rounding) } else { found }
     plan = Plan { opening }
     if target.plan.trip is some(trip) {
       carried = @queue.till_before(trip.absence, opening)
-      plan.trip = Trip { ..trip, refill: carried.turned_toward(trip.refill, bundle) }
+      plan.trip = Trip { ..trip, refill: carried.turned_toward(trip.refill, rounding) }
     }
   }
 
@@ -133,7 +140,7 @@ fn Workday.work(self, found: Till, habit: Habit, swap_fare: Shillings, bundle: B
 pub type Lineup {
   pub readonly first: Till,
   pub readonly swap_fare: Shillings,
-  pub readonly bundle: Bundle,
+  pub readonly rounding: Rounding,
   pub readonly days: List<Workday>,
 }
   claim every day in @days { day.is_for(@first.capital) }
@@ -141,25 +148,25 @@ pub type Lineup {
 pub fn Lineup.new(
   first: Till,
   swap_fare: Shillings,
-  bundle: Bundle,
+  rounding: Rounding,
   take days: List<Workday>,
 ) -> Lineup {
   proved require every day in days { day.is_for(first.capital) }
   claim result.first == first and result.swap_fare == swap_fare and result.days == days
-  claim result.bundle == bundle
+  claim result.rounding == rounding
 
-  Lineup { first, swap_fare, bundle, days }
+  Lineup { first, swap_fare, rounding, days }
 }
 
 pub fn Lineup.run(self, habit: Habit) -> List<Shift> {
   claim result.size == @days.size
   claim every at, shift in result {
     shift.found == (if at == 0 { @first } else { result[at - 1].closing })
-      and shift.follows(@days[at], habit, @swap_fare, @bundle)
+      and shift.follows(@days[at], habit, @swap_fare, @rounding)
   }
 
   // Rounding to 1 is no rounding.
-  claim every at, shift in result { @bundle > 1 or shift.is_exact(@days[at]) }
+  claim every at, shift in result { @rounding > 1 or shift.is_exact(@days[at]) }
 
   // No money moves overnight for free, and no shilling of the capital is gained or lost.
   claim every at, shift in result {
@@ -182,7 +189,7 @@ pub fn Lineup.run(self, habit: Habit) -> List<Shift> {
 
   var till = @first, shifts = List<Shift>()
   for day in @days {
-    shift = day.work(till, habit, @swap_fare, @bundle)
+    shift = day.work(till, habit, @swap_fare, @rounding)
     till = shift.closing
     shifts.push(shift)
   }

@@ -13,8 +13,8 @@ fn plain_day(swap_fare: Shillings) -> Workday {
   }
 }
 
-fn three_days(cash: Shillings, swap_fare: Shillings, bundle: Bundle = 1) -> Lineup {
-  Lineup(Till(10_000, min(cash, 10_000)), swap_fare, bundle, List.filled(3, plain_day(swap_fare)))
+fn three_days(cash: Shillings, swap_fare: Shillings, rounding: Rounding = 1) -> Lineup {
+  Lineup(Till(10_000, min(cash, 10_000)), swap_fare, rounding, List.filled(3, plain_day(swap_fare)))
 }
 
 fn earnings(lineup: Lineup) -> List<Int> {
@@ -69,15 +69,15 @@ test "an empty week earns nothing" {
     == Totals { earned: 0, unserved: 0 }
 }
 
-test "she opens with what a round sum leaves her, even if that costs a customer" {
-  expect tills(three_days(6000, 50, bundle: 1000).run(:follows_card))
+test "she opens with what a rounded sum leaves her, even if that costs a customer" {
+  expect tills(three_days(6000, 50, rounding: 1000).run(:follows_card))
     == [(6000, 6000, 1250), (1250, 8250, 3500), (3500, 8500, 3750)]
-  expect tills(three_days(600, 50, bundle: 5000).run(:follows_card))
+  expect tills(three_days(600, 50, rounding: 5000).run(:follows_card))
     == [(600, 5600, 6850), (6850, 6850, 2100), (2100, 7100, 2350)]
 }
 
 test "a shilling from the target, the habit of always swapping still swaps and pays" {
-  shifts = three_days(8001, 50, bundle: 1000).run(:always_swaps)
+  shifts = three_days(8001, 50, rounding: 1000).run(:always_swaps)
   expect tills(shifts)[0] == (8001, 8000, 3250) and shifts[0].fares == 50
 }
 

@@ -50,42 +50,42 @@ pub fn Till.serve(edit self, customer: Customer) -> Bool {
   true
 }
 
-pub const largest_bundle = 10_000
+pub const largest_rounding = 10_000
 
-// At the bank she turns whole bundles of this many shillings.
-pub type Bundle = Int where 1 <= it <= largest_bundle
+// In the week, each sum that she turns at the bank is rounded to a multiple of this many shillings.
+pub type Rounding = Int where 1 <= it <= largest_rounding
 
 // She turns the nearer of the multiples on either side of the exact sum, or the larger if they tie,
 // so long as she has that much. If that's nothing, she turns the exact sum.
-pub spec fn is_rounded_turn(before: Till, after: Till, wanted: Till, bundle: Bundle) -> Bool {
+pub spec fn is_rounded_turn(before: Till, after: Till, wanted: Till, rounding: Rounding) -> Bool {
   (exact, held, turned) = if wanted.cash > before.cash {
     (wanted.cash - before.cash, before.phone, after.cash - before.cash)
   } else {
     (wanted.phone - before.phone, before.cash, after.phone - before.phone)
   }
 
-  below = exact - exact % bundle
-  above = below + bundle
+  below = exact - exact % rounding
+  above = below + rounding
   rounded = if above - exact <= exact - below and above <= held { above } else { below }
   after.capital == before.capital and turned == if rounded == 0 { exact } else { rounded }
 }
 
-// What she's left with, once she has turned a round sum to get near the split that she wants.
-pub fn Till.turned_toward(self, wanted: Till, bundle: Bundle) -> Till {
+// What she's left with, once she has turned a rounded sum to get near the split that she wants.
+pub fn Till.turned_toward(self, wanted: Till, rounding: Rounding) -> Till {
   proved require wanted.capital == @capital
-  claim is_rounded_turn(self, result, wanted, bundle)
-  claim if bundle == 1 { result == wanted }
+  claim is_rounded_turn(self, result, wanted, rounding)
+  claim if rounding == 1 { result == wanted }
 
-  // She never comes away further from that split than she was, or a whole bundle from it, or with
-  // nothing turned when there was something to turn.
-  claim (result.cash - wanted.cash).abs() <= min((@cash - wanted.cash).abs(), bundle - 1)
+  // She never comes away further from that split than she was, or a whole `rounding` from it, or
+  // with nothing turned when there was something to turn.
+  claim (result.cash - wanted.cash).abs() <= min((@cash - wanted.cash).abs(), rounding - 1)
   claim (result == self) == (wanted == self)
 
   needs_cash = wanted.cash > @cash
   exact = (wanted.cash - @cash).abs()
   held = if needs_cash { @phone } else { @cash }
-  var sum = (exact + bundle / 2) / bundle * bundle
-  if sum > held { sum -= bundle }
+  var sum = (exact + rounding / 2) / rounding * rounding
+  if sum > held { sum -= rounding }
   if sum == 0 { return wanted }
   Till(@capital, if needs_cash { @cash + sum } else { @cash - sum })
 }

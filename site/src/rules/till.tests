@@ -16,17 +16,17 @@ test "the last shilling can be paid out, but one more turns the customer away" {
   expect till.serve(withdrawal(700)) and till.serve(deposit(1000))
 }
 
-fn cash_after_turning(cash: Shillings, wanted: Shillings, bundle: Bundle) -> Int {
-  Till(10_000, min(cash, 10_000)).turned_toward(Till(10_000, min(wanted, 10_000)), bundle).cash
+fn cash_after_turning(cash: Shillings, wanted: Shillings, rounding: Rounding) -> Int {
+  Till(10_000, min(cash, 10_000)).turned_toward(Till(10_000, min(wanted, 10_000)), rounding).cash
 }
 
-test "she turns the nearest round sum, and a half goes to the larger, whichever way she's turning" {
+test "she turns the nearest multiple, and a half goes to the larger, whichever way she's turning" {
   expect cash_after_turning(3501, 8000, 1000) == 7501
   expect cash_after_turning(3500, 8000, 1000) == 8500
   expect cash_after_turning(6499, 2000, 1000) == 2499
   expect cash_after_turning(6500, 2000, 1000) == 1500
 
-  // An odd bundle has no half.
+  // An odd rounding has no half.
   expect cash_after_turning(0, 7, 5) == 5 and cash_after_turning(0, 8, 5) == 10
 }
 
@@ -43,7 +43,7 @@ test "she can turn all that she has, but rounds down if she's a shilling short" 
   expect cash_after_turning(8000, 100, 1000) == 0
   expect cash_after_turning(7999, 100, 1000) == 999
 
-  // With less than one bundle, that would be nothing.
+  // With less than the rounding, that would be nothing.
   expect cash_after_turning(1, 8000, 10_000) == 8000
   expect cash_after_turning(9999, 2000, 10_000) == 2000
 }

@@ -20,7 +20,7 @@ pub live is_unreadable = @slot.is_unreadable
 pub live is_untouched_example = @book == example_shop
 
 // Plan goes by this one, as nothing that it shows may depend on the week's rounding.
-pub live is_example_but_for_rounding = @book == Book { ..example_shop, bundle: @book.bundle }
+pub live is_example_but_for_rounding = @book == Book { ..example_shop, rounding: @book.rounding }
 
 pub live can_undo = @has_run_changed_book or @history.can_undo()
 pub live can_redo = not @has_run_changed_book and @history.can_redo()

@@ -163,7 +163,7 @@ test "she never turns more than she has, on a swap or on a trip" {
   enter(tab, rounding, "5200")
   expect tab.texts(css(".notes p")) == ["Trip at 10:00: Turn 5,200 phone balance into cash"]
 
-  // Now the trip wants 2,800, which is nearest to one bundle, but she has only 4,300.
+  // Now the trip wants 2,800, which is nearest to 5,200, but she has only 4,300.
   enter(tab, first_morning, "500")
   expect row_figures(tab) == [
     "1. Only | 5,700 cash | 4,300 phone | 1,500 cash | 8,500 phone | 100 | 80 | 1 | Swap: Turn 5,200 phone balance into cash | Trip at 10:00: Turn 2,800 phone balance into cash",

@@ -3,7 +3,7 @@ import icons { Icon }
 import ../input/whole_field { WholeField }
 import ../made_up { MadeUpNotice }
 import ../rules/carry { Habit, Lineup, add_up }
-import ../rules/till { largest_bundle }
+import ../rules/till { largest_rounding }
 import ../state/saved
 import ../words { shillings }
 import ./add_row { AddRow }
@@ -30,7 +30,7 @@ pub view WeekScreen() {
         <h2>"Day by day, following the card"</h2>
         <div class="settings">
           <FirstMorning lineup={@lineup}/>
-          <Rounding bundle={@lineup.bundle}/>
+          <RoundingField rounding={@lineup.rounding}/>
         </div>
       </header>
       <Rows lines={@lines}/>
@@ -86,17 +86,17 @@ view FirstMorning(lineup: Lineup) {
   </div>
 }
 
-view Rounding(bundle: Int) {
+view RoundingField(rounding: Int) {
   <div class="setting">
     <WholeField
       label="Round swaps and trips to"
-      number={bundle}
+      number={rounding}
       least={1}
-      most={largest_bundle}
-      on.enter={saved.change(it => it.bundle = value)}
+      most={largest_rounding}
+      on.enter={saved.change(it => it.rounding = value)}
     />
-    if bundle > 1 {
-      <p class="hint">"Swaps and trips are rounded to {shillings(bundle)}."</p>
+    if rounding > 1 {
+      <p class="hint">"Swaps and trips are rounded to {shillings(rounding)}."</p>
     } else {
       <p class="hint unit">"That's in KSh."</p>
     }

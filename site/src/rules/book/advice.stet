@@ -84,7 +84,7 @@ pub fn Book.target(self, kind: Kind) -> Target? {
 }
 
 // Every figure on Plan and the card comes from a kind's outlook or its target.
-pub proof fn rounding_leaves_the_advice(book: Book, kind: Kind, bundle: Bundle) {
-  claim Book { ..book, bundle }.outlook(kind) == book.outlook(kind)
-  claim Book { ..book, bundle }.target(kind) == book.target(kind)
+pub proof fn rounding_leaves_the_advice(book: Book, kind: Kind, rounding: Rounding) {
+  claim Book { ..book, rounding }.outlook(kind) == book.outlook(kind)
+  claim Book { ..book, rounding }.target(kind) == book.target(kind)
 }

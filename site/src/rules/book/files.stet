@@ -4,6 +4,10 @@ part of book
 pub Book is Json {
   is_saved = true
   version = 2
+
+  // Shops that are already saved have it under this name.
+  rounding as "bundle"
+
   fn upgrade(take old: BookV1) -> Book {
     Book {
       shop: old.shop,

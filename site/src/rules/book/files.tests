@@ -26,8 +26,8 @@ test "a file is refused if its week has a missing day, too many rows or too much
 }
 
 test "a file's rounding is from 1 to 10,000, and is 1 if it has none" {
-  text = json.encode(Book { ..example.shop(), bundle: 10_000 })
-  expect read(text)?.bundle == 10_000
+  text = json.encode(Book { ..example.shop(), rounding: 10_000 })
+  expect read(text)?.rounding == 10_000
   expect read(text.replace(`"bundle":10000,`, "")) == example.shop()
   for wrong in ["0", "10001", "2.5"] {
     expect read(text.replace(`"bundle":10000`, `"bundle":` + wrong)) is none

@@ -8,7 +8,7 @@ import ../till { Till }
 pub fn Book.lineup(self) -> Lineup {
   claim result.first.capital == @capital and result.first.cash == @week.first_cash
   claim result.swap_fare == @swap_fare and result.days.size == @week.rows.size
-  claim result.bundle == @bundle
+  claim result.rounding == @rounding
 
   // Each row has its own day's customers, and the target that's on its own kind's card.
   claim every at, row in @week.rows {
@@ -25,5 +25,5 @@ pub fn Book.lineup(self) -> Lineup {
     is_bank_shut: row.is_bank_shut,
   })
 
-  Lineup(Till(@capital, @week.first_cash), @swap_fare, @bundle, days)
+  Lineup(Till(@capital, @week.first_cash), @swap_fare, @rounding, days)
 }
