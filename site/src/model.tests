@@ -134,7 +134,7 @@ fn time(minute: Int) -> Text { "{(minute / 60).zero_pad(2)}:{(minute % 60).zero_
 fn split(cash: Int) -> Text { "{cash} cash and {capital - cash} phone" }
 
 // The first and last stops that are reached from the choice's own without falling 2% short.
-fn range_round(book: Book, choice: Choice) -> (Int, Int) {
+fn range_around(book: Book, choice: Choice) -> (Int, Int) {
   short =
     stops.filter(cash => 50 * total(book, Choice { ..choice, cash }) < 49 * total(book, choice))
   near = stops.filter(
@@ -184,7 +184,7 @@ test "the card says what trying every plan finds" {
   }
 
   // The range holds only if she follows the rest of the plan, so it has to name any trip.
-  (least, most) = range_round(shop, best)
+  (least, most) = range_around(shop, best)
   if least < most {
     subject = if best.leaves is none { "Opening cash" } else { "With the trip, opening cash" }
     orders.push("{subject} from {least} to {most}, in steps of 5, earns within 2% of the target.")

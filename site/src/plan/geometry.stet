@@ -10,7 +10,7 @@ pub data Hours { start: Int, end: Int }
 // Every day of one kind is drawn on the same hours, so that they can be compared.
 pub fn hours_for(outlook: Outlook, plan: Plan) -> Hours {
   arrivals = outlook.days.flat_map(day => day.visits.map(visit => Int(visit.customer.minute)))
-  hours_round(arrivals + trip_minutes(plan))
+  hours_around(arrivals + trip_minutes(plan))
 }
 
 pub fn trip_minutes(plan: Plan) -> List<Int> {
@@ -18,7 +18,7 @@ pub fn trip_minutes(plan: Plan) -> List<Int> {
   [trip.absence.leaves, trip.absence.returns()]
 }
 
-pub fn hours_round(minutes: [Int]) -> Hours {
+pub fn hours_around(minutes: [Int]) -> Hours {
   (first, last) = (minutes.min() else 0, minutes.max() else 0)
   Hours { start: first / 60 * 60, end: last / 60 * 60 + 60 }
 }

@@ -34,7 +34,7 @@ pub spec fn is_within(total: Int, best: Int, percent: Int) -> Bool {
   100 * (best - total) <= percent * best.abs()
 }
 
-// The first and last positions of the unbroken run round `top` that's within `percent` of it.
+// The first and last positions of the unbroken run around `top` that's within `percent` of it.
 pub fn near_peak(totals: [Int], top: Size, percent: Size) -> (Size, Size) {
   require top < totals.size
   claim result.0 <= top <= result.1 < totals.size
@@ -42,11 +42,11 @@ pub fn near_peak(totals: [Int], top: Size, percent: Size) -> (Size, Size) {
   claim result.0 == 0 or not is_within(totals[result.0 - 1], totals[top], percent)
   claim result.1 == totals.size - 1 or not is_within(totals[result.1 + 1], totals[top], percent)
 
-  run_round(totals, top, totals[top].abs() * percent / 100)
+  run_around(totals, top, totals[top].abs() * percent / 100)
 }
 
 // The same for the run that falls short of `top` by no more than `slack`.
-pub fn run_round(totals: [Int], top: Size, slack: Int) -> (Size, Size) {
+pub fn run_around(totals: [Int], top: Size, slack: Int) -> (Size, Size) {
   require top < totals.size and slack >= 0
   claim result.0 <= top <= result.1 < totals.size
   claim every at in result.0..=result.1 { totals[top] - totals[at] <= slack }

@@ -1,7 +1,7 @@
 // The advice for one kind of day.
 import ./customer { Shillings }
 import ./outlook { Outlook, net }
-import ./peak { is_within, near_peak, run_round }
+import ./peak { is_within, near_peak, run_around }
 import ./replay { Absence, Plan, Queue }
 import ./tally { tally }
 import ./till { Till }
@@ -24,7 +24,7 @@ pub data Target {
   fallback_commission: Int,
 }
 
-// The range is a run of stops round the plan's own, which all earn within 2% of it. It takes in
+// The range is a run of stops around the plan's own, which all earn within 2% of it. It takes in
 // every stop that it can, so the next one on either side earns less than that.
 spec fn is_leeway(outlook: Outlook, plan: Plan, least: Till, most: Till) -> Bool {
   require plan.opening.capital == outlook.capital
@@ -63,8 +63,8 @@ pub spec fn swap_pays(days: [Queue], plan: Plan, closing: Till, fare: Int) -> Bo
   net(days, plan) - fare * days.size > net(days, Plan { ..plan, opening: closing })
 }
 
-// The range is a run of stops round the plan's own, at none of which a swap pays. It takes in every
-// stop that it can, so a swap does pay at the next one on either side.
+// The range is a run of stops around the plan's own, at none of which a swap pays. It takes in
+// every stop that it can, so a swap does pay at the next one on either side.
 spec fn is_no_swap(outlook: Outlook, plan: Plan, fare: Int, least: Till, most: Till) -> Bool {
   require plan.opening.capital == outlook.capital
 
@@ -88,7 +88,7 @@ fn no_swap(outlook: Outlook, plan: Plan, fare: Shillings) -> (Till, Till) {
   claim is_no_swap(outlook, plan, fare, result.0, result.1)
 
   top = outlook.stops.find(plan.opening) else panic("the plan opens at a stop")
-  (least, most) = run_round(outlook.opening_totals(plan.trip), top, fare * outlook.days.size)
+  (least, most) = run_around(outlook.opening_totals(plan.trip), top, fare * outlook.days.size)
   (outlook.stops[least], outlook.stops[most])
 }
 

@@ -90,15 +90,16 @@ pub fn Till.turned_toward(self, wanted: Till, rounding: Rounding) -> Till {
   Till(@capital, if needs_cash { @cash + sum } else { @cash - sum })
 }
 
-spec fn is_round(sum: Int) -> Bool {
+// The slider's step is one of these sums, which are easy to count out in notes.
+spec fn is_step_size(sum: Int) -> Bool {
   sum is 1 | 5 | 10 | 50 | 100 | 200 | 500 | 1000 | 2000 | 5000 | 10_000 | 20_000 | 50_000 | 100_000
 }
 
-// The gap between the slider's stops, which is a sum that's easy to count out in notes.
+// The gap between the slider's stops.
 pub fn step_for(capital: Amount) -> Amount {
-  // It's the smallest round sum that gets to the capital in a hundred steps.
-  claim is_round(result) and 100 * result >= capital
-  claim every smaller in 1..result { not is_round(smaller) or 100 * smaller < capital }
+  // It's the smallest step size that gets to the capital in a hundred steps.
+  claim is_step_size(result) and 100 * result >= capital
+  claim every smaller in 1..result { not is_step_size(smaller) or 100 * smaller < capital }
 
   // So the slider is never coarse: the gap is one shilling, or less than a twentieth of the
   // capital.
@@ -125,7 +126,7 @@ pub proof fn no_stop_is_missed(stops: [Till], till: Till, capital: Amount) {
   require are_stops(stops, capital)
   claim stops.has(till) == (till.capital == capital and till.is_stop())
 
-  // A round sum is found at its number of steps.
+  // A multiple of the step is found at its number of steps.
   step = step_for(capital)
   if till.capital == capital and till.phone > 0 and till.cash % step == 0 {
     prove stops[till.cash / step] == till

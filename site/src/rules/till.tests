@@ -48,7 +48,7 @@ test "she can turn all that she has, but rounds down if she's a shilling short" 
   expect cash_after_turning(9999, 2000, 10_000) == 2000
 }
 
-test "the stops are round sums, and the last is all of an odd capital" {
+test "the stops are whole steps, and the last is all of an odd capital" {
   stops = splits(123_456).map(till => till.cash)
   expect stops[..3] == [0, 2000, 4000]
   expect stops[stops.size - 3..] == [120_000, 122_000, 123_456]
@@ -56,7 +56,7 @@ test "the stops are round sums, and the last is all of an odd capital" {
   expect splits(1).map(till => till.cash) == [0, 1]
 }
 
-test "one shilling more than a hundred steps takes the next round sum" {
+test "one shilling more than a hundred steps takes the next step size" {
   capitals: List<Amount> = [100, 101, 100_000, 100_001, 5_000_000, 5_000_001, 10_000_000]
   expect capitals.map(capital => Int(step_for(capital)))
     == [1, 5, 1000, 2000, 50_000, 100_000, 100_000]

@@ -1,13 +1,13 @@
 // The till across the week, with the days side by side.
 import icons { Icon }
 import ../plan/bands { BandNames, Bands }
-import ../plan/geometry { Hours, hours_round, trip_minutes, y }
+import ../plan/geometry { Hours, hours_around, trip_minutes, y }
 import ../rules/carry { Shift }
 import ./rows { Line }
 
 pub view WeekChart(lines: [Line]) {
   // Every day is drawn on the same hours.
-  live hours = hours_round(lines.flat_map(line => {
+  live hours = hours_around(lines.flat_map(line => {
     line.shift.steps.map(step => Int(step.visit.customer.minute)) + trip_minutes(line.shift.plan)
   }))
 

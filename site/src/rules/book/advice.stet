@@ -36,8 +36,8 @@ pub fn Book.outlook(self, kind: Kind) -> Outlook {
   Outlook(@capital, kind.entered_days().map(day => day.queue(@tariff)))
 }
 
-// A plan that the page lets the supervisor try: round splits of this capital, and any trip is on
-// the terms that she entered.
+// A plan that the page lets the supervisor try: its splits are stops of this capital, and any trip
+// is on the terms that she entered.
 spec fn Book.allows(self, plan: Plan) -> Bool {
   if plan.trip is some(trip) and not (@terms.allow(trip.absence) and trip.refill.is_stop()) {
     return false
