@@ -1,6 +1,6 @@
 // How sums, times and customers are written.
 import ./rules/counter { Step }
-import ./rules/target { Target }
+import ./rules/target { CashRange, Target }
 import ./rules/till { Till }
 
 pub fn shillings(sum: Int) -> Text {
@@ -43,7 +43,7 @@ pub fn shortage(step: Step) -> Text {
 
 // What to do with last night's till.
 pub fn swap_advice(target: Target) -> Text {
-  (least, most) = target.no_swap
+  CashRange { least, most } = target.no_swap
   if least.cash == 0 and most.phone == 0 { return "Open with what you have. A swap doesn't pay." }
   start = if least == most { "exactly" } else { "{least.cash.with_commas()} to" }
   "If you closed with {start} {most.cash.with_commas()} in cash, open with that. Otherwise swap to the target first."

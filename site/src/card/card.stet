@@ -2,7 +2,7 @@
 import icons { Icon }
 import ../made_up { MadeUpNotice }
 import ../rules/book { Kind }
-import ../rules/target { Target, leeway_percent }
+import ../rules/target { CashRange, Target, leeway_percent }
 import ../rules/till { Till, step_for }
 import ../state/saved
 import ../words { clock, margin, shillings, swap_advice }
@@ -64,7 +64,7 @@ view Orders(target: Target) {
         }
         none => <li><b>"Stay open all day."</b> " A refill trip doesn't pay."</li>
       }
-      (least, most) = target.leeway
+      CashRange { least, most } = target.leeway
       if least != most {
         subject = if target.plan.trip is none {
           "Opening cash"

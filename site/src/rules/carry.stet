@@ -39,7 +39,7 @@ spec fn Workday.can_bank(self) -> Bool { not @is_bank_shut and @queue.visits.siz
 spec fn Workday.calls_for_swap(self, found: Till, habit: Habit) -> Bool {
   card = @target else return false
   @can_bank() and match habit {
-    :follows_card => found.cash < card.no_swap.0.cash or found.cash > card.no_swap.1.cash
+    :follows_card => found.cash < card.no_swap.least.cash or found.cash > card.no_swap.most.cash
     :always_swaps => found.cash != card.plan.opening.cash
     :never_swaps => false
   }
@@ -101,7 +101,7 @@ spec fn Shift.keeps(self, capital: Int) -> Bool {
 
 fn Habit.wants_swap(self, found: Till, target: Target) -> Bool {
   match self {
-    :follows_card => not (target.no_swap.0.cash <= found.cash <= target.no_swap.1.cash)
+    :follows_card => not (target.no_swap.least.cash <= found.cash <= target.no_swap.most.cash)
     :always_swaps => found != target.plan.opening
     :never_swaps => false
   }

@@ -8,17 +8,20 @@ import ./till { Till }
 
 pub const leeway_percent = 2
 
+// The splits from the one with the least cash to the one with the most, including both.
+pub data CashRange { least: Till, most: Till }
+
 // The commissions are for an average day, and the counts are for all the days together.
 pub data Target {
   plan: Plan,
   commission: Int,
   served: Int,
   customers: Int,
-  // Every stop from one of these to the other earns within `leeway_percent` of the plan. A split
-  // between two stops may not, as it can serve one large customer in place of several small ones.
-  leeway: (Till, Till),
-  // If she closed with cash from one of these to the other, she opens with it, and otherwise swaps.
-  no_swap: (Till, Till),
+  // Every stop in this range earns within `leeway_percent` of the plan. A split between two stops
+  // may not, as it can serve one large customer in place of several small ones.
+  leeway: CashRange,
+  // If she closed with cash in this range, she opens with it, and otherwise swaps.
+  no_swap: CashRange,
   // The best that she can do if she can't leave the shop.
   fallback: Till,
   fallback_commission: Int,
@@ -26,10 +29,10 @@ pub data Target {
 
 // The range is a run of stops around the plan's own, which all earn within 2% of it. It takes in
 // every stop that it can, so the next one on either side earns less than that.
-spec fn is_leeway(outlook: Outlook, plan: Plan, least: Till, most: Till) -> Bool {
+spec fn is_leeway(outlook: Outlook, plan: Plan, range: CashRange) -> Bool {
   require plan.opening.capital == outlook.capital
 
-  stops = outlook.stops
+  (stops, least, most) = (outlook.stops, range.least, range.most)
   stops.has(least)
     and stops.has(most)
     and least.cash <= plan.opening.cash <= most.cash
@@ -47,13 +50,13 @@ spec fn is_leeway(outlook: Outlook, plan: Plan, least: Till, most: Till) -> Bool
     }
 }
 
-fn leeway(outlook: Outlook, plan: Plan) -> (Till, Till) {
+fn leeway(outlook: Outlook, plan: Plan) -> CashRange {
   require outlook.stops.has(plan.opening)
-  claim is_leeway(outlook, plan, result.0, result.1)
+  claim is_leeway(outlook, plan, result)
 
   top = outlook.stops.find(plan.opening) else panic("the plan opens at a stop")
   (least, most) = near_peak(outlook.opening_totals(plan.trip), top, leeway_percent)
-  (outlook.stops[least], outlook.stops[most])
+  CashRange { least: outlook.stops[least], most: outlook.stops[most] }
 }
 
 // Swapping from this split to the plan's would gain more than its fare, on an average day.
@@ -65,10 +68,10 @@ pub spec fn swap_pays(days: [Queue], plan: Plan, closing: Till, fare: Int) -> Bo
 
 // The range is a run of stops around the plan's own, at none of which a swap pays. It takes in
 // every stop that it can, so a swap does pay at the next one on either side.
-spec fn is_no_swap(outlook: Outlook, plan: Plan, fare: Int, least: Till, most: Till) -> Bool {
+spec fn is_no_swap(outlook: Outlook, plan: Plan, fare: Int, range: CashRange) -> Bool {
   require plan.opening.capital == outlook.capital
 
-  stops = outlook.stops
+  (stops, least, most) = (outlook.stops, range.least, range.most)
   stops.has(least)
     and stops.has(most)
     and least.cash <= plan.opening.cash <= most.cash
@@ -83,18 +86,17 @@ spec fn is_no_swap(outlook: Outlook, plan: Plan, fare: Int, least: Till, most: T
     }
 }
 
-fn no_swap(outlook: Outlook, plan: Plan, fare: Shillings) -> (Till, Till) {
+fn no_swap(outlook: Outlook, plan: Plan, fare: Shillings) -> CashRange {
   require outlook.stops.has(plan.opening)
-  claim is_no_swap(outlook, plan, fare, result.0, result.1)
+  claim is_no_swap(outlook, plan, fare, result)
 
   top = outlook.stops.find(plan.opening) else panic("the plan opens at a stop")
   (least, most) = run_around(outlook.opening_totals(plan.trip), top, fare * outlook.days.size)
-  (outlook.stops[least], outlook.stops[most])
+  CashRange { least: outlook.stops[least], most: outlook.stops[most] }
 }
 
 pub spec fn Target.has_true_swap_range(self, outlook: Outlook, fare: Int) -> Bool {
-  @plan.opening.capital == outlook.capital
-    and is_no_swap(outlook, @plan, fare, @no_swap.0, @no_swap.1)
+  @plan.opening.capital == outlook.capital and is_no_swap(outlook, @plan, fare, @no_swap)
 }
 
 spec fn served_on(days: [Queue], plan: Plan) -> Int {
@@ -126,7 +128,7 @@ pub spec fn Target.has_true_figures(self, outlook: Outlook) -> Bool {
     and outlook.tops_staying_open(if_staying)
     and outlook.is_average(@fallback_commission, if_staying)
     and @plan.opening.capital == outlook.capital
-    and is_leeway(outlook, @plan, @leeway.0, @leeway.1)
+    and is_leeway(outlook, @plan, @leeway)
 }
 
 // This is none if no customers have been entered.

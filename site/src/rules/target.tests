@@ -7,7 +7,7 @@ test "the range takes in a stop that's exactly 2% short, and none that's shorter
   found = find(Outlook(1000, [day]), [], 0) else panic("there's a day")
   expect (found.plan.opening.cash, found.commission, found.served, found.customers)
     == (450, 100, 3, 3)
-  expect (found.leeway.0.cash, found.leeway.1.cash) == (200, 500)
+  expect (found.leeway.least.cash, found.leeway.most.cash) == (200, 500)
 }
 
 test "where nobody can be served, every split is as good as any, and no trip is advised" {
@@ -17,8 +17,8 @@ test "where nobody can be served, every split is as good as any, and no trip is 
     commission: 0,
     served: 0,
     customers: 1,
-    leeway: (Till(1000, 0), Till(1000, 1000)),
-    no_swap: (Till(1000, 0), Till(1000, 1000)),
+    leeway: CashRange { least: Till(1000, 0), most: Till(1000, 1000) },
+    no_swap: CashRange { least: Till(1000, 0), most: Till(1000, 1000) },
     fallback: Till(1000, 500),
     fallback_commission: 0,
   }
@@ -29,7 +29,7 @@ test "a split between two stops of the range can earn only half as much" {
     withdrawal(540, 4970), withdrawal(541, 2475), withdrawal(542, 2475), withdrawal(543, 30),
   ])
   outlook = Outlook(5000, [day])
-  (least, most) = find(outlook, [], 0)?.leeway else panic("there's a day")
+  CashRange { least, most } = find(outlook, [], 0)?.leeway else panic("there's a day")
   expect (least.cash, most.cash) == (2550, 5000)
   expect [Till(5000, 4950), Till(5000, 4980), Till(5000, 5000)].map(opening => outlook.total(Plan {
     opening,
@@ -45,6 +45,6 @@ test "a swap has to gain more than its fare, by the exact totals" {
   ]
   for (fare, least, most) in [(0, 200, 700), (3, 200, 700), (4, 0, 1000)] {
     range = find(Outlook(1000, days), [], fare)?.no_swap else panic("there are days")
-    expect (range.0.cash, range.1.cash) == (least, most)
+    expect (range.least.cash, range.most.cash) == (least, most)
   }
 }
