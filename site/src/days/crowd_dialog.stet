@@ -3,7 +3,7 @@ import random
 import widgets/dialog
 import ../rules/crowd { Crowd, Headcount }
 import ../rules/customer { Amount, Errand }
-import ../rules/logbook { read_time }
+import ../rules/notation { read_time }
 import ../state/editing
 import ./destination { Destination }
 import ./one_customer { ErrandChoice }

@@ -7,7 +7,7 @@ import ../input/row_edits { edited }
 import ../input/sum_cells { AmountText, sum_in }
 import ../rules/book { Correction, Entry }
 import ../rules/customer { Customer, Errand }
-import ../rules/logbook { read_time }
+import ../rules/notation { read_time }
 import ../state/chosen
 import ../state/editing
 import ../words { clock, shillings }

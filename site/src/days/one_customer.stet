@@ -1,6 +1,6 @@
 // A form for typing customers in one after another.
 import ../rules/customer { Amount, Customer, Errand }
-import ../rules/logbook { read_time }
+import ../rules/notation { read_time }
 import ../state/editing
 import ../words { clock, shillings }
 import ./destination { Destination }

@@ -1,7 +1,7 @@
 // The types of a grid's cells that hold a sum. They're text, since a grid would refuse a comma in a
 // number.
 import ../rules/customer { Amount, Shillings }
-import ../rules/logbook { read_sum }
+import ../rules/notation { read_sum }
 
 pub type AmountText = Text
   where read_sum(it) is some(sum) and Amount.of(sum) is not none,

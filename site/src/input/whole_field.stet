@@ -1,5 +1,5 @@
 // A field for a whole number, which says what's allowed when it refuses one.
-import ../rules/logbook { read_sum }
+import ../rules/notation { read_sum }
 import ./refusals
 
 // It holds text, since all that a number's field can say is "This isn't valid."
