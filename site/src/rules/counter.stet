@@ -57,7 +57,6 @@ pub fn serve_all(visits: [Visit], opening: Till) -> List<Step> {
       and step.before == if at == 0 { opening } else { result[at - 1].after }
   }
 
-  claim result.sum(step => step.earned()) == totals_after(visits, opening).1
   claim every count in 0..=visits.size {
     result[..count].sum(step => step.earned()) == totals_after(visits[..count], opening).1
   }

@@ -10,7 +10,6 @@ pub type Outlook {
   pub readonly stops: List<Till>,
   pub readonly days: List<Queue>,
 }
-  claim @stops.size > 0 and every stop in @stops { stop.capital == @capital }
   claim are_stops(@stops, @capital)
 
 pub fn Outlook.new(capital: Amount, take days: List<Queue>) -> Outlook {

@@ -164,7 +164,6 @@ pub fn Queue.replay(self, plan: Plan) -> List<Step> {
   }
 
   // Between customers, money moves only on the trip.
-  claim every at, step in result { step.before == till_found(plan, result, at) }
   claim is_replay(result, plan)
   claim if plan.trip is some(trip) {
     till_carried(result, plan.opening, trip.absence) == @till_before(trip.absence, plan.opening)

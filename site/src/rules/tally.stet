@@ -7,7 +7,6 @@ import ./till { Till }
 pub data Tally { served: Int, turned_away: Int, lost: Int, commission: Int, missed: Int }
 
 pub fn tally(steps: [Step]) -> Tally {
-  claim result.served + result.turned_away + result.lost == steps.size
   claim result.served == steps.count(step => step.outcome is :served)
   claim result.turned_away == steps.count(step => step.outcome is :turned_away)
   claim result.lost == steps.count(step => step.outcome is :lost)

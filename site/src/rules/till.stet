@@ -135,8 +135,6 @@ pub proof fn no_stop_is_missed(stops: [Till], till: Till, capital: Amount) {
 
 // The slider's stops, from no cash to all cash.
 pub fn splits(capital: Amount) -> List<Till> {
-  claim every till in result { till.capital == capital }
-  claim result.size >= 2 and result[0].cash == 0 and result[result.size - 1].phone == 0
   claim are_stops(result, capital) and result.size <= 101
 
   step = step_for(capital)
