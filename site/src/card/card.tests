@@ -89,3 +89,39 @@ test "the printed card has the targets, and none of the controls" {
   expect tab.is_visible("Morning targets")
   expect not tab.is_visible("Print") and not tab.is_visible("Plan")
 }
+
+// The example's bands pay 30, 11, 20 and 20 for these, and all four are served with 7,000 or more
+// in cash. With 6,900 the second withdrawal isn't, which costs more than the swap.
+const readme_logbook = """
+  08:30 withdrawal 6,000
+  09:15 deposit 2,000
+  11:40 withdrawal 3,000
+  15:00 deposit 7,000
+  """
+
+test "README.md's example goes from a logbook to the card that it shows" {
+  tab = open_example(at: "Shop")
+  tab.click("Start a blank shop")
+  enter(tab, "Working capital, in KSh", "10,000")
+  enter(tab, "Fare for a morning swap", "10")
+  for target in ["Days", "Paste a logbook"] { tab.click(target) }
+  tab.type(css("#logbook"), readme_logbook)
+  for target in ["Add 4 customers", "Plan"] { tab.click(target) }
+  expect tab.texts(css("#opening dd")) == ["KSh 5,000", "KSh 5,000", "KSh 31"]
+  expect tab.texts(css("#unserved tbody td:first-child")) == ["08:30", "15:00"]
+  tab.click("Try the target")
+  expect tab.texts(css("#opening dd")) == ["KSh 8,500", "KSh 1,500", "KSh 81"]
+
+  tab.click("Morning card")
+  tab.set_printing(true)
+  expect tab.texts(css(".paper section:first-of-type :is(h3, p, dd, li)")) == [
+    "Market day",
+    "About KSh 81 a day",
+    "Serves 4 of 4 customers over 1 day",
+    "8,500",
+    "1,500",
+    "If you closed with 7,000 to 10,000 in cash, open with that. Otherwise swap to the target first.",
+    "Stay open all day. A refill trip doesn't pay.",
+    "Opening cash from 7,000 to 10,000, in steps of 100, earns within 2% of the target.",
+  ]
+}
